@@ -1,0 +1,52 @@
+// Paints cells on the terminal. A character shows two colors in four quadrants, and lies inside a
+// single cell, which has at most two fabrics. So no color is ever lost or blended.
+import extra/tui { Color, Frame, Style }
+import ./grid { Grid }
+import ./patch { Cell, Side }
+
+// How many rows of the terminal a cell takes. It takes twice as many columns, which looks square.
+pub type Scale = Int where 1 <= it <= 8
+
+// The index has a bit for each quadrant that's filled, in reading order from the lowest bit.
+const quadrant_glyphs: [Str; 16] = [
+  " ", "▘", "▝", "▀", "▖", "▌", "▞", "▛", "▗", "▚", "▐", "▜", "▄", "▙", "▟", "█",
+]
+
+// Returns the wedge that holds the center of a quadrant, counting quadrants from the cell's top
+// left. No center lies on a diagonal, so the two triangles of a cell are drawn the same size.
+fn wedge_at(across: Size, down: Size, scale: Scale) -> Side {
+  x = 2 * across + 1 - 4 * scale
+  y = 4 * down + 2 - 4 * scale
+  if x.abs() > y.abs() {
+    if x > 0 { :right } else { :left }
+  } else {
+    if y > 0 { :bottom } else { :top }
+  }
+}
+
+// Returns the character at a column and row inside a cell.
+fn character(cell: Cell, column: Size, row: Size, scale: Scale, inks: [Color]) -> (Str, Style) {
+  background = cell.fabric_on(wedge_at(2 * column, 2 * row, scale))
+  var filled = 0, foreground = background
+  for quadrant in 1..4 {
+    fabric = cell.fabric_on(wedge_at(2 * column + quadrant % 2, 2 * row + quadrant / 2, scale))
+    if fabric != background {
+      filled += 1 << quadrant
+      foreground = fabric
+    }
+  }
+
+  (quadrant_glyphs[filled], Style { color: inks[foreground], background: inks[background] })
+}
+
+// Paints the grid from the screen's top left. `inks` has a color for each fabric.
+pub fn paint_grid(edit screen: Frame, grid: Grid, scale: Scale, inks: [Color]) {
+  columns = 2 * scale
+  for row in 0..grid.height * scale {
+    for column in 0..grid.width * columns {
+      cell = grid.at(column / columns, row / scale)
+      (glyph, style) = character(cell, column % columns, row % scale, scale, inks)
+      screen.put(column, row, glyph, style)
+    }
+  }
+}

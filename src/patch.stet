@@ -1,0 +1,81 @@
+// The quilt is a grid of cells. Each cell holds one square patch, or two half-square triangles.
+
+// A fabric's position in its recipe.
+pub type Fabric = u8
+
+// A number of quarter turns, clockwise.
+pub type Turns = Int where 0 <= it < 4
+
+// A corner of a cell, or the quarter of the cell that's at that corner. The order is clockwise.
+pub table Corner | column: Size | row: Size {
+  top_left       | 0            | 0
+  top_right      | 1            | 0
+  bottom_right   | 1            | 1
+  bottom_left    | 0            | 1
+}
+
+// A side of a cell, or the wedge between that side and the cell's center. The order is clockwise.
+// No seam crosses a wedge, so the fabrics of the four wedges say exactly how a cell looks.
+pub type Side = top | right | bottom | left
+
+pub fn Corner.turned(self, turns: Turns) -> Corner { Corner.all[(Int(self) + turns) % 4] }
+
+pub fn Side.turned(self, turns: Turns) -> Side { Side.all[(Int(self) + turns) % 4] }
+
+// A way to lay a patch down: it's mirrored first, if at all, and then turned. The mirror runs from
+// the top left corner to the bottom right, so it leaves a triangle at the top left where it is.
+pub data Pose { turns: Turns = 0, is_mirrored: Bool = false }
+
+// Returns where this pose takes a corner.
+pub fn Pose.apply(self, corner: Corner) -> Corner {
+  mirrored = if @is_mirrored { Corner.all[(4 - Int(corner)) % 4] } else { corner }
+  mirrored.turned(@turns)
+}
+
+// A patch is plain cloth, so mirroring or turning it only shows in how it divides.
+pub data Patch { fabric: Fabric, is_mirrored: Bool = false }
+
+pub fn Patch.mirrored_if(self, is_mirrored: Bool) -> Patch {
+  Patch { fabric: @fabric, is_mirrored: @is_mirrored != is_mirrored }
+}
+
+// A triangle is named after the corner that holds its right angle, which also says how it's turned.
+pub type Cell =
+  | square(Patch, Turns)
+  | rising(top_left: Patch, bottom_right: Patch)
+  | falling(top_right: Patch, bottom_left: Patch)
+
+// Returns the cell that has the triangle `near` at this corner, and `far` opposite.
+pub fn Cell.split(corner: Corner, near: Patch, far: Patch) -> Cell {
+  match corner {
+    :top_left => :rising(near, far)
+    :top_right => :falling(near, far)
+    :bottom_right => :rising(far, near)
+    :bottom_left => :falling(far, near)
+  }
+}
+
+// Returns this cell as it lies after being picked up and laid down in a pose.
+pub fn Cell.placed(self, pose: Pose) -> Cell {
+  flip = pose.is_mirrored
+  match self {
+    :square(patch, turns) => :square(patch.mirrored_if(flip), Int(pose.apply(Corner.all[turns])))
+    :rising(near, far) =>
+      Cell.split(pose.apply(:top_left), near.mirrored_if(flip), far.mirrored_if(flip))
+    :falling(near, far) =>
+      Cell.split(pose.apply(:top_right), near.mirrored_if(flip), far.mirrored_if(flip))
+  }
+}
+
+pub fn Cell.fabric_on(self, side: Side) -> Fabric {
+  match self {
+    :square(patch, _) => patch.fabric
+    :rising(upper, lower) => if side is :top | :left { upper.fabric } else { lower.fabric }
+    :falling(upper, lower) => if side is :top | :right { upper.fabric } else { lower.fabric }
+  }
+}
+
+// Turning a cell carries each of its fabrics around with it.
+pub proof fn turning_carries_fabrics(cell: Cell, turns: Turns, side: Side) {
+  claim cell.placed(Pose { turns }).fabric_on(side.turned(turns)) == cell.fabric_on(side)
+}
