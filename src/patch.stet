@@ -32,6 +32,14 @@ pub fn Pose.apply(self, corner: Corner) -> Corner {
   mirrored.turned(@turns)
 }
 
+// Returns the corner that this pose takes to `corner`.
+pub fn Pose.undo(self, corner: Corner) -> Corner {
+  claim @apply(result) == corner
+
+  steps = if @is_mirrored { @turns - Int(corner) } else { Int(corner) - @turns }
+  Corner.all[steps.floor_mod(4)]
+}
+
 // A patch is plain cloth, so mirroring or turning it only shows in how it divides.
 pub data Patch { fabric: Fabric, is_mirrored: Bool = false }
 
@@ -73,6 +81,19 @@ pub fn Cell.fabric_on(self, side: Side) -> Fabric {
     :rising(upper, lower) => if side is :top | :left { upper.fabric } else { lower.fabric }
     :falling(upper, lower) => if side is :top | :right { upper.fabric } else { lower.fabric }
   }
+}
+
+pub fn Cell.uses_fabrics_below(self, count: Size) -> Bool {
+  @fabric_on(:top) < count and @fabric_on(:bottom) < count
+}
+
+// The one pose that does what this one and then `next` do.
+pub spec fn Pose.then(self, next: Pose) -> Pose {
+  Pose { turns: Int(next.apply(Corner.all[@turns])), is_mirrored: @is_mirrored != next.is_mirrored }
+}
+
+pub proof fn poses_compose(cell: Cell, first: Pose, next: Pose) {
+  claim cell.placed(first).placed(next) == cell.placed(first.then(next))
 }
 
 // Turning a cell carries each of its fabrics around with it.
