@@ -20,6 +20,9 @@ fn Rule.uses_fabrics_below(self, count: Size) -> Bool {
 // What a fabric is called and looks like. Recipes and charts refer to it by its letter.
 pub data Cloth { letter: Char, name: Text, color: colors.Color }
 
+// Returns the color as #rrggbb.
+pub fn Cloth.hex(self) -> Text { "#{(@color.rgba >> 8).hex(6)}" }
+
 pub data Recipe { name: Text, cloths: List<Cloth>, rules: List<Rule> }
   where 1 <= cloths.size <= 26
     and rules.size == cloths.size
