@@ -1,5 +1,6 @@
 // A rectangle of cells.
-import ./patch { Cell }
+import ./patch { Cell, Corner }
+import ./recipe { Recipe }
 
 pub data Grid { width: Size, height: Size, rows: List<List<Cell>> }
   where rows.size == height and rows.all(row => row.size == width)
@@ -13,3 +14,24 @@ pub fn Grid.filled_by(width: Size, height: Size, cell_at: fn(Size, Size) -> Cell
 }
 
 pub fn Grid.at(self, x: Size, y: Size) -> Cell { @rows[y][x] }
+
+pub fn Grid.of(cell: Cell) -> Grid { Grid { width: 1, height: 1, rows: [[cell]] } }
+
+// Returns `width` by `height` of the smaller cells that this grid divides into, beginning at one
+// quarter of its first cell.
+pub fn Grid.divided(self, recipe: Recipe, start: Corner, width: Size, height: Size) -> Grid {
+  Grid.filled_by(width, height, (x, y) => {
+    (across, down) = (start.column + x, start.row + y)
+    recipe.divide(@at(across / 2, down / 2), Corner.at(across % 2 == 1, down % 2 == 1))
+  })
+}
+
+// Returns all that a cell becomes after dividing this many times.
+pub fn Grid.unfolded(recipe: Recipe, cell: Cell, times: Size) -> Grid {
+  var grid = Grid.of(cell)
+  for _ in 0..times {
+    grid = grid.divided(recipe, :top_left, 2 * grid.width, 2 * grid.height)
+  }
+
+  grid
+}

@@ -18,6 +18,13 @@ pub table Corner | column: Size | row: Size {
 // No seam crosses a wedge, so the fabrics of the four wedges say exactly how a cell looks.
 pub type Side = top | right | bottom | left
 
+pub table Corner.at(is_right: Bool, is_bottom: Bool) -> Corner {
+  false | false => :top_left
+  true  | false => :top_right
+  true  | true  => :bottom_right
+  false | true  => :bottom_left
+}
+
 pub fn Corner.turned(self, turns: Turns) -> Corner { Corner.all[(Int(self) + turns) % 4] }
 
 pub fn Side.turned(self, turns: Turns) -> Side { Side.all[(Int(self) + turns) % 4] }

@@ -1,0 +1,60 @@
+import ./notation
+import ./place { Place }
+import ./samples { any_quilt }
+
+type Small = Int where 1 <= it <= 6
+
+fn Quilt.cell(self, place: Place) -> Cell {
+  @cells(Area { top_left: place, width: 1, height: 1 }).at(0, 0)
+}
+
+test "an area shows what each of its cells does alone" (
+  seed: Int,
+  level: i32,
+  x: Int,
+  y: i8,
+  width: Small,
+  height: Small,
+) {
+  quilt = any_quilt(seed)
+  top_left = Place.new(level, x, y)
+  expect quilt.cells(Area { top_left, width, height })
+    == Grid.filled_by(width, height, (east, south) => quilt.cell(top_left.moved(east, south)))
+}
+
+test "a cell divides as the recipe says, on the spine and off it" (
+  seed: Int,
+  level: i8,
+  route: List<Corner>,
+) {
+  quilt = any_quilt(seed)
+  var place = Place.new(level, 0, 0)
+  for quarter in route {
+    expect quilt.cell(place.child(quarter)) == quilt.recipe.divide(quilt.cell(place), quarter)
+    place = place.child(quarter)
+  }
+}
+
+test "there's no smallest piece" {
+  quilt = any_quilt(each(1, 2, 3))
+  var place = Place.new(0, -7, 12), cell = quilt.cell(place)
+  for depth in 0..3000 {
+    quarter = Corner.all[depth * depth % 7 % 4]
+    (place, cell) = (place.child(quarter), quilt.recipe.divide(cell, quarter))
+  }
+
+  expect quilt.cell(place) == cell
+}
+
+test "a background that never divides into anything else doesn't swallow the quilt" {
+  gasket = """
+    fabric a white Background
+    fabric b red Red
+    square a = a a a a
+    triangle a = a a a
+    square b = a b b b
+    triangle b = b b b
+    """
+  quilt = Quilt.new(notation.parse(gasket))
+  expect quilt.cell(Place.new(each(-9..9), 0, 0)).fabric_on(:top) == 1
+}

@@ -1,0 +1,43 @@
+// Quilts for tests.
+import colors
+import random
+import ./patch { Cell, Fabric, Patch, Pose }
+import ./quilt { Quilt }
+import ./recipe { Cloth, Recipe, Rule, TriangleRule }
+
+// Returns the quilt of a recipe with up to four fabrics, and no taste at all.
+pub fn any_quilt(seed: Int) -> Quilt {
+  var rng = random.new(seed), cloths = List<Cloth>(), rules = List<Rule>()
+  count = rng.between(1, 4)
+  for fabric in 0..count {
+    color = colors.rgb(u8(60 * fabric), 0, 0)
+    cloths.push(Cloth { letter: Char(u8('a' + fabric)), name: "Shade {fabric}", color })
+
+    var square = [Cell.square(Patch { fabric: 0 }, 0); 4]
+    for edit cell in square { cell = any_cell(edit rng, count) }
+    triangle = TriangleRule {
+      corner: any_cell(edit rng, count),
+      top_right: any_patch(edit rng, count),
+      bottom_left: any_patch(edit rng, count),
+    }
+
+    rules.push(Rule { square, triangle })
+  }
+
+  Quilt.new(Recipe { name: "Sample", cloths, rules })
+}
+
+fn any_patch(edit rng: random.Rng, count: Int) -> Patch {
+  Patch { fabric: Fabric(rng.below(count)), is_mirrored: rng.chance(0.5) }
+}
+
+fn any_cell(edit rng: random.Rng, count: Int) -> Cell {
+  first = any_patch(edit rng, count)
+  cell: Cell = if rng.chance(0.5) {
+    :square(first, 0)
+  } else {
+    :rising(first, any_patch(edit rng, count))
+  }
+
+  cell.placed(Pose { turns: rng.below(4) })
+}
