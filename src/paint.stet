@@ -1,8 +1,9 @@
 // Paints cells on the terminal. A character shows two colors in four quadrants, and lies inside a
 // single cell, which has at most two fabrics. So no color is ever lost or blended.
 import extra/tui { Color, Frame, Style }
-import ./grid { Grid }
 import ./patch { Cell, Side }
+import ./place { Area, Place }
+import ./quilt { Quilt }
 
 // How many rows of the terminal a cell takes. It takes twice as many columns, which looks square.
 pub type Scale = Int where 1 <= it <= 8
@@ -39,14 +40,25 @@ fn character(cell: Cell, column: Size, row: Size, scale: Scale, inks: [Color]) -
   (quadrant_glyphs[filled], Style { color: inks[foreground], background: inks[background] })
 }
 
-// Paints the grid from the screen's top left. `inks` has a color for each fabric.
-pub fn paint_grid(edit screen: Frame, grid: Grid, scale: Scale, inks: [Color]) {
-  columns = 2 * scale
-  for row in 0..grid.height * scale {
-    for column in 0..grid.width * columns {
-      cell = grid.at(column / columns, row / scale)
-      (glyph, style) = character(cell, column % columns, row % scale, scale, inks)
+// Fills the screen with the quilt, so that the top left corner of `center` is in the middle. `inks`
+// has a color for each fabric.
+pub fn paint_quilt(edit screen: Frame, quilt: Quilt, center: Place, scale: Scale, inks: [Color]) {
+  area = visible_area((screen.columns, screen.rows), center, scale)
+  grid = quilt.cells(area)
+  left = screen.columns / 2 - area.width * scale
+  top = screen.rows / 2 - area.height / 2 * scale
+  for row in 0..screen.rows {
+    for column in 0..screen.columns {
+      (x, y) = (column - left, row - top)
+      cell = grid.at(x / (2 * scale), y / scale)
+      (glyph, style) = character(cell, x % (2 * scale), y % scale, scale, inks)
       screen.put(column, row, glyph, style)
     }
   }
+}
+
+// Returns an area that reaches past the screen's edges, equally far on each side of `center`.
+fn visible_area(size: (Size, Size), center: Place, scale: Scale) -> Area {
+  (across, down) = (size.0 / (4 * scale) + 1, size.1 / (2 * scale) + 1)
+  Area { top_left: center.moved(-across, -down), width: 2 * across, height: 2 * down }
 }

@@ -1,16 +1,68 @@
 // What the screen shows, and what each key does.
+import big { Integer }
 import extra/term_ui as ui
-import ./grid { Grid }
+import extra/tui { Color, Key, Style }
+import ./app { App }
 import ./paint
-import ./patch { Cell, Corner, Patch }
 
-pub fn show() {
-  pinwheel = Grid.filled_by(2, 2, (x, y) => {
-    corner: Corner = if y == 0 { Corner.all[x] } else { Corner.all[3 - x] }
-    Cell.split(corner.turned(1), Patch { fabric: 0 }, Patch { fabric: 1 })
+// How many cells a move covers when Shift is held.
+const stride = 8
+
+table Direction | arrow: Key | letter: Char | capital: Char | east: Int | south: Int {
+  left          | :left      | 'h'          | 'H'           | -1        | 0
+  down          | :down      | 'j'          | 'J'           | 0         | 1
+  up            | :up        | 'k'          | 'K'           | 0         | -1
+  right         | :right     | 'l'          | 'L'           | 1         | 0
+}
+
+pub fn show(edit app: App) {
+  inks = app.quilt.recipe.cloths.map(cloth => {
+    Color.rgb(cloth.color.red(), cloth.color.green(), cloth.color.blue())
   })
 
-  ui.canvas((edit screen) => paint.paint_grid(edit screen, pinwheel, 2, [:red, :white]))
-  if ui.is_pressed(:char('q'), help: "quit") { ui.quit() }
-  ui.key_help()
+  heading(app)
+  ui.canvas(
+    (edit screen) => paint.paint_quilt(edit screen, app.quilt, app.finder.center, app.scale, inks)
+  )
+  ui.label(" arrows roam  +/- zoom  q quit", style: Style { dim: true })
+
+  roaming_keys(edit app)
+  if is_typed('n') { app.turn_page(1) }
+  if is_typed('p') { app.turn_page(-1) }
+  if is_typed('q') { ui.quit() }
+}
+
+fn is_typed(char: Char) -> Bool { ui.is_pressed(:char(char)) }
+
+fn roaming_keys(edit app: App) {
+  for direction in Direction.all {
+    if ui.is_pressed(direction.arrow) or is_typed(direction.letter) {
+      app.finder.move(direction.east, direction.south)
+    }
+
+    if ui.is_pressed(direction.arrow, mods: :shift) or is_typed(direction.capital) {
+      app.finder.move(stride * direction.east, stride * direction.south)
+    }
+  }
+
+  if is_typed('+') or is_typed('=') { app.finder.zoom_in() }
+  if is_typed('-') { app.finder.zoom_out() }
+  if is_typed(']') { app.change_scale(1) }
+  if is_typed('[') { app.change_scale(-1) }
+  if is_typed('o') { app.go_home() }
+}
+
+fn heading(app: App) {
+  center = app.finder.center
+  ui.row(gap: 2, padding: (1, 0), () => {
+    ui.label(app.quilt.recipe.name, style: Style { bold: true }, width: :fill)
+    ui.label("level {center.level} at {shortened(center.x)}, {shortened(center.y)}")
+  })
+}
+
+// A long number shows just its last digits, which are the ones that change as the user moves.
+fn shortened(number: Integer) -> Text {
+  if number.to_int() is some(small) and -1_000_000_000 < small < 1_000_000_000 { return "{small}" }
+  division = number.abs().div_rem_floor(Integer.from_int(1_000_000)) else panic("a million isn't 0")
+  "{if number.negative { "-" } else { "" }}…{division.remainder.decimal().pad_start(6, '0')}"
 }

@@ -1,5 +1,50 @@
-test "the screen shows a pinwheel and the keys" {
-  var session = ui.Session.new((40, 10))
-  screen = session.render((edit provider) => with ui.View = edit provider { show() }).text()
-  expect screen.starts_with("▝▖    ▗▟\n  ▝▖▗▟\n  ▗▟▝▖\n▗▟    ▝▖\n") and screen.contains("quit")
+// A Session runs the view with no terminal.
+import ./app { home }
+import ./book
+
+fn frame_after(keys: Str, size: (Int, Int) = (80, 24)) -> tui.Frame {
+  var app = App.new(book.recipes(), home), session = ui.Session.new(size)
+  session.send_keys(keys)
+  session.render((edit provider) => with ui.View = edit provider { show(edit app) })
+}
+
+fn screen_after(keys: Str) -> Text { frame_after(keys).text() }
+
+// Returns the screen with its colors.
+fn picture_after(keys: Str) -> List<List<tui.Run>> { frame_after(keys).runs() }
+
+test "the screen says which quilt it is, and where" {
+  expect screen_after("").contains("Evening Star") and screen_after("").contains("level 0 at 3, 3")
+  expect screen_after("lllk").contains("level 0 at 6, 2")
+  expect screen_after("\x1b[D\x1b[1;2B").contains("level 0 at 2, 11")
+  expect screen_after("-").contains("level -1 at 2, 2")
+  expect screen_after("H" + "+".repeat(40)).contains("level 40 at -…")
+}
+
+test "a place looks the same by any route" {
+  (one, another) = each(
+    ("", "Lj++o"),
+    ("lj", "jl"),
+    ("L", "llllllll"),
+    ("l+", "+ll"),
+    ("LL", "----l++++"),
+    ("l", "l-----+++++"),
+    ("k", "nk]p["),
+  )
+  expect picture_after(one) == picture_after(another)
+  expect picture_after(one)[1..] != picture_after(one + "l")[1..]
+}
+
+test "a step east slides the picture by one cell" {
+  (before, after) = (screen_after("").lines(), screen_after("l").lines())
+  expect before[1].pad_end(80).char_list()[4..] == after[1].pad_end(80).char_list()[..76]
+}
+
+test "the quilt fills a screen of any size, at any scale" {
+  (columns, rows) = (each(0, 1, 7, 81), each(0, 1, 5, 25))
+  screen = frame_after("[" + "]".repeat(each(0, 2, 9)), (columns, rows))
+  for row in 1..rows - 1 {
+    colored = screen.runs()[row].filter(run => run.style.background is :rgb(_, _, _))
+    expect colored.sum(run => run.text.char_count()) == columns
+  }
 }
