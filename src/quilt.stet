@@ -4,13 +4,60 @@
 // one that that was divided from, and so on forever. There are only so many kinds of cell, so
 // following the spine down from any of them comes round in a cycle, and a cycle can be run backward
 // too.
+part proofs/quilt
+
 import ./grid { Grid }
 import ./patch { Cell, Corner, Fabric, Patch }
-import ./place { Area, Span }
+import ./place { Area, Span, inner }
 import ./recipe { Recipe }
 
 // `spine` is one cycle of the cells at (0, 0) on the even levels, starting at level 0.
 pub type Quilt { pub readonly recipe: Recipe, spine: List<Cell> }
+  claim is_cycle(@recipe, @spine)
+
+spec fn is_cycle(recipe: Recipe, cells: [Cell]) -> Bool {
+  is_chain(recipe, cells) and two_levels_down(recipe, cells[cells.size - 1]) == cells[0]
+}
+
+spec fn is_chain(recipe: Recipe, cells: [Cell]) -> Bool {
+  cells.size > 0
+    and every cell in cells { cell.uses_fabrics_below(recipe.rules.size) }
+    and every i in 1..cells.size { cells[i] == two_levels_down(recipe, cells[i - 1]) }
+}
+
+// The cell at an address. Everything that's shown, saved or compared is claimed to come from this,
+// and it knows nothing of how the user got there.
+pub spec fn Quilt.cell_at(self, level: Int, x: Int, y: Int) -> Cell {
+  decreases distance_to_spine(level, x) + distance_to_spine(level, y)
+  claim result.uses_fabrics_below(@recipe.rules.size)
+
+  if x == 0 and y == 0 { return @spine_cell_at(level) }
+  shift = (level - 1).floor_mod(2)
+  parent = @cell_at(level - 1, (x + shift).floor_div(2), (y + shift).floor_div(2))
+  @recipe.divide(parent, Corner.at((x + shift).floor_mod(2) == 1, (y + shift).floor_mod(2) == 1))
+}
+
+spec fn Quilt.spine_cell_at(self, level: Int) -> Cell {
+  even = @spine[level.floor_div(2).floor_mod(@spine.size)]
+  if level.floor_mod(2) == 0 { even } else { @recipe.divide(even, :top_left) }
+}
+
+// Every cell, on every level, divides as the recipe says.
+pub proof fn every_cell_divides(quilt: Quilt, level: Int, x: Int, y: Int, quarter: Corner) {
+  claim quilt.cell_at(level + 1, inner(level, x, quarter.column), inner(level, y, quarter.row))
+    == quilt.recipe.divide(quilt.cell_at(level, x, y), quarter)
+
+  next_in_cycle(level.floor_div(2), quilt.spine.size)
+}
+
+// Whether a grid has the quilt's cells, with its top left at this address.
+pub spec fn Quilt.shows(self, grid: Grid, level: Int, x: Int, y: Int) -> Bool {
+  every row in 0..grid.height {
+    every column in 0..grid.width {
+      grid.rows[row][column] == @cell_at(level, x + column, y + row)
+    }
+  }
+}
 
 pub fn Quilt.new(take recipe: Recipe) -> Quilt {
   spine = spine_from(recipe, liveliest_start(recipe))
@@ -18,13 +65,21 @@ pub fn Quilt.new(take recipe: Recipe) -> Quilt {
 }
 
 fn two_levels_down(recipe: Recipe, cell: Cell) -> Cell {
+  require cell.uses_fabrics_below(recipe.rules.size)
+
   recipe.divide(recipe.divide(cell, :top_left), :bottom_right)
 }
 
 // Follows the spine down from a cell, and returns the cycle that it settles into.
 fn spine_from(recipe: Recipe, start: Cell) -> List<Cell> {
+  require start.uses_fabrics_below(recipe.rules.size)
+
+  claim is_cycle(recipe, result)
+
   var cells: List<Cell> = [start]
   loop {
+    invariant is_chain(recipe, cells)
+
     next = two_levels_down(recipe, cells[cells.size - 1])
     if cells.find(next) is some(first) { return copy cells[first..] }
     cells.push(next)
@@ -51,6 +106,8 @@ fn liveliest_start(recipe: Recipe) -> Cell {
 }
 
 fn Quilt.spine_cell(self, level: Int) -> Cell {
+  claim result == @spine_cell_at(level)
+
   even = @spine[level.floor_div(2).floor_mod(@spine.size)]
   if level.floor_mod(2) == 0 { even } else { @recipe.divide(even, :top_left) }
 }
@@ -61,16 +118,45 @@ type Step { start: Corner, width: Span, height: Span }
 // Returns the cells of an area. It climbs until one cell of the spine holds the whole area, and
 // then divides that back down. Both are loops, since there's no limit to the depth.
 pub fn Quilt.cells(self, area: Area) -> Grid {
+  claim terminates
+  claim result.width == area.width and result.height == area.height
+  claim @shows(result, area.top_left.level, area.top_left.x.value(), area.top_left.y.value())
+
   var steps = List<Step>(), above = area
+  spec var climbed: [Area] = [area]
   while above.width > 1 or above.height > 1 or not above.top_left.is_on_spine() {
+    decreases distance_to_climb(above)
+    invariant climbed.size == steps.size + 1 and climbed[0] == area and climbed[steps.size] == above
+    invariant every i in 0..steps.size { leads_to(steps[i], climbed[i + 1], climbed[i]) }
+
     (parent, start) = above.parent()
     steps.push(Step { start, width: above.width, height: above.height })
+    spec climbed = climbed + [parent]
     above = parent
   }
 
   var grid = Grid.of(@spine_cell(above.top_left.level))
-  for step in reverse steps {
-    grid = grid.divided(@recipe, step.start, step.width, step.height)
+  for i, step in reverse steps {
+    invariant grid.width == climbed[i].width and grid.height == climbed[i].height
+    invariant @shows(
+      grid,
+      climbed[i].top_left.level,
+      climbed[i].top_left.x.value(),
+      climbed[i].top_left.y.value(),
+    )
+
+    spec from = climbed[i + 1].top_left
+    finer = grid.divided(@recipe, step.start, step.width, step.height)
+    proof dividing_keeps_the_view(
+      self,
+      grid,
+      finer,
+      step.start,
+      from.level,
+      from.x.value(),
+      from.y.value(),
+    )
+    grid = finer
   }
 
   grid

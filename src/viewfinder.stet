@@ -17,3 +17,21 @@ pub fn Viewfinder.zoom_out(edit self) {
   @center = parent
   @way_back.push(quarter)
 }
+
+// Zooming out and back in, or in and back out, loses nothing.
+pub fn zooming_is_undone(finder: Viewfinder) -> ProofOnly<Bool> {
+  claim result
+
+  var out_first = finder, in_first = finder
+  out_first.zoom_out()
+  out_first.zoom_in()
+  in_first.zoom_in()
+  in_first.zoom_out()
+  proof_only(
+    is_same_place(out_first.center, finder.center) and is_same_place(in_first.center, finder.center)
+  )
+}
+
+spec fn is_same_place(a: Place, b: Place) -> Bool {
+  a.level == b.level and a.x.value() == b.x.value() and a.y.value() == b.y.value()
+}
