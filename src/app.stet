@@ -15,18 +15,24 @@ pub data App {
   quilt: Quilt,
   finder: Viewfinder,
   scale: Scale = 2,
+  shows_frame: Bool = true,
 }
 
 pub fn App.new(take recipes: List<Recipe>, take center: Place) -> App {
   App { quilt: Quilt.new(recipes[0]), recipes, finder: Viewfinder.new(center) }
 }
 
-pub fn App.go_home(edit self) { @finder = Viewfinder.new(home) }
+pub fn App.go_home(edit self) { @finder.go_to(home) }
 
 // The address stays the same, so turning back shows the same view.
 pub fn App.turn_page(edit self, pages: Int) {
   @page = (@page + pages).floor_mod(@recipes.size)
   @quilt = Quilt.new(@recipes[@page])
+}
+
+pub fn App.resize_frame(edit self, width: Int, height: Int) {
+  @finder.resize(width, height)
+  @shows_frame = true
 }
 
 pub fn App.change_scale(edit self, change: Int) {

@@ -2,7 +2,7 @@
 // single cell, which has at most two fabrics. So no color is ever lost or blended.
 import extra/tui { Color, Frame, Style }
 import ./patch { Cell, Side }
-import ./place { Area, Place }
+import ./place { Area, Place, Span }
 import ./quilt { Quilt }
 
 // How many rows of the terminal a cell takes. It takes twice as many columns, which looks square.
@@ -61,4 +61,29 @@ pub fn paint_quilt(edit screen: Frame, quilt: Quilt, center: Place, scale: Scale
 fn visible_area(size: (Size, Size), center: Place, scale: Scale) -> Area {
   (across, down) = (size.0 / (4 * scale) + 1, size.1 / (2 * scale) + 1)
   Area { top_left: center.moved(-across, -down), width: 2 * across, height: 2 * down }
+}
+
+// Draws a border just outside the frame, so that it hides none of the patches inside.
+pub fn paint_frame(edit screen: Frame, width: Span, height: Span, scale: Scale) {
+  style = Style { color: :white, background: :black, bold: true }
+  left = screen.columns / 2 - width / 2 * 2 * scale - 1
+  top = screen.rows / 2 - height / 2 * scale - 1
+  (columns, rows) = (width * 2 * scale, height * scale)
+  screen.put(left, top, "┏{"━".repeat(columns)}┓", style)
+  screen.put(left, top + rows + 1, "┗{"━".repeat(columns)}┛", style)
+  for row in 1..=rows {
+    screen.put(left, top + row, "┃", style)
+    screen.put(left + columns + 1, top + row, "┃", style)
+  }
+}
+
+// Returns the width and height of the largest frame whose border fits on a screen.
+pub fn largest_frame(columns: Size, rows: Size, scale: Scale) -> (Int, Int) {
+  (cells_between_borders(columns, 2 * scale), cells_between_borders(rows, scale))
+}
+
+// A frame has half of its cells before the middle, and an odd one goes after it.
+fn cells_between_borders(room: Size, cell_size: Span) -> Int {
+  (before, after) = ((room / 2 - 1) / cell_size, (room - room / 2 - 1) / cell_size)
+  before + min(after, before + 1)
 }

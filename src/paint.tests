@@ -1,4 +1,6 @@
 import ./patch { Patch }
+import ./samples { any_quilt }
+import ./viewfinder { Viewfinder }
 
 const red = Patch { fabric: 0 }
 const white = Patch { fabric: 1 }
@@ -29,4 +31,38 @@ test "triangles meet on the diagonal" {
 test "each triangle gets half of the cell" (scale: Scale, turns: patch.Turns) {
   picture = painted(Cell.rising(red, white).placed(patch.Pose { turns }), scale).join("")
   expect picture.count("#") == picture.count(".")
+}
+
+type Small = Int where 1 <= it <= 4
+
+// Returns each character of the screen with its style.
+fn characters(screen: Frame) -> List<List<(Text, Style)>> {
+  screen.runs().map(runs => runs.flat_map(run => run.text.char_list().map(c => ("{c}", run.style))))
+}
+
+test "the border encloses exactly the cells of the frame" (
+  seed: Int,
+  width: Small,
+  height: Small,
+  scale: Small,
+  margin: Small,
+) {
+  (quilt, inks) = (any_quilt(seed), [Color.red, :green, :blue, :yellow])
+  var finder = Viewfinder.new(Place.new(1, seed, -5))
+  var screen = Frame.new((40 + margin, 20 + margin))
+  finder.resize(width, height)
+  paint_quilt(edit screen, quilt, finder.center, scale, inks)
+  paint_frame(edit screen, width, height, scale)
+
+  (shown, framed) = (characters(screen), quilt.cells(finder.frame()))
+  top = shown.find_where(line => line.any(c => c.0 == "┏")) else panic("there's no border")
+  left = shown[top].find_where(c => c.0 == "┏") else panic("it was just found")
+  expect shown[top + height * scale + 1][left + width * 2 * scale + 1].0 == "┛"
+  for row in 0..height * scale {
+    for column in 0..width * 2 * scale {
+      cell = framed.at(column / (2 * scale), row / scale)
+      (glyph, style) = character(cell, column % (2 * scale), row % scale, scale, inks)
+      expect shown[top + 1 + row][left + 1 + column] == (Text(glyph), style)
+    }
+  }
 }

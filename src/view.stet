@@ -1,7 +1,7 @@
 // What the screen shows, and what each key does.
 import big { Integer }
 import extra/term_ui as ui
-import extra/tui { Color, Key, Style }
+import extra/tui { Color, Frame, Key, Style }
 import ./app { App }
 import ./paint
 
@@ -21,12 +21,18 @@ pub fn show(edit app: App) {
   })
 
   heading(app)
-  ui.canvas(
-    (edit screen) => paint.paint_quilt(edit screen, app.quilt, app.finder.center, app.scale, inks)
-  )
-  ui.label(" arrows roam  +/- zoom  q quit", style: Style { dim: true })
+  ui.with_size((columns, rows) => {
+    ui.canvas((edit screen) => picture(edit screen, app, inks))
+    if is_typed('v') {
+      (width, height) = paint.largest_frame(columns, rows, app.scale)
+      app.resize_frame(width, height)
+    }
+  })
+
+  ui.label(" arrows roam  +/- zoom  w/W t/T frame  q quit", style: Style { dim: true })
 
   roaming_keys(edit app)
+  framing_keys(edit app)
   if is_typed('n') { app.turn_page(1) }
   if is_typed('p') { app.turn_page(-1) }
   if is_typed('q') { ui.quit() }
@@ -52,10 +58,27 @@ fn roaming_keys(edit app: App) {
   if is_typed('o') { app.go_home() }
 }
 
+fn framing_keys(edit app: App) {
+  (width, height) = (app.finder.width, app.finder.height)
+  if is_typed('w') { app.resize_frame(width + 1, height) }
+  if is_typed('W') { app.resize_frame(width - 1, height) }
+  if is_typed('t') { app.resize_frame(width, height + 1) }
+  if is_typed('T') { app.resize_frame(width, height - 1) }
+  if is_typed(' ') { app.shows_frame = not app.shows_frame }
+}
+
+fn picture(edit screen: Frame, app: App, inks: [Color]) {
+  paint.paint_quilt(edit screen, app.quilt, app.finder.center, app.scale, inks)
+  if app.shows_frame {
+    paint.paint_frame(edit screen, app.finder.width, app.finder.height, app.scale)
+  }
+}
+
 fn heading(app: App) {
   center = app.finder.center
   ui.row(gap: 2, padding: (1, 0), () => {
     ui.label(app.quilt.recipe.name, style: Style { bold: true }, width: :fill)
+    ui.label("frame {app.finder.width}×{app.finder.height}")
     ui.label("level {center.level} at {shortened(center.x)}, {shortened(center.y)}")
   })
 }

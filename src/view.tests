@@ -36,15 +36,33 @@ test "a place looks the same by any route" {
 }
 
 test "a step east slides the picture by one cell" {
-  (before, after) = (screen_after("").lines(), screen_after("l").lines())
+  (before, after) = (screen_after(" ").lines(), screen_after(" l").lines())
   expect before[1].pad_end(80).char_list()[4..] == after[1].pad_end(80).char_list()[..76]
 }
 
 test "the quilt fills a screen of any size, at any scale" {
   (columns, rows) = (each(0, 1, 7, 81), each(0, 1, 5, 25))
-  screen = frame_after("[" + "]".repeat(each(0, 2, 9)), (columns, rows))
+  screen = frame_after(" [" + "]".repeat(each(0, 2, 9)), (columns, rows))
   for row in 1..rows - 1 {
     colored = screen.runs()[row].filter(run => run.style.background is :rgb(_, _, _))
     expect colored.sum(run => run.text.char_count()) == columns
   }
+}
+
+test "the frame grows and shrinks, but never to nothing" {
+  expect screen_after("").contains("frame 8×8") and screen_after("wwT").contains("frame 10×7")
+  expect screen_after("WT".repeat(20)).contains("frame 1×1")
+}
+
+test "space hides the frame, until it's resized" {
+  expect screen_after("").contains("┏") and not screen_after(" ").contains("┏")
+  expect screen_after("  ").contains("┏") and screen_after(" w").contains("┏")
+}
+
+test "v frames as much as fits on the screen" {
+  size = (each(40..48), each(12..16))
+  corners = ["┏", "┓", "┗", "┛"]
+  expect corners.all(corner => frame_after("v", size).text().contains(corner))
+  larger = frame_after(each("vw", "vt"), size).text()
+  expect not corners.all(corner => larger.contains(corner))
 }

@@ -1,12 +1,28 @@
-// Where the user is in the quilt.
+// Where the user is in the quilt, and what they have framed.
 import ./patch { Corner }
-import ./place { Place }
+import ./place { Area, Place, Span }
 
 // The view is centered on the top left corner of `center`. `way_back` has the quarters that zooming
 // out has left, so that zooming in again returns to the very same place.
-pub type Viewfinder { pub readonly center: Place, way_back: List<Corner> = [] }
+pub type Viewfinder {
+  pub readonly center: Place,
+  pub readonly width: Span = 8,
+  pub readonly height: Span = 8,
+  way_back: List<Corner> = [],
+}
 
 pub fn Viewfinder.new(take center: Place) -> Viewfinder { Viewfinder { center } }
+
+pub fn Viewfinder.frame(self) -> Area {
+  Area { top_left: @center.moved(-(@width / 2), -(@height / 2)), width: @width, height: @height }
+}
+
+// Does nothing if that would leave the frame empty.
+pub fn Viewfinder.resize(edit self, width: Int, height: Int) {
+  if width >= 1 and height >= 1 { (@width, @height) = (width, height) }
+}
+
+pub fn Viewfinder.go_to(edit self, take center: Place) { (@center, @way_back) = (center, []) }
 
 pub fn Viewfinder.move(edit self, east: Int, south: Int) { @center = @center.moved(east, south) }
 

@@ -31,3 +31,9 @@ test "one step is worth two on the next level" (level: i8, x: Int, y: Int) {
   fine.move(2, -6)
   expect coarse.center == fine.center
 }
+
+test "the frame is centered, with an odd cell to the east or south" {
+  var finder = Viewfinder.new(Place.new(2, 10, 20))
+  finder.resize(4, 3)
+  expect finder.frame() == Area { top_left: Place.new(2, 8, 19), width: 4, height: 3 }
+}
