@@ -1,9 +1,11 @@
 // What the screen shows, and what each key does.
 import big { Integer }
 import extra/term_ui as ui
-import extra/tui { Color, Frame, Key, Style }
+import extra/tui { Color, Frame, Key, Run, Style }
 import ./app { App }
 import ./paint
+import ./patch { Fabric }
+import ./pattern
 
 // How many cells a move covers when Shift is held.
 const stride = 8
@@ -29,6 +31,7 @@ pub fn show(edit app: App) {
     }
   })
 
+  piece_counts(app, inks)
   ui.label(" arrows roam  +/- zoom  w/W t/T frame  q quit", style: Style { dim: true })
 
   roaming_keys(edit app)
@@ -81,6 +84,20 @@ fn heading(app: App) {
     ui.label("frame {app.finder.width}×{app.finder.height}")
     ui.label("level {center.level} at {shortened(center.x)}, {shortened(center.y)}")
   })
+}
+
+// Says what it would take to sew the frame.
+fn piece_counts(app: App, inks: [Color]) {
+  pieces = pattern.cut(app.quilt.cells(app.finder.frame()))
+  var runs: List<Run> = [Run { text: " {pieces.size.with_noun("piece", "pieces")}:" }]
+  for fabric, cloth in app.quilt.recipe.cloths {
+    count = pattern.count(pieces, Fabric(fabric))
+    if count.squares + count.triangles == 0 { continue }
+    runs.push(Run { text: " ██", style: Style { color: inks[fabric] } })
+    runs.push(Run { text: " {count.squares + count.triangles} {cloth.name} " })
+  }
+
+  ui.styled_text(runs, wraps: false)
 }
 
 // A long number shows just its last digits, which are the ones that change as the user moves.

@@ -43,7 +43,7 @@ test "a step east slides the picture by one cell" {
 test "the quilt fills a screen of any size, at any scale" {
   (columns, rows) = (each(0, 1, 7, 81), each(0, 1, 5, 25))
   screen = frame_after(" [" + "]".repeat(each(0, 2, 9)), (columns, rows))
-  for row in 1..rows - 1 {
+  for row in 1..rows - 2 {
     colored = screen.runs()[row].filter(run => run.style.background is :rgb(_, _, _))
     expect colored.sum(run => run.text.char_count()) == columns
   }
@@ -65,4 +65,10 @@ test "v frames as much as fits on the screen" {
   expect corners.all(corner => frame_after("v", size).text().contains(corner))
   larger = frame_after(each("vw", "vt"), size).text()
   expect not corners.all(corner => larger.contains(corner))
+}
+
+test "the pieces in the frame are counted as the user goes" {
+  line = screen_after(each("", "WT", "v")).lines()[22]
+  numbers = line.words().filter_map(word => word.to_int())
+  expect line.contains("pieces:") and line.contains("Indigo") and numbers[0] == numbers[1..].sum()
 }
