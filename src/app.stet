@@ -1,4 +1,5 @@
 // The state of the interface, and what the user can do to it.
+import ./chart
 import ./paint { Scale }
 import ./place { Place }
 import ./quilt { Quilt }
@@ -16,6 +17,8 @@ pub data App {
   finder: Viewfinder,
   scale: Scale = 2,
   shows_frame: Bool = true,
+  // What the last key did, if the picture doesn't show it.
+  notice: Text = "",
 }
 
 pub fn App.new(take recipes: List<Recipe>, take center: Place) -> App {
@@ -37,4 +40,13 @@ pub fn App.resize_frame(edit self, width: Int, height: Int) {
 
 pub fn App.change_scale(edit self, change: Int) {
   if Scale.of(@scale + change) is some(scale) { @scale = scale }
+}
+
+pub fn App.save_chart(edit self) {
+  name = chart.save(@quilt, @finder) catch e {
+    @notice = "The chart wasn't saved: {e}"
+    return
+  }
+
+  @notice = "Saved the chart as {name}."
 }

@@ -32,10 +32,11 @@ pub fn show(edit app: App) {
   })
 
   piece_counts(app, inks)
-  ui.label(" arrows roam  +/- zoom  w/W t/T frame  q quit", style: Style { dim: true })
+  last_line(edit app)
 
   roaming_keys(edit app)
   framing_keys(edit app)
+  if is_typed('s') { app.save_chart() }
   if is_typed('n') { app.turn_page(1) }
   if is_typed('p') { app.turn_page(-1) }
   if is_typed('q') { ui.quit() }
@@ -98,6 +99,20 @@ fn piece_counts(app: App, inks: [Color]) {
   }
 
   ui.styled_text(runs, wraps: false)
+}
+
+// Shows a notice until the next key, and otherwise the main keys.
+fn last_line(edit app: App) {
+  ui.intercept_keys(_ => {
+    app.notice.clear()
+    false
+  })
+
+  if app.notice.is_empty() {
+    ui.label(" arrows roam  +/- zoom  w/W t/T frame  s save  q quit", style: Style { dim: true })
+  } else {
+    ui.label(" {app.notice}", style: Style { bold: true })
+  }
 }
 
 // A long number shows just its last digits, which are the ones that change as the user moves.

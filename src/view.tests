@@ -1,6 +1,10 @@
 // A Session runs the view with no terminal.
+import io
+import system { FakeDisk }
 import ./app { home }
 import ./book
+
+with Fs, Disk, FileInfo, FileControl = FakeDisk.new()
 
 fn frame_after(keys: Str, size: (Int, Int) = (80, 24)) -> tui.Frame {
   var app = App.new(book.recipes(), home), session = ui.Session.new(size)
@@ -71,4 +75,15 @@ test "the pieces in the frame are counted as the user goes" {
   line = screen_after(each("", "WT", "v")).lines()[22]
   numbers = line.words().filter_map(word => word.to_int())
   expect line.contains("pieces:") and line.contains("Indigo") and numbers[0] == numbers[1..].sum()
+}
+
+test "s saves the frame, and says so until the next key" {
+  expect screen_after("wws").contains("Saved the chart as quilt-1.svg.")
+  expect io.read_text("quilt-1.svg").contains("10 by 8 squares")
+  expect not screen_after("sl").contains("Saved")
+}
+
+test "a chart that can't be saved is reported" {
+  Fs.free_bytes = 0
+  expect screen_after("s").contains("The chart wasn't saved") and not io.exists("quilt-1.svg")
 }

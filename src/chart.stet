@@ -1,0 +1,153 @@
+// Draws a pattern as a chart to print: the pieces, how many to cut of each fabric, and its recipe.
+import io
+import markup
+import ./notation
+import ./patch { Corner, Fabric }
+import ./pattern { Piece }
+import ./quilt { Quilt }
+import ./recipe { Cloth, Recipe }
+import ./viewfinder { Viewfinder }
+
+const page_width = 800
+const margin = 40
+
+// A cell's side in the diagram's own units. The diagram is then scaled to fit on the page.
+const cell_size = 60
+
+// The parts of a chart so far, and how far down the page they reach.
+type Page { parts: List<Html> = [], bottom: Int = 20 }
+
+// Saves the chart in the working folder under the first name that's free, and returns that name.
+pub fn save(quilt: Quilt, finder: Viewfinder) -> Text {
+  claim never uses files except [io.save_new, io.exists]
+
+  svg = draw(quilt, finder)
+  var number = 0
+  loop {
+    number += 1
+    name = "quilt-{number}.svg"
+    if io.exists("./{name}") { continue }
+
+    // Another run may have just taken the name.
+    io.save_new("./{name}", svg) catch io.Error { reason: :exists, .. } { continue }
+    return name
+  }
+}
+
+pub fn draw(quilt: Quilt, finder: Viewfinder) -> Text {
+  (recipe, frame) = (quilt.recipe, finder.frame())
+  pieces = pattern.cut(quilt.cells(frame))
+
+  var page = Page {}
+  page.add_line(recipe.name, size: 28, font: "serif")
+  page.add_line(
+    "{frame.width} by {frame.height} squares, in {pieces.size.with_noun("piece", "pieces")}"
+  )
+  page.add_diagram(recipe, pieces, frame.width, frame.height)
+  page.add_counts(recipe, pieces)
+  page.add_line(
+    "Choose a finished size for one square. For ¼ inch seams, cut squares ½ inch larger than that."
+  )
+  page.add_line(
+    "For triangles, cut squares ⅞ inch larger, and halve each one from corner to corner."
+  )
+  page.bottom += 16
+  for line in notation.write(recipe).lines() { page.add_line(line, size: 11, font: "monospace") }
+
+  height = page.bottom + margin
+  svg: Html = """
+    <svg xmlns="http://www.w3.org/2000/svg" viewBox="0 0 {page_width} {height}" font-family="sans-serif" font-size="14">
+    <rect width="{page_width}" height="{height}" fill="white"/>
+    {page.parts}</svg>
+
+    """
+  svg.xml()
+}
+
+fn Page.add_line(edit self, text: Str, size: Int = 14, font: Str = "sans-serif") {
+  @bottom += size * 3 / 2
+  @parts.push("""
+    <text x="{margin}" y="{@bottom}" font-size="{size}" font-family="{font}">{text}</text>
+
+    """)
+}
+
+// The diagram has a cell's worth of room above it and to its left, for the numbers of the columns
+// and rows.
+fn Page.add_diagram(edit self, recipe: Recipe, pieces: [Piece], columns: Size, rows: Size) {
+  var parts = pieces.map(piece => draw_piece(piece, recipe.cloth(piece.fabric)))
+  for column in 0..columns {
+    parts.push(label("{column + 1}", column * cell_size + 30, -16, "gray"))
+  }
+
+  for row in 0..rows {
+    parts.push(label("{row + 1}", -22, row * cell_size + 30, "gray"))
+  }
+
+  (width, height) = ((columns + 1) * cell_size, (rows + 1) * cell_size)
+  scale = min(F64(page_width - 2 * margin) / F64(max(width, height)), 1.25)
+  @parts.push("""
+    <g transform="translate({margin} {@bottom}) scale({scale}) translate(50 50)" text-anchor="middle" stroke-linejoin="round">
+    {parts}</g>
+
+    """)
+  @bottom += ((F64(height) * scale).ceil().to_int() else panic("it was scaled to fit")) + 10
+}
+
+fn draw_piece(piece: Piece, cloth: Cloth) -> Html {
+  corners: List<Corner> = match piece.shape {
+    :square => Corner.all
+    :triangle(corner) => [corner.turned(3), corner, corner.turned(1)]
+  }
+
+  points = corners.map(corner => {
+    ((piece.x + corner.column) * cell_size, (piece.y + corner.row) * cell_size)
+  })
+
+  outline = points.map(((x, y)) => "{x},{y}").join(" ")
+  (x, y) = (points.sum(point => point.0) / points.size, points.sum(point => point.1) / points.size)
+  letter = label("{cloth.letter}", x, y, lettering(cloth))
+  "<polygon points=\"{outline}\" fill=\"{cloth.hex()}\" stroke=\"black\"/>{letter}"
+}
+
+// Returns text that's centered on a point of the diagram.
+fn label(text: Str, x: Int, y: Int, color: Str) -> Html {
+  "<text x=\"{x}\" y=\"{y + 4}\" fill=\"{color}\">{text}</text>\n"
+}
+
+// Returns a color that can be read against a fabric.
+fn lettering(cloth: Cloth) -> Str {
+  if cloth.color.to_oklab().0 > 0.62 { "black" } else { "white" }
+}
+
+fn Page.add_counts(edit self, recipe: Recipe, pieces: [Piece]) {
+  @add_row(margin, ["Fabric", "Squares", "Triangles", "Pieces"], "bold")
+  for fabric, cloth in recipe.cloths {
+    count = pattern.count(pieces, Fabric(fabric))
+    total = count.squares + count.triangles
+    cells: [Text; 4] = [
+      "{cloth.letter}: {cloth.name}",
+      "{count.squares}",
+      "{count.triangles}",
+      "{total}",
+    ]
+    @add_row(margin + 30, cells, "normal")
+    @parts.push("""
+      <rect x="{margin}" y="{@bottom - 15}" width="20" height="20" fill="{cloth.hex()}" stroke="black"/>
+
+      """)
+  }
+
+  @bottom += 16
+}
+
+fn Page.add_row(edit self, left: Int, cells: [Text; 4], weight: Str) {
+  @bottom += 26
+  var parts: List<Html> = ["<text x=\"{left}\" y=\"{@bottom}\">{cells[0]}</text>"]
+  for column in 1..4 {
+    right = page_width - margin - 100 * (3 - column)
+    parts.push("<text x=\"{right}\" y=\"{@bottom}\" text-anchor=\"end\">{cells[column]}</text>")
+  }
+
+  @parts.push("<g font-weight=\"{weight}\">{parts}</g>\n")
+}
