@@ -1,5 +1,5 @@
 // A rectangle of cells.
-import ./patch { Cell, Corner }
+import ./patch { Cell, Corner, Pose, Turns }
 import ./recipe { Recipe }
 
 pub data Grid { width: Size, height: Size, rows: List<List<Cell>> }
@@ -16,6 +16,56 @@ pub fn Grid.filled_by(width: Size, height: Size, cell_at: fn(Size, Size) -> Cell
 pub fn Grid.at(self, x: Size, y: Size) -> Cell { @rows[y][x] }
 
 pub fn Grid.of(cell: Cell) -> Grid { Grid { width: 1, height: 1, rows: [[cell]] } }
+
+// Where a cell goes when a rectangle of `width` by `height` is turned clockwise.
+pub spec fn turned_position(x: Int, y: Int, width: Int, height: Int, turns: Turns) -> (Int, Int) {
+  match turns {
+    0 => (x, y)
+    1 => (height - 1 - y, x)
+    2 => (width - 1 - x, height - 1 - y)
+    else => (y, width - 1 - x)
+  }
+}
+
+// Returns this grid after it's turned clockwise.
+pub fn Grid.turned(self, turns: Turns) -> Grid {
+  claim (result.width, result.height)
+    == if turns % 2 == 0 { (@width, @height) } else { (@height, @width) }
+  claim every x in 0..@width {
+    every y in 0..@height {
+      (to_x, to_y) = turned_position(x, y, @width, @height, turns)
+      result.rows[to_y][to_x] == @rows[y][x].placed(Pose { turns })
+    }
+  }
+
+  (width, height) = if turns % 2 == 0 { (@width, @height) } else { (@height, @width) }
+  Grid.filled_by(width, height, (x, y) => {
+    cell = match turns {
+      0 => @at(x, y)
+      1 => @at(y, @height - 1 - x)
+      2 => @at(@width - 1 - x, @height - 1 - y)
+      else => @at(@width - 1 - y, x)
+    }
+
+    cell.placed(Pose { turns })
+  })
+}
+
+pub fn Grid.looks_like(self, other: Grid) -> Bool {
+  claim result
+    == (@width == other.width and @height == other.height and every y in 0..@height {
+      every x in 0..@width { @rows[y][x].looks_like(other.rows[y][x]) }
+    })
+
+  if @width != other.width or @height != other.height { return false }
+  for y in 0..@height {
+    for x in 0..@width {
+      if not @at(x, y).looks_like(other.at(x, y)) { return false }
+    }
+  }
+
+  true
+}
 
 // Returns `width` by `height` of the smaller cells that this grid divides into, beginning at one
 // quarter of its first cell.

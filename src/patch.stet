@@ -90,6 +90,14 @@ pub fn Cell.fabric_on(self, side: Side) -> Fabric {
   }
 }
 
+// Whether two cells would be sewn alike, however they divide.
+pub fn Cell.looks_like(self, other: Cell) -> Bool {
+  @fabric_on(:top) == other.fabric_on(:top)
+    and @fabric_on(:right) == other.fabric_on(:right)
+    and @fabric_on(:bottom) == other.fabric_on(:bottom)
+    and @fabric_on(:left) == other.fabric_on(:left)
+}
+
 pub fn Cell.uses_fabrics_below(self, count: Size) -> Bool {
   @fabric_on(:top) < count and @fabric_on(:bottom) < count
 }

@@ -1,0 +1,205 @@
+// Finds another copy of a framed motif.
+//
+// It first looks at every position within `reach`. A large motif may not come again so soon, so it
+// then looks for the cells that the motif was divided from, one level up at a time. Equal cells
+// divide equally, and each level sees twice as far for the same work.
+import ./grid { Grid, turned_position }
+import ./patch { Cell, Pose, Side, Turns, turning_carries_fabrics }
+import ./place { Area, Span }
+import ./quilt { Quilt }
+
+// How many cells to look in each direction, on each level.
+pub const reach = 256
+
+// The motif lies in `area` after `turns`. Its top left is this far from the frame's.
+pub data Sighting { area: Area, turns: Turns, east: Int, south: Int }
+
+// Whether `other` has what `frame` does, patch for patch, after the frame is turned clockwise.
+pub spec fn is_copy(quilt: Quilt, frame: Area, other: Area, turns: Turns) -> Bool {
+  (width, height) = (frame.width, frame.height)
+  other.top_left.level == frame.top_left.level
+    and (other.width, other.height)
+      == (if turns % 2 == 0 { (width, height) } else { (height, width) })
+    and every x in 0..width {
+      every y in 0..height {
+        (to_x, to_y) = turned_position(x, y, width, height, turns)
+
+        every side: Side {
+          cell_in(quilt, other, to_x, to_y).fabric_on(side.turned(turns))
+            == cell_in(quilt, frame, x, y).fabric_on(side)
+        }
+      }
+    }
+}
+
+spec fn cell_in(quilt: Quilt, area: Area, x: Int, y: Int) -> Cell {
+  quilt.cell_at(area.top_left.level, area.top_left.x.value() + x, area.top_left.y.value() + y)
+}
+
+pub spec fn are_apart(a: Area, b: Area) -> Bool {
+  east = b.top_left.x.value() - a.top_left.x.value()
+  south = b.top_left.y.value() - a.top_left.y.value()
+  east >= a.width or -east >= b.width or south >= a.height or -south >= b.height
+}
+
+// Returns a nearby copy that overlaps neither the frame nor any of `seen`, which are on its level.
+pub fn find(quilt: Quilt, frame: Area, seen: [Area]) -> Sighting? {
+  claim if result is some(found) {
+    is_copy(quilt, frame, found.area, found.turns) and are_apart(frame, found.area)
+  }
+
+  (rect, turns) = try search(quilt, frame, seen)
+  area = Area {
+    top_left: frame.top_left.moved(rect.x, rect.y),
+    width: rect.width,
+    height: rect.height,
+  }
+
+  if rect.overlaps(Rect.of(frame)) or not matches(quilt, frame, area, turns) {
+    panic("the search returned something that isn't another copy")
+  }
+
+  Sighting { area, turns, east: rect.x, south: rect.y }
+}
+
+fn matches(quilt: Quilt, frame: Area, other: Area, turns: Turns) -> Bool {
+  require other.top_left.level == frame.top_left.level
+
+  claim if result { is_copy(quilt, frame, other, turns) }
+
+  (motif, found) = (quilt.cells(frame), quilt.cells(other))
+  turned = motif.turned(turns)
+  if not found.looks_like(turned) { return false }
+  prove every x in 0..frame.width {
+    every y in 0..frame.height {
+      (to_x, to_y) = turned_position(x, y, frame.width, frame.height, turns)
+      every side: Side {
+        cell_in(quilt, other, to_x, to_y).fabric_on(side.turned(turns))
+          == cell_in(quilt, frame, x, y).fabric_on(side)
+      }
+    }
+  } by {
+    (to_x, to_y) = turned_position(x, y, frame.width, frame.height, turns)
+    prove 0 <= to_x < found.width and 0 <= to_y < found.height
+    prove motif.rows[y][x] == cell_in(quilt, frame, x, y)
+    prove found.rows[to_y][to_x] == cell_in(quilt, other, to_x, to_y)
+    prove found.rows[to_y][to_x].looks_like(turned.rows[to_y][to_x])
+    prove turned.rows[to_y][to_x] == motif.rows[y][x].placed(Pose { turns })
+    prove every side: Side {
+      turned.rows[to_y][to_x].fabric_on(side.turned(turns)) == motif.rows[y][x].fabric_on(side)
+    } by {
+      turning_carries_fabrics(motif.rows[y][x], turns, side)
+    }
+  }
+
+  true
+}
+
+// A rectangle that's near enough to measure in Ints.
+type Rect { x: Int, y: Int, width: Span, height: Span }
+
+fn Rect.of(area: Area) -> Rect { Rect { x: 0, y: 0, width: area.width, height: area.height } }
+
+// Returns where an area lies from the frame, or none if it's too far off for any search to meet.
+fn Rect.from(frame: Area, area: Area) -> Rect? {
+  x = try area.top_left.x.sub(frame.top_left.x).to_int()
+  y = try area.top_left.y.sub(frame.top_left.y).to_int()
+  Rect { ..Rect.of(area), x, y }
+}
+
+fn Rect.overlaps(self, other: Rect) -> Bool {
+  @x < other.x + other.width
+    and other.x < @x + @width
+    and @y < other.y + other.height
+    and other.y < @y + @height
+}
+
+// Returns where this lies after turning the rectangle of `width` by `height` that it's in.
+fn Rect.turned_in(self, width: Int, height: Int, turns: Turns) -> Rect {
+  if turns == 0 { return self }
+  Rect { x: height - @y - @height, y: @x, width: @height, height: @width }.turned_in(
+    height,
+    width,
+    turns - 1,
+  )
+}
+
+// The cells that hold the frame, on its own level or one before. Each is `unit` of the frame's
+// cells wide, and `inside` is where the frame lies among them.
+type Cover { area: Area, unit: Int, inside: Rect }
+
+fn Cover.parent(self) -> Cover {
+  (area, start) = @area.parent()
+  inside = Rect { ..@inside, x: @inside.x + start.column * @unit, y: @inside.y + start.row * @unit }
+  Cover { area, unit: 2 * @unit, inside }
+}
+
+// Returns where a copy lies from the frame's top left, and how it's turned.
+fn search(quilt: Quilt, frame: Area, seen: [Area]) -> (Rect, Turns)? {
+  taken = seen.filter_map(area => Rect.from(frame, area)) + [Rect.of(frame)]
+  var cover = Cover { area: frame, unit: 1, inside: Rect.of(frame) }
+
+  // Once a cell is much larger than the frame, what's left to find isn't nearby.
+  while cover.unit <= 4 * max(frame.width, frame.height) {
+    if nearest(quilt, cover, taken) is some(found) { return found }
+    cover = cover.parent()
+  }
+
+  none
+}
+
+// Of copies that are equally near, this returns the one with the fewest turns.
+fn nearest(quilt: Quilt, cover: Cover, taken: [Rect]) -> (Rect, Turns)? {
+  (area, unit, frame) = (cover.area, cover.unit, cover.inside)
+  side = 2 * reach + max(area.width, area.height)
+  field =
+    quilt.cells(Area { top_left: area.top_left.moved(-reach, -reach), width: side, height: side })
+  cells = quilt.cells(area)
+
+  var best: (Rect, Turns)? = none, best_distance = Int.max_value()
+  for turns in 0..4 {
+    var motif = Motif { cells: cells.turned(turns), is_exact: unit > 1 }
+    inside = frame.turned_in(area.width * unit, area.height * unit, turns)
+    for row in 0..=2 * reach {
+      for column in 0..=2 * reach {
+        x = (column - reach) * unit + inside.x - frame.x
+        y = (row - reach) * unit + inside.y - frame.y
+
+        // This is four times the square of the distance between their centers.
+        distance = (2 * x + inside.width - frame.width).pow(2)
+          + (2 * y + inside.height - frame.height).pow(2)
+        if distance >= best_distance or not motif.lies_at(field, column, row) { continue }
+        rect = Rect { ..inside, x, y }
+        if not taken.any(other => other.overlaps(rect)) {
+          (best, best_distance) = ((rect, turns), distance)
+        }
+      }
+    }
+  }
+
+  best
+}
+
+// Cells that look alike may divide differently, so above the frame's level they have to be exactly
+// equal. `telltale` is the cell that last failed to match. It's tried first, so that a motif that's
+// mostly background doesn't nearly match everywhere.
+type Motif { cells: Grid, is_exact: Bool, telltale: (Size, Size) = (0, 0) }
+
+fn Motif.lies_at(edit self, field: Grid, column: Size, row: Size) -> Bool {
+  if not @cell_matches(@telltale.0, @telltale.1, field, column, row) { return false }
+  for y in 0..@cells.height {
+    for x in 0..@cells.width {
+      if not @cell_matches(x, y, field, column, row) {
+        @telltale = (x, y)
+        return false
+      }
+    }
+  }
+
+  true
+}
+
+fn Motif.cell_matches(self, x: Size, y: Size, field: Grid, column: Size, row: Size) -> Bool {
+  (own, other) = (@cells.at(x, y), field.at(column + x, row + y))
+  if @is_exact { own == other } else { own.looks_like(other) }
+}

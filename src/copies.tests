@@ -1,0 +1,100 @@
+import ./book
+import ./notation
+import ./place { Place }
+import ./samples { any_quilt }
+
+type Small = Int where 1 <= it <= 5
+
+// A plain model. Each cell is the fabrics of its top, right, bottom and left.
+type Picture = List<List<[u8; 4]>>
+
+fn picture(quilt: Quilt, area: Area) -> Picture {
+  quilt.cells(area).rows.map(row => row.map(cell => {
+    [cell.fabric_on(:top), cell.fabric_on(:right), cell.fabric_on(:bottom), cell.fabric_on(:left)]
+  }))
+}
+
+// After a quarter turn, the left column read upward is the top row, and each left side is on top.
+fn turned(rows: Picture, turns: Int) -> Picture {
+  if turns == 0 { return rows }
+  once = List.filled_by(rows[0].size, x => rows.reversed()
+    .map(row => [row[x][3], row[x][0], row[x][1], row[x][2]]))
+  turned(once, turns - 1)
+}
+
+fn area_at(x: Int, y: Int, width: Span, height: Span) -> Area {
+  Area { top_left: Place.new(0, x, y), width, height }
+}
+
+test "a copy matches, and the model knows of none that's nearer" {
+  set_time_limit(120s)
+  seed = each(0..12)
+  (quilt, width, height) = (any_quilt(seed), 1 + seed % 3, 1 + seed % 4)
+  frame = area_at(seed * 37, -seed, width, height)
+  found = find(quilt, frame, []) else panic("there's no copy")
+  expect found.area.top_left == frame.top_left.moved(found.east, found.south)
+  expect picture(quilt, found.area) == turned(picture(quilt, frame), found.turns)
+
+  distance = (2 * found.east + found.area.width - width).pow(2)
+    + (2 * found.south + found.area.height - height).pow(2)
+  for turns in 0..4 {
+    motif = turned(picture(quilt, frame), turns)
+    (across, down) = (motif[0].size, motif.size)
+    for x in -12..=12 {
+      for y in -12..=12 {
+        is_apart = x >= width or x <= -across or y >= height or y <= -down
+        if is_apart and picture(quilt, area_at(seed * 37 + x, y - seed, across, down)) == motif {
+          expect (2 * x + across - width).pow(2) + (2 * y + down - height).pow(2) >= distance
+        }
+      }
+    }
+  }
+}
+
+test "a motif that's larger than the reach is found from the levels before" {
+  set_time_limit(120s)
+  (quilt, frame) = (Quilt.new(book.recipes()[0]), area_at(each(5, -1000, 77), 41, 300, 270))
+  found = find(quilt, frame, []) else panic("there's no copy")
+  expect max(found.east.abs(), found.south.abs()) > reach
+  expect picture(quilt, found.area) == turned(picture(quilt, frame), found.turns)
+}
+
+test "copies that were seen aren't found again" {
+  (quilt, frame) = (Quilt.new(book.recipes()[0]), area_at(0, 0, 3, 2))
+  var seen = List<Area>()
+  for _ in 0..6 {
+    found = find(quilt, frame, seen) else panic("there's no copy")
+    expect not seen.has(found.area)
+    seen.push(found.area)
+  }
+}
+
+// Each red square holds one smaller one, so the whole quilt has just one on each level.
+const lone_square = """
+  fabric a red Red
+  fabric b white Background
+  square a = a2 b b b
+  triangle a = b b b
+  square b = b b b b
+  triangle b = b b b
+  """
+
+test "a motif that's one of a kind has no copy, though it matches itself when turned" {
+  quilt = Quilt.new(notation.parse(lone_square))
+  expect picture(quilt, area_at(0, 0, 1, 1)) == [[[0, 0, 0, 0]]]
+  expect find(quilt, area_at(-1, -1, 3, 3), []) is none
+}
+
+test "the last check accepts just what the model does" (
+  seed: Int,
+  x: i8,
+  width: Small,
+  height: Small,
+  turns: Turns,
+  is_swapped: Bool,
+) {
+  (quilt, frame) = (any_quilt(seed), area_at(0, 0, width, height))
+  other = if is_swapped { area_at(x, 0, height, width) } else { area_at(x, 0, width, height) }
+  expect matches(quilt, frame, other, turns)
+    == (picture(quilt, other) == turned(picture(quilt, frame), turns))
+}
