@@ -1,7 +1,8 @@
 // The state of the interface, and what the user can do to it.
 import ./chart
+import ./copies { Sighting }
 import ./paint { Scale }
-import ./place { Place }
+import ./place { Area, Place }
 import ./quilt { Quilt }
 import ./recipe { Recipe }
 import ./viewfinder { Viewfinder }
@@ -17,6 +18,9 @@ pub data App {
   finder: Viewfinder,
   scale: Scale = 2,
   shows_frame: Bool = true,
+  // Where the user was before each copy that they've been shown, and the latest of those copies.
+  trail: List<Viewfinder> = [],
+  last_copy: Area? = none,
   // What the last key did, if the picture doesn't show it.
   notice: Text = "",
 }
@@ -31,6 +35,7 @@ pub fn App.go_home(edit self) { @finder.go_to(home) }
 pub fn App.turn_page(edit self, pages: Int) {
   @page = (@page + pages).floor_mod(@recipes.size)
   @quilt = Quilt.new(@recipes[@page])
+  @trail.clear()
 }
 
 pub fn App.resize_frame(edit self, width: Int, height: Int) {
@@ -42,6 +47,41 @@ pub fn App.change_scale(edit self, change: Int) {
   if Scale.of(@scale + change) is some(scale) { @scale = scale }
 }
 
+// Asking again goes on to a copy that the user hasn't seen, instead of back to the first.
+pub fn App.find_copy(edit self) {
+  frame = @finder.frame()
+  if @last_copy != some(frame) { @trail.clear() }
+  found = copies.find(@quilt, frame, @trail.map(earlier => earlier.frame())) else {
+    @notice = "There's no {if @trail.is_empty() { "copy" } else { "new copy" }} within {copies.reach} squares."
+    return
+  }
+
+  @trail.push(@finder)
+  @finder.reframe(found.area)
+  @last_copy = found.area
+  @shows_frame = true
+  @notice = "Copy {@trail.size} is {directions(found)}. Press b to go back."
+}
+
+fn directions(found: Sighting) -> Text {
+  var legs = List<Text>()
+  if found.east != 0 {
+    legs.push("{found.east.abs()} {if found.east > 0 { "east" } else { "west" }}")
+  }
+
+  if found.south != 0 {
+    legs.push("{found.south.abs()} {if found.south > 0 { "south" } else { "north" }}")
+  }
+
+  legs.join(" and ") + ["", ", turned right", ", turned halfway", ", turned left"][found.turns]
+}
+
+pub fn App.go_back(edit self) {
+  earlier = @trail.pop() else return @notice.add("There's no earlier copy to go back to.")
+  @last_copy = earlier.frame()
+  @finder = earlier
+}
+
 pub fn App.save_chart(edit self) {
   name = chart.save(@quilt, @finder) catch e {
     @notice = "The chart wasn't saved: {e}"
@@ -49,4 +89,12 @@ pub fn App.save_chart(edit self) {
   }
 
   @notice = "Saved the chart as {name}."
+}
+
+test "directions name each way that the copy lies" {
+  area = Area { top_left: home, width: 1, height: 1 }
+  expect directions(Sighting { area, turns: 0, east: 4, south: 0 }) == "4 east"
+  expect directions(Sighting { area, turns: 1, east: -2, south: 9 })
+    == "2 west and 9 south, turned right"
+  expect directions(Sighting { area, turns: 3, east: 0, south: -1 }) == "1 north, turned left"
 }

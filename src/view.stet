@@ -36,6 +36,8 @@ pub fn show(edit app: App) {
 
   roaming_keys(edit app)
   framing_keys(edit app)
+  if is_typed('f') { app.find_copy() }
+  if is_typed('b') { app.go_back() }
   if is_typed('s') { app.save_chart() }
   if is_typed('n') { app.turn_page(1) }
   if is_typed('p') { app.turn_page(-1) }
@@ -109,7 +111,9 @@ fn last_line(edit app: App) {
   })
 
   if app.notice.is_empty() {
-    ui.label(" arrows roam  +/- zoom  w/W t/T frame  s save  q quit", style: Style { dim: true })
+    ui.label(" arrows roam  +/- zoom  w/W t/T frame  f find a copy  s save  q quit", style: Style {
+      dim: true,
+    })
   } else {
     ui.label(" {app.notice}", style: Style { bold: true })
   }

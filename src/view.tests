@@ -87,3 +87,21 @@ test "a chart that can't be saved is reported" {
   Fs.free_bytes = 0
   expect screen_after("s").contains("The chart wasn't saved") and not io.exists("quilt-1.svg")
 }
+
+test "f goes to a copy, which takes the same pieces, and b comes back" {
+  start = each("", "Ljw", "+++TT")
+  (before, after) = (screen_after(start).lines(), screen_after(start + "f").lines())
+  expect after[23].starts_with(" Copy 1 is ") and after[22] == before[22] and after[0] != before[0]
+  expect picture_after(start + "fb") == picture_after(start)
+  expect picture_after(start + "ff+lbb") == picture_after(start)
+}
+
+test "pressing f again never returns to an earlier copy, until the frame is moved" {
+  headings = [0, 1, 2, 3, 4].map(count => Text(screen_after("f".repeat(count)).lines()[0]))
+  expect Set.of(headings).size == 5
+  expect screen_after("fff").contains("Copy 3 is") and screen_after("ff+f").contains("Copy 1 is")
+}
+
+test "b says so when there's nowhere to go" {
+  expect screen_after(each("b", "fbb", "fnb")).contains("There's no earlier copy")
+}

@@ -17,6 +17,15 @@ pub fn Viewfinder.frame(self) -> Area {
   Area { top_left: @center.moved(-(@width / 2), -(@height / 2)), width: @width, height: @height }
 }
 
+// Moves the view so that this area is framed.
+pub fn Viewfinder.reframe(edit self, area: Area) {
+  claim is_same_place(@frame().top_left, area.top_left)
+  claim @frame().width == area.width and @frame().height == area.height
+
+  @go_to(area.top_left.moved(area.width / 2, area.height / 2))
+  (@width, @height) = (area.width, area.height)
+}
+
 // Does nothing if that would leave the frame empty.
 pub fn Viewfinder.resize(edit self, width: Int, height: Int) {
   if width >= 1 and height >= 1 { (@width, @height) = (width, height) }
