@@ -52,7 +52,10 @@ pub fn draw(quilt: Quilt, finder: Viewfinder) -> Text {
     "For triangles, cut squares ⅞ inch larger, and halve each one from corner to corner."
   )
   page.bottom += 16
-  for line in notation.write(recipe).lines() { page.add_line(line, size: 11, font: "monospace") }
+  page.add_line(
+    "To come back here, save these lines as a recipe, and open it with the option in the first."
+  )
+  page.add_small_print("# --at={finder.center}\n{notation.write(recipe)}")
 
   height = page.bottom + margin
   svg: Html = """
@@ -70,6 +73,15 @@ fn Page.add_line(edit self, text: Str, size: Int = 14, font: Str = "sans-serif")
     <text x="{margin}" y="{@bottom}" font-size="{size}" font-family="{font}">{text}</text>
 
     """)
+}
+
+// A line that's too long for the page, such as a deep address, goes on below.
+fn Page.add_small_print(edit self, text: Str) {
+  for line in text.lines() {
+    for chunk in line.char_list().chunks(100) {
+      @add_line(chunk.map(char => "{char}").join(""), size: 11, font: "monospace")
+    }
+  }
 }
 
 // The diagram has a cell's worth of room above it and to its left, for the numbers of the columns

@@ -85,3 +85,14 @@ test "members who save in one folder at once each get their own chart" {
     expect io.read_text("./{name}") == draw(any_quilt(i + 1), finder)
   }
 }
+
+test "the chart says how to come back" {
+  quilt = any_quilt(5)
+  svg = draw(quilt, Viewfinder.new(Place.new(-2, 14, -9)))
+  small_print = svg.lines().filter(line => line.contains("monospace")).map(line => {
+    Text(line.split_in(ascii_set("<>")).list()[2].replace("&#39;", "'"))
+  })
+
+  expect small_print[0] == "# --at=-2,14,-9"
+  expect notation.parse(small_print.join("\n")) == quilt.recipe
+}

@@ -1,17 +1,29 @@
-// quilt
+// quilt [RECIPE]
 //
 // Shows the quilt on the terminal until the user quits.
 import cli
 import io
 import screen_io { ScreenIo }
+import system
 import terminal
 import extra/term_ui as ui
 import ./app { App, home }
 import ./book
+import ./notation
+import ./place { Place }
+import ./recipe { Recipe }
 import ./view
 
 // Roams a quilt that has no edge and no smallest piece.
-data Options is cli.Cli {}
+data Options {
+  recipe: cli.File?,  // a file with a recipe of your own
+  at: Place?,         // start at this address, which is on each chart
+  print: Bool,        // print the recipe, and don't show the quilt
+}
+
+Options is cli.Cli { recipe as "RECIPE", at as "--at LEVEL,X,Y" }
+
+type Refusal { message: LogLine }
 
 // How long the program has to finish after a signal such as SIGTERM.
 const time_to_stop = 5s
@@ -29,9 +41,34 @@ fn run_on_screen(edit app: App) -> ui.Ending {
   ending
 }
 
+fn read_recipe(path: Path) -> Recipe {
+  text = io.read_text(path) catch e { fail Refusal { message: "can't read the recipe: {e}" } }
+  notation.parse(text) catch mistake {
+    message = system.unquoted_line(mistake.message)
+    fail Refusal {
+      message: if mistake.line is some(line) {
+        "line {line} of the recipe: {message}"
+      } else {
+        message
+      },
+    }
+  }
+}
+
 fn main() -> u8 {
-  _ = cli.read<Options>("quilt") catch e { return cli.report(e) }
-  var app = App.new(book.recipes(), home)
+  options = cli.read<Options>("quilt") catch e { return cli.report(e) }
+  var recipes = book.recipes()
+  if options.recipe is some(file) {
+    own = read_recipe(file.path()) catch e { return io.report(2, "quilt: {e.message}") }
+    recipes.insert(0, own)
+  }
+
+  if options.print {
+    io.write_stdout(notation.write(recipes[0])) catch e { return io.report(1, "quilt: {e}") }
+    return 0
+  }
+
+  var app = App.new(recipes, options.at else home)
   ending = run_on_screen(edit app) catch e {
     return io.report(1, "quilt: can't use the terminal: {e}")
   }

@@ -1,9 +1,10 @@
 // These tests run the real main on a fake terminal. Time is simulated, so waiting takes no time.
 import sockets { FakeSignals }
-import system { FakeEnv, FakeLog, FakeStdin, FakeStdout }
+import system { FakeDisk, FakeEnv, FakeLog, FakeStdin, FakeStdout }
 import unix { FakeTerminal }
 
 with Env = FakeEnv.new(),
+  Fs, Disk, FileInfo, FileControl = FakeDisk.new(),
   Log = FakeLog.new(),
   Signals = FakeSignals.new(),
   Stdin = FakeStdin { input: [], stays_open: true },
@@ -34,4 +35,34 @@ test "the terminal is put back after SIGTERM" {
 test "it says so if there's no terminal" {
   Terminal.attached = false
   expect main() == 1 and Log.lines.any(line => line.contains("can't use the terminal"))
+}
+
+const plain = "name Ours\nfabric a #ff0000 Red\nsquare a = a a a a\ntriangle a = a a a\n"
+
+test "it opens a recipe at an address" {
+  run_as_written()
+  io.save("ours.txt", plain)
+  Env.arguments = ["ours.txt", "--at", "-2,14,-9"]
+  Stdin.after(1s, "sq")
+  expect main() == 0 and Stdout.out.contains("Ours")
+  expect io.read_text("quilt-1.svg").contains("--at=-2,14,-9")
+}
+
+test "--print needs no terminal" {
+  Terminal.attached = false
+  io.save("ours.txt", plain)
+  Env.arguments = ["--print", "ours.txt"]
+  expect main() == 0 and Stdout.out == plain.bytes
+}
+
+test "a recipe that's missing or wrong is reported" {
+  io.save("wrong.txt", plain.replace("a a a a", "a b a a"))
+  io.save("empty.txt", "")
+  (file, message) = each(
+    ("missing.txt", "quilt: can't read the recipe"),
+    ("wrong.txt", "quilt: line 3 of the recipe: expected a fabric's letter, but found \"b\""),
+    ("empty.txt", "quilt: the recipe has no fabrics"),
+  )
+  Env.arguments = [file]
+  expect main() == 2 and Log.lines.any(line => line.contains(message))
 }

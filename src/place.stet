@@ -15,6 +15,27 @@ pub fn Place.new(level: Int, x: Int, y: Int) -> Place {
   Place { level, x: Integer.from_int(x), y: Integer.from_int(y) }
 }
 
+// The levels that an address may name. Zooming from there can't overflow in anyone's lifetime.
+type WrittenLevel = Int where -1_000_000_000_000_000_000 <= it <= 1_000_000_000_000_000_000
+
+// An address is written as LEVEL,X,Y.
+pub Place is Shown {
+  fn text(self) -> Text { "{@level},{@x},{@y}" }
+}
+
+pub Place is FromText {
+  misfit = "must be a level, a column and a row, as in 2,-14,9"
+
+  fn read(text: Str) -> Place? {
+    [level, x, y] = text.split(',').list() else return none
+    Place {
+      level: try WrittenLevel.of(try level.to_int()),
+      x: try Integer.parse_decimal(x, max_digits: x.size),
+      y: try Integer.parse_decimal(y, max_digits: y.size),
+    }
+  }
+}
+
 pub fn Place.moved(self, east: Int, south: Int) -> Place {
   Place { level: @level, x: @x.add_int(east), y: @y.add_int(south) }
 }
@@ -66,4 +87,13 @@ pub fn Area.parent(self) -> (Area, Corner) {
 test "a place is the parent of its quarters" (level: i32, x: Int, y: Int, quarter: Corner) {
   place = Place.new(level, x, y)
   expect place.child(quarter).parent() == (place, quarter)
+}
+
+test "an address reads back, however long it is" {
+  place = Place { level: 20_000, x: Integer.from_int(-3).shl(20_000), y: Integer.from_int(7) }
+  expect Place.read("{place}") == place
+}
+
+test "a malformed address is refused" {
+  expect Place.read(each("", "1,2", "1,2,3,4", "1,2,", "a,2,3", "9223372036854775807,0,0")) is none
 }
