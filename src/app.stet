@@ -1,18 +1,18 @@
 // The state of the interface, and what the user can do to it.
 import ./chart
 import ./copies { Sighting }
+import ./invent
 import ./paint { Scale }
 import ./place { Area, Place }
 import ./quilt { Quilt }
 import ./recipe { Recipe }
 import ./viewfinder { Viewfinder }
 
-// The middle of a cell of the spine that's 16 cells wide, where a recipe's symmetry shows best.
-pub const home = Place.new(0, 3, 3)
+// A recipe that the user can turn to, and where they left it if they've been there.
+pub data Page { recipe: Recipe, bookmark: Viewfinder? = none }
 
 pub data App {
-  // Every recipe that the user can turn to. It's never empty.
-  recipes: List<Recipe>,
+  pages: List<Page>,
   page: Size = 0,
   quilt: Quilt,
   finder: Viewfinder,
@@ -25,17 +25,26 @@ pub data App {
   notice: Text = "",
 }
 
-pub fn App.new(take recipes: List<Recipe>, take center: Place) -> App {
-  App { quilt: Quilt.new(recipes[0]), recipes, finder: Viewfinder.new(center) }
+// Opens the first recipe, at its home unless `start` says where.
+pub fn App.new(recipes: [Recipe], start: Place? = none) -> App {
+  quilt = Quilt.new(recipes[0])
+  finder = Viewfinder.new(start else quilt.home())
+  App { pages: recipes.map(recipe => Page { recipe }), quilt, finder }
 }
 
-pub fn App.go_home(edit self) { @finder.go_to(home) }
+pub fn App.go_home(edit self) { @finder.go_to(@quilt.home()) }
 
-// The address stays the same, so turning back shows the same view.
-pub fn App.turn_page(edit self, pages: Int) {
-  @page = (@page + pages).floor_mod(@recipes.size)
-  @quilt = Quilt.new(@recipes[@page])
+pub fn App.turn_page(edit self, count: Int) {
+  @pages[@page].bookmark = @finder
+  @page = (@page + count).floor_mod(@pages.size)
+  @quilt = Quilt.new(@pages[@page].recipe)
+  if @pages[@page].bookmark is some(finder) { @finder = finder } else { @go_home() }
   @trail.clear()
+}
+
+pub fn App.invent(edit self, seed: u32) {
+  @pages.push(Page { recipe: invent.recipe(seed) })
+  @turn_page(@pages.size - 1 - @page)
 }
 
 pub fn App.resize_frame(edit self, width: Int, height: Int) {
@@ -92,7 +101,7 @@ pub fn App.save_chart(edit self) {
 }
 
 test "directions name each way that the copy lies" {
-  area = Area { top_left: home, width: 1, height: 1 }
+  area = Area { top_left: Place.new(0, 0, 0), width: 1, height: 1 }
   expect directions(Sighting { area, turns: 0, east: 4, south: 0 }) == "4 east"
   expect directions(Sighting { area, turns: 1, east: -2, south: 9 })
     == "2 west and 9 south, turned right"

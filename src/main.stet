@@ -7,8 +7,9 @@ import screen_io { ScreenIo }
 import system
 import terminal
 import extra/term_ui as ui
-import ./app { App, home }
+import ./app { App }
 import ./book
+import ./invent
 import ./notation
 import ./place { Place }
 import ./recipe { Recipe }
@@ -17,9 +18,10 @@ import ./view
 // Roams a quilt that has no edge and no smallest piece.
 data Options {
   recipe: cli.File?,  // a file with a recipe of your own
+  invent: u32?,       // start with the invented recipe that has this number
   at: Place?,         // start at this address, which is on each chart
   print: Bool,        // print the recipe, and don't show the quilt
-}
+} where recipe is none or invent is none, "give a recipe or --invent, but not both"
 
 Options is cli.Cli { recipe as "RECIPE", at as "--at LEVEL,X,Y" }
 
@@ -63,12 +65,14 @@ fn main() -> u8 {
     recipes.insert(0, own)
   }
 
+  if options.invent is some(seed) { recipes.insert(0, invent.recipe(seed)) }
+
   if options.print {
     io.write_stdout(notation.write(recipes[0])) catch e { return io.report(1, "quilt: {e}") }
     return 0
   }
 
-  var app = App.new(recipes, options.at else home)
+  var app = App.new(recipes, options.at)
   ending = run_on_screen(edit app) catch e {
     return io.report(1, "quilt: can't use the terminal: {e}")
   }

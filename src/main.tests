@@ -55,6 +55,16 @@ test "--print needs no terminal" {
   expect main() == 0 and Stdout.out == plain.bytes
 }
 
+test "--invent starts with the recipe that has that number" {
+  Env.arguments = ["--invent", "7", "--print"]
+  expect main() == 0 and Stdout.out == notation.write(invent.recipe(7)).bytes
+}
+
+test "--invent doesn't go with a recipe" {
+  Env.arguments = ["--invent", "7", "ours.txt"]
+  expect main() == 2 and Log.lines.any(line => line.contains("not both"))
+}
+
 test "a recipe that's missing or wrong is reported" {
   io.save("wrong.txt", plain.replace("a a a a", "a b a a"))
   io.save("empty.txt", "")

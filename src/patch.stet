@@ -90,6 +90,8 @@ pub fn Cell.fabric_on(self, side: Side) -> Fabric {
   }
 }
 
+pub fn Cell.has_seam(self) -> Bool { @fabric_on(:top) != @fabric_on(:bottom) }
+
 // Whether two cells would be sewn alike, however they divide.
 pub fn Cell.looks_like(self, other: Cell) -> Bool {
   @fabric_on(:top) == other.fabric_on(:top)

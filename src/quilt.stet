@@ -8,7 +8,7 @@ part proofs/quilt
 
 import ./grid { Grid }
 import ./patch { Cell, Corner, Fabric, Patch }
-import ./place { Area, Span, inner }
+import ./place { Area, Place, Span, inner }
 import ./recipe { Recipe }
 
 // `spine` is one cycle of the cells at (0, 0) on the even levels, starting at level 0.
@@ -99,10 +99,25 @@ fn liveliest_start(recipe: Recipe) -> Cell {
     }
   }
 
-  starts.max_by(start => {
-    sample = Grid.unfolded(recipe, spine_from(recipe, start)[0], 4)
-    Set.of(sample.rows.flat_map(row => row)).size
-  }) else panic("a recipe has at least one fabric")
+  starts.max_by(start => variety(recipe, spine_from(recipe, start)[0]))
+    else panic("a recipe has at least one fabric")
+}
+
+// Returns how many kinds of cell this one has after a few zooms.
+fn variety(recipe: Recipe, cell: Cell) -> Size {
+  Set.of(Grid.unfolded(recipe, cell, 4).rows.flat_map(row => row)).size
+}
+
+// Returns a place on level 0 to start at. It's the middle of a large square near the spine, if
+// there is one, because that's where a recipe's symmetry shows best.
+pub fn Quilt.home(self) -> Place {
+  (corner, side) = (Place.new(-4, 0, 0), 6)
+  large = @cells(Area { top_left: corner, width: side, height: side }).rows.flat_map(row => row)
+  best = large.find_max_by(cell => (cell is :square(_, _), variety(@recipe, cell)))
+    else panic("an area isn't empty")
+  var place = corner.moved(best % side, best / side).child(:bottom_right)
+  while place.level < 0 { place = place.child(:top_left) }
+  place
 }
 
 fn Quilt.spine_cell(self, level: Int) -> Cell {

@@ -1,5 +1,4 @@
 import ./notation
-import ./place { Place }
 import ./samples { any_quilt }
 
 type Small = Int where 1 <= it <= 6
@@ -57,4 +56,18 @@ test "a background that never divides into anything else doesn't swallow the qui
     """
   quilt = Quilt.new(notation.parse(gasket))
   expect quilt.cell(Place.new(each(-9..9), 0, 0)).fabric_on(:top) == 1
+}
+
+test "home is the middle of a square, so a quilt of pinwheels turns about it" {
+  pinwheels = """
+    fabric a red Red
+    fabric b white White
+    square a = a/b b\\a a\\b b/a
+    triangle a = b a a
+    square b = b a1 a3 b2
+    triangle b = a b b
+    """
+  quilt = Quilt.new(notation.parse(pinwheels))
+  medallion = quilt.cells(Area { top_left: quilt.home().moved(-8, -8), width: 16, height: 16 })
+  expect quilt.home().level == 0 and medallion.turned(2) == medallion
 }

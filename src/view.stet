@@ -10,6 +10,9 @@ import ./pattern
 // How many cells a move covers when Shift is held.
 const stride = 8
 
+// An invented recipe's number is short enough to tell a friend.
+const seed_count = 1_000_000
+
 table Direction | arrow: Key | letter: Char | capital: Char | east: Int | south: Int {
   left          | :left      | 'h'          | 'H'           | -1        | 0
   down          | :down      | 'j'          | 'J'           | 0         | 1
@@ -39,6 +42,7 @@ pub fn show(edit app: App) {
   if is_typed('f') { app.find_copy() }
   if is_typed('b') { app.go_back() }
   if is_typed('s') { app.save_chart() }
+  if is_typed('i') { app.invent(u32(Random.below(seed_count))) }
   if is_typed('n') { app.turn_page(1) }
   if is_typed('p') { app.turn_page(-1) }
   if is_typed('q') { ui.quit() }
@@ -111,9 +115,10 @@ fn last_line(edit app: App) {
   })
 
   if app.notice.is_empty() {
-    ui.label(" arrows roam  +/- zoom  w/W t/T frame  f find a copy  s save  q quit", style: Style {
-      dim: true,
-    })
+    ui.label(
+      " arrows roam  +/- zoom  w/W t/T frame  f find a copy  s save  i invent  q quit",
+      style: Style { dim: true },
+    )
   } else {
     ui.label(" {app.notice}", style: Style { bold: true })
   }

@@ -1,13 +1,13 @@
 // A Session runs the view with no terminal.
 import io
 import system { FakeDisk }
-import ./app { home }
 import ./book
+import ./place { Place }
 
 with Fs, Disk, FileInfo, FileControl = FakeDisk.new()
 
 fn frame_after(keys: Str, size: (Int, Int) = (80, 24)) -> tui.Frame {
-  var app = App.new(book.recipes(), home), session = ui.Session.new(size)
+  var app = App.new(book.recipes(), Place.new(0, 3, 3)), session = ui.Session.new(size)
   session.send_keys(keys)
   session.render((edit provider) => with ui.View = edit provider { show(edit app) })
 }
@@ -27,7 +27,7 @@ test "the screen says which quilt it is, and where" {
 
 test "a place looks the same by any route" {
   (one, another) = each(
-    ("", "Lj++o"),
+    ("o", "Lj++o"),
     ("lj", "jl"),
     ("L", "llllllll"),
     ("l+", "+ll"),
@@ -104,4 +104,9 @@ test "pressing f again never returns to an earlier copy, until the frame is move
 
 test "b says so when there's nowhere to go" {
   expect screen_after(each("b", "fbb", "fnb")).contains("There's no earlier copy")
+}
+
+test "i invents a recipe, which stays in the book" {
+  Random.below.answer_next(42)
+  expect screen_after("inp").contains(" No. 42 ")
 }

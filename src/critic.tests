@@ -1,0 +1,26 @@
+import ./book
+import ./notation
+
+test "plain cloth has nothing to admire" {
+  plain = notation.parse("fabric a red Red\nsquare a = a a a a\ntriangle a = a a a")
+  expect review(plain) == Review {
+    scarcest_fabric: 100,
+    triangles: 0,
+    joined_edges: 100,
+    kept_in_zoom: 100,
+    slant: 0,
+    dead_ends: 0,
+    kinds_of_star: 0,
+    stars: 0,
+  }
+
+  expect score(plain) < score(book.recipes()[0])
+}
+
+test "a pinwheel is a star, and the same triangles all facing one way aren't" {
+  blade = Cell.rising(Patch { fabric: 0 }, Patch { fabric: 1 })
+  pinwheel =
+    Grid.filled_by(4, 4, (x, y) => blade.placed(Pose { turns: Int(Corner.at(x >= 2, y >= 2)) }))
+  expect stars_in(pinwheel).size == 1
+  expect stars_in(Grid.filled_by(4, 4, (_, _) => blade)).is_empty()
+}
