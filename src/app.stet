@@ -11,6 +11,9 @@ import ./viewfinder { Viewfinder }
 // A recipe that the user can turn to, and where they left it if they've been there.
 pub data Page { recipe: Recipe, bookmark: Viewfinder? = none }
 
+// Something to read, shown over the quilt.
+pub type Sheet = keys | recipe
+
 pub data App {
   pages: List<Page>,
   page: Size = 0,
@@ -18,6 +21,7 @@ pub data App {
   finder: Viewfinder,
   scale: Scale = 2,
   shows_frame: Bool = true,
+  sheet: Sheet? = none,
   // Where the user was before each copy that they've been shown, and the latest of those copies.
   trail: List<Viewfinder> = [],
   last_copy: Area? = none,

@@ -3,6 +3,7 @@ import big { Integer }
 import extra/term_ui as ui
 import extra/tui { Color, Frame, Key, Run, Style }
 import ./app { App }
+import ./notation
 import ./paint
 import ./patch { Fabric }
 import ./pattern
@@ -12,6 +13,29 @@ const stride = 8
 
 // An invented recipe's number is short enough to tell a friend.
 const seed_count = 1_000_000
+
+const main_keys = "arrows roam  +/- zoom  f find a copy  s save  i invent  ? all keys  q quit"
+
+const all_keys = """
+  arrows or h j k l   roam, and go further with Shift
+  + -                 zoom in or out
+  ] [                 draw the same patches larger or smaller
+  o                   go home
+
+  w W                 make the frame wider or narrower
+  t T                 make the frame taller or shorter
+  v                   frame the whole view
+  space               hide or show the frame
+
+  f                   find another copy of what's framed
+  b                   go back to the copy before
+  s                   save what's framed as a chart
+
+  n p                 turn to the next or previous recipe
+  i                   invent a recipe
+  r                   read this recipe
+  q                   quit
+  """
 
 table Direction | arrow: Key | letter: Char | capital: Char | east: Int | south: Int {
   left          | :left      | 'h'          | 'H'           | -1        | 0
@@ -45,7 +69,25 @@ pub fn show(edit app: App) {
   if is_typed('i') { app.invent(u32(Random.below(seed_count))) }
   if is_typed('n') { app.turn_page(1) }
   if is_typed('p') { app.turn_page(-1) }
+  if is_typed('?') { app.sheet = :keys }
+  if is_typed('r') { app.sheet = :recipe }
   if is_typed('q') { ui.quit() }
+
+  match app.sheet {
+    some(:keys) => sheet(edit app, "Keys", all_keys, '?')
+    some(:recipe) => sheet(edit app, "Recipe", notation.write(app.quilt.recipe).trim_end(), 'r')
+    none => {}
+  }
+}
+
+// The key that opened a sheet closes it too.
+fn sheet(edit app: App, title: Str, text: Str, key: Char) {
+  ui.dialog(title, "{title} (Esc closes)", width: :fixed(66), () => {
+    ui.text(text)
+    if ui.is_pressed(:escape) or ui.is_pressed(:enter) or is_typed('q') or is_typed(key) {
+      app.sheet = none
+    }
+  })
 }
 
 fn is_typed(char: Char) -> Bool { ui.is_pressed(:char(char)) }
@@ -115,10 +157,7 @@ fn last_line(edit app: App) {
   })
 
   if app.notice.is_empty() {
-    ui.label(
-      " arrows roam  +/- zoom  w/W t/T frame  f find a copy  s save  i invent  q quit",
-      style: Style { dim: true },
-    )
+    ui.label(" {main_keys}", style: Style { dim: true })
   } else {
     ui.label(" {app.notice}", style: Style { bold: true })
   }

@@ -33,7 +33,7 @@ test "a place looks the same by any route" {
     ("l+", "+ll"),
     ("LL", "----l++++"),
     ("l", "l-----+++++"),
-    ("k", "nk]p["),
+    ("k", "nl]pk["),
   )
   expect picture_after(one) == picture_after(another)
   expect picture_after(one)[1..] != picture_after(one + "l")[1..]
@@ -109,4 +109,16 @@ test "b says so when there's nowhere to go" {
 test "i invents a recipe, which stays in the book" {
   Random.below.answer_next(42)
   expect screen_after("inp").contains(" No. 42 ")
+}
+
+test "each recipe keeps its own place" {
+  expect screen_after("n").contains("Orchard Trellis") and screen_after("p").contains("Vespers")
+  expect picture_after("+lnLjp") == picture_after("+l")
+  expect picture_after("nLjpn") == picture_after("nLj")
+}
+
+test "? lists the keys, and r shows the recipe" {
+  expect screen_after("?").contains("roam, and go further") and screen_after("?").contains("quit  ")
+  expect screen_after("r").contains("fabric a #1f3a5f Indigo")
+  expect picture_after(each("??", "?\x1b", "?l\r", "rr", "rq")) == picture_after("")
 }
