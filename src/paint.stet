@@ -1,6 +1,7 @@
 // Paints cells on the terminal. A character shows two colors in four quadrants, and lies inside a
 // single cell, which has at most two fabrics. So no color is ever lost or blended.
 import extra/tui { Color, Frame, Style }
+import ./inks { Inks }
 import ./patch { Cell, Side }
 import ./place { Area, Place, Span }
 import ./quilt { Quilt }
@@ -13,11 +14,11 @@ const quadrant_glyphs: [Str; 16] = [
   " ", "▘", "▝", "▀", "▖", "▌", "▞", "▛", "▗", "▚", "▐", "▜", "▄", "▙", "▟", "█",
 ]
 
-// Returns the wedge that holds the center of a quadrant, counting quadrants from the cell's top
-// left. No center lies on a diagonal, so the two triangles of a cell are drawn the same size.
+// Returns the wedge that holds a point of a cell, in quarters of a column from its top left. A row
+// is twice as tall as a column is wide. No character or quadrant has its center on a diagonal, so
+// the two triangles of a cell are drawn the same size.
 fn wedge_at(across: Size, down: Size, scale: Scale) -> Side {
-  x = 2 * across + 1 - 4 * scale
-  y = 4 * down + 2 - 4 * scale
+  (x, y) = (across - 4 * scale, down - 4 * scale)
   if x.abs() > y.abs() {
     if x > 0 { :right } else { :left }
   } else {
@@ -26,23 +27,36 @@ fn wedge_at(across: Size, down: Size, scale: Scale) -> Side {
 }
 
 // Returns the character at a column and row inside a cell.
-fn character(cell: Cell, column: Size, row: Size, scale: Scale, inks: [Color]) -> (Str, Style) {
-  background = cell.fabric_on(wedge_at(2 * column, 2 * row, scale))
+fn character(cell: Cell, column: Size, row: Size, scale: Scale, inks: Inks) -> (Str, Style) {
+  match inks {
+    :colors(colors) => colored_character(cell, column, row, scale, colors)
+    :marks(marks) => (marks[cell.fabric_on(wedge_at(4 * column + 2, 8 * row + 4, scale))], Style {})
+  }
+}
+
+fn colored_character(
+  cell: Cell,
+  column: Size,
+  row: Size,
+  scale: Scale,
+  colors: [Color],
+) -> (Str, Style) {
+  (left, top) = (4 * column + 1, 8 * row + 2)
+  background = cell.fabric_on(wedge_at(left, top, scale))
   var filled = 0, foreground = background
   for quadrant in 1..4 {
-    fabric = cell.fabric_on(wedge_at(2 * column + quadrant % 2, 2 * row + quadrant / 2, scale))
+    fabric = cell.fabric_on(wedge_at(left + quadrant % 2 * 2, top + quadrant / 2 * 4, scale))
     if fabric != background {
       filled += 1 << quadrant
       foreground = fabric
     }
   }
 
-  (quadrant_glyphs[filled], Style { color: inks[foreground], background: inks[background] })
+  (quadrant_glyphs[filled], Style { color: colors[foreground], background: colors[background] })
 }
 
-// Fills the screen with the quilt, so that the top left corner of `center` is in the middle. `inks`
-// has a color for each fabric.
-pub fn paint_quilt(edit screen: Frame, quilt: Quilt, center: Place, scale: Scale, inks: [Color]) {
+// Fills the screen with the quilt, so that the top left corner of `center` is in the middle.
+pub fn paint_quilt(edit screen: Frame, quilt: Quilt, center: Place, scale: Scale, inks: Inks) {
   area = visible_area((screen.columns, screen.rows), center, scale)
   grid = quilt.cells(area)
   left = screen.columns / 2 - area.width * scale

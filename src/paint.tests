@@ -10,7 +10,7 @@ fn painted(cell: Cell, scale: Scale) -> List<Text> {
   var lines = List.filled(2 * scale, Text())
   for row in 0..scale {
     for column in 0..2 * scale {
-      (glyph, style) = character(cell, column, row, scale, [:red, :white])
+      (glyph, style) = character(cell, column, row, scale, :colors([:red, :white]))
       filled = quadrant_glyphs.find(glyph) else panic("it isn't a quadrant glyph")
       for quadrant in 0..4 {
         color = if ((filled >> quadrant) & 1) == 1 { style.color } else { style.background }
@@ -33,6 +33,16 @@ test "each triangle gets half of the cell" (scale: Scale, turns: patch.Turns) {
   expect picture.count("#") == picture.count(".")
 }
 
+test "without colors, each character is the mark of the fabric at its center" {
+  inks = Inks.marks(["#", "."])
+  rows = [0, 1].map(
+    row => [0, 1, 2, 3]
+      .map(column => character(:rising(red, white), column, row, 2, inks).0)
+      .join("")
+  )
+  expect rows == ["###.", "#..."]
+}
+
 type Small = Int where 1 <= it <= 4
 
 // Returns each character of the screen with its style.
@@ -47,7 +57,7 @@ test "the border encloses exactly the cells of the frame" (
   scale: Small,
   margin: Small,
 ) {
-  (quilt, inks) = (any_quilt(seed), [Color.red, :green, :blue, :yellow])
+  (quilt, inks) = (any_quilt(seed), Inks.colors([:red, :green, :blue, :yellow]))
   var finder = Viewfinder.new(Place.new(1, seed, -5))
   var screen = Frame.new((40 + margin, 20 + margin))
   finder.resize(width, height)

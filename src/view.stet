@@ -1,8 +1,10 @@
 // What the screen shows, and what each key does.
 import big { Integer }
+import colors { ColorSupport }
 import extra/term_ui as ui
-import extra/tui { Color, Frame, Key, Run, Style }
+import extra/tui { Frame, Key, Run, Style }
 import ./app { App }
+import ./inks { Inks }
 import ./notation
 import ./paint
 import ./patch { Fabric }
@@ -44,11 +46,8 @@ table Direction | arrow: Key | letter: Char | capital: Char | east: Int | south:
   right         | :right     | 'l'          | 'L'           | 1         | 0
 }
 
-pub fn show(edit app: App) {
-  inks = app.quilt.recipe.cloths.map(cloth => {
-    Color.rgb(cloth.color.red(), cloth.color.green(), cloth.color.blue())
-  })
-
+pub fn show(edit app: App, support: ColorSupport) {
+  inks = Inks.new(app.quilt.recipe, support)
   heading(app)
   ui.with_size((columns, rows) => {
     ui.canvas((edit screen) => picture(edit screen, app, inks))
@@ -119,7 +118,7 @@ fn framing_keys(edit app: App) {
   if is_typed(' ') { app.shows_frame = not app.shows_frame }
 }
 
-fn picture(edit screen: Frame, app: App, inks: [Color]) {
+fn picture(edit screen: Frame, app: App, inks: Inks) {
   paint.paint_quilt(edit screen, app.quilt, app.finder.center, app.scale, inks)
   if app.shows_frame {
     paint.paint_frame(edit screen, app.finder.width, app.finder.height, app.scale)
@@ -136,14 +135,14 @@ fn heading(app: App) {
 }
 
 // Says what it would take to sew the frame.
-fn piece_counts(app: App, inks: [Color]) {
+fn piece_counts(app: App, inks: Inks) {
   pieces = pattern.cut(app.quilt.cells(app.finder.frame()))
-  var runs: List<Run> = [Run { text: " {pieces.size.with_noun("piece", "pieces")}:" }]
+  var runs: List<Run> = [Run { text: " {pieces.size.with_noun("piece", "pieces")}: " }]
   for fabric, cloth in app.quilt.recipe.cloths {
     count = pattern.count(pieces, Fabric(fabric))
     if count.squares + count.triangles == 0 { continue }
-    runs.push(Run { text: " ██", style: Style { color: inks[fabric] } })
-    runs.push(Run { text: " {count.squares + count.triangles} {cloth.name} " })
+    runs.push(inks.swatch(Fabric(fabric)))
+    runs.push(Run { text: " {count.squares + count.triangles} {cloth.name}  " })
   }
 
   ui.styled_text(runs, wraps: false)

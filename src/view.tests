@@ -9,7 +9,7 @@ with Fs, Disk, FileInfo, FileControl = FakeDisk.new()
 fn frame_after(keys: Str, size: (Int, Int) = (80, 24)) -> tui.Frame {
   var app = App.new(book.recipes(), Place.new(0, 3, 3)), session = ui.Session.new(size)
   session.send_keys(keys)
-  session.render((edit provider) => with ui.View = edit provider { show(edit app) })
+  session.render((edit provider) => with ui.View = edit provider { show(edit app, :true_color) })
 }
 
 fn screen_after(keys: Str) -> Text { frame_after(keys).text() }

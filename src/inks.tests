@@ -1,0 +1,19 @@
+import ./notation
+
+test "every fabric has an ink of its own, on any terminal" {
+  var text = ""
+  for i in 0..each(1, 4, 8, 9, 26) {
+    letter = Char(u8('a' + i))
+    text.add(
+      "fabric {letter} #0000{i.hex(2)} Blue\nsquare {letter} = a a a a\ntriangle {letter} = a a a\n"
+    )
+  }
+
+  recipe = notation.parse(text)
+  inks = Inks.new(recipe, each(:plain, :no_color, :ansi16, :true_color))
+  for one in 0..recipe.cloths.size {
+    for other in 0..one {
+      expect inks.swatch(Fabric(one)) != inks.swatch(Fabric(other))
+    }
+  }
+}
