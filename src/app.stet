@@ -2,7 +2,6 @@
 import ./chart
 import ./copies { Sighting }
 import ./invent
-import ./paint { Scale }
 import ./place { Area, Place }
 import ./quilt { Quilt }
 import ./recipe { Recipe }
@@ -10,6 +9,9 @@ import ./viewfinder { Viewfinder }
 
 // A recipe that the user can turn to, and where they left it if they've been there.
 pub data Page { recipe: Recipe, bookmark: Viewfinder? = none }
+
+// How many rows of the terminal a cell takes.
+type ChosenScale = Int where 1 <= it <= 8
 
 // Something to read, shown over the quilt.
 pub type Sheet = keys | recipe
@@ -19,7 +21,10 @@ pub data App {
   page: Size = 0,
   quilt: Quilt,
   finder: Viewfinder,
-  scale: Scale = 2,
+  scale: ChosenScale = 2,
+  // For a moment after a zoom, the coarser of the two levels is shown here at twice the size, so
+  // that the user sees the patches grow and then divide, or merge and then shrink.
+  glimpse: Place? = none,
   shows_frame: Bool = true,
   sheet: Sheet? = none,
   // Where the user was before each copy that they've been shown, and the latest of those copies.
@@ -35,6 +40,19 @@ pub fn App.new(recipes: [Recipe], start: Place? = none) -> App {
   finder = Viewfinder.new(start else quilt.home())
   App { pages: recipes.map(recipe => Page { recipe }), quilt, finder }
 }
+
+pub fn App.zoom_in(edit self) {
+  @glimpse = @finder.center
+  @finder.zoom_in()
+}
+
+pub fn App.zoom_out(edit self) {
+  @finder.zoom_out()
+  @glimpse = @finder.center
+}
+
+// Clears what was only meant to last until the next key.
+pub fn App.begin_key(edit self) { (@notice, @glimpse) = ("", none) }
 
 pub fn App.go_home(edit self) { @finder.go_to(@quilt.home()) }
 
@@ -57,7 +75,7 @@ pub fn App.resize_frame(edit self, width: Int, height: Int) {
 }
 
 pub fn App.change_scale(edit self, change: Int) {
-  if Scale.of(@scale + change) is some(scale) { @scale = scale }
+  if ChosenScale.of(@scale + change) is some(scale) { @scale = scale }
 }
 
 // Asking again goes on to a copy that the user hasn't seen, instead of back to the first.

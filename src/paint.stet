@@ -7,7 +7,7 @@ import ./place { Area, Place, Span }
 import ./quilt { Quilt }
 
 // How many rows of the terminal a cell takes. It takes twice as many columns, which looks square.
-pub type Scale = Int where 1 <= it <= 8
+pub type Scale = Int where 1 <= it <= 16
 
 // The index has a bit for each quadrant that's filled, in reading order from the lowest bit.
 const quadrant_glyphs: [Str; 16] = [

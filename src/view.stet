@@ -13,6 +13,8 @@ import ./pattern
 // How many cells a move covers when Shift is held.
 const stride = 8
 
+const glimpse_time = 150ms
+
 // An invented recipe's number is short enough to tell a friend.
 const seed_count = 1_000_000
 
@@ -58,7 +60,12 @@ pub fn show(edit app: App, support: ColorSupport) {
   })
 
   piece_counts(app, inks)
-  last_line(edit app)
+  last_line(app)
+
+  ui.intercept_keys(_ => {
+    app.begin_key()
+    false
+  })
 
   roaming_keys(edit app)
   framing_keys(edit app)
@@ -102,8 +109,12 @@ fn roaming_keys(edit app: App) {
     }
   }
 
-  if is_typed('+') or is_typed('=') { app.finder.zoom_in() }
-  if is_typed('-') { app.finder.zoom_out() }
+  if is_typed('+') or is_typed('=') { app.zoom_in() }
+  if is_typed('-') { app.zoom_out() }
+  if app.glimpse is not none and ui.after("zoom {app.finder.center.level}", glimpse_time) {
+    app.glimpse = none
+  }
+
   if is_typed(']') { app.change_scale(1) }
   if is_typed('[') { app.change_scale(-1) }
   if is_typed('o') { app.go_home() }
@@ -119,7 +130,12 @@ fn framing_keys(edit app: App) {
 }
 
 fn picture(edit screen: Frame, app: App, inks: Inks) {
-  paint.paint_quilt(edit screen, app.quilt, app.finder.center, app.scale, inks)
+  if app.glimpse is some(coarser) {
+    paint.paint_quilt(edit screen, app.quilt, coarser, 2 * app.scale, inks)
+  } else {
+    paint.paint_quilt(edit screen, app.quilt, app.finder.center, app.scale, inks)
+  }
+
   if app.shows_frame {
     paint.paint_frame(edit screen, app.finder.width, app.finder.height, app.scale)
   }
@@ -148,13 +164,7 @@ fn piece_counts(app: App, inks: Inks) {
   ui.styled_text(runs, wraps: false)
 }
 
-// Shows a notice until the next key, and otherwise the main keys.
-fn last_line(edit app: App) {
-  ui.intercept_keys(_ => {
-    app.notice.clear()
-    false
-  })
-
+fn last_line(app: App) {
   if app.notice.is_empty() {
     ui.label(" {main_keys}", style: Style { dim: true })
   } else {

@@ -6,9 +6,14 @@ import ./place { Place }
 
 with Fs, Disk, FileInfo, FileControl = FakeDisk.new()
 
-fn frame_after(keys: Str, size: (Int, Int) = (80, 24)) -> tui.Frame {
+fn frame_after(keys: Str, size: (Int, Int) = (80, 24), wait: Duration = 1s) -> tui.Frame {
   var app = App.new(book.recipes(), Place.new(0, 3, 3)), session = ui.Session.new(size)
   session.send_keys(keys)
+  _ = session.render((edit provider) => with ui.View = edit provider {
+    show(edit app, :true_color)
+  })
+
+  session.advance(wait)
   session.render((edit provider) => with ui.View = edit provider { show(edit app, :true_color) })
 }
 
@@ -121,4 +126,10 @@ test "? lists the keys, and r shows the recipe" {
   expect screen_after("?").contains("roam, and go further") and screen_after("?").contains("quit  ")
   expect screen_after("r").contains("fabric a #1f3a5f Indigo")
   expect picture_after(each("??", "?\x1b", "?l\r", "rr", "rq")) == picture_after("")
+}
+
+test "a zoom first shows the coarser patches at twice the size" {
+  (keys, coarser) = each((" +", " ]]"), (" -", " -]]"), (" ++", " +]]"))
+  expect frame_after(keys, wait: 100ms).runs()[1..22] == picture_after(coarser)[1..22]
+  expect picture_after(keys) == frame_after(keys + "lh", wait: 0s).runs()
 }
