@@ -52,10 +52,10 @@ pub fn draw(quilt: Quilt, finder: Viewfinder) -> Text {
     "For triangles, cut squares ⅞ inch larger, and halve each one from corner to corner."
   )
   page.bottom += 16
-  page.add_line(
-    "To come back here, save these lines as a recipe, and open it with the option in the first."
-  )
-  page.add_small_print("# --at={finder.center}\n{notation.write(recipe)}")
+  page.add_line("To come back here, save this recipe in a file:")
+  page.add_small_print(notation.write(recipe))
+  page.add_line("Then open that file with this option:")
+  page.add_small_print("--at={finder.center}")
 
   height = page.bottom + margin
   svg: Html = """
@@ -161,5 +161,6 @@ fn Page.add_row(edit self, left: Int, cells: [Text; 4], weight: Str) {
     parts.push("<text x=\"{right}\" y=\"{@bottom}\" text-anchor=\"end\">{cells[column]}</text>")
   }
 
+  parts.push("<path d=\"M {margin} {@bottom + 8} H {page_width - margin}\" stroke=\"silver\"/>")
   @parts.push("<g font-weight=\"{weight}\">{parts}</g>\n")
 }

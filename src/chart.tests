@@ -1,3 +1,4 @@
+import big { Integer }
 import system { FakeDisk }
 import tasks
 import ./patch { Side }
@@ -86,13 +87,16 @@ test "members who save in one folder at once each get their own chart" {
   }
 }
 
-test "the chart says how to come back" {
-  quilt = any_quilt(5)
-  svg = draw(quilt, Viewfinder.new(Place.new(-2, 14, -9)))
+test "the chart says how to come back, however long the address is" {
+  (quilt, center) =
+    (any_quilt(5), Place { ..Place.new(-2, 0, -9), x: Integer.from_int(14).shl(each(0, 900)) })
+  svg = draw(quilt, Viewfinder.new(center))
   small_print = svg.lines().filter(line => line.contains("monospace")).map(line => {
     Text(line.split_in(ascii_set("<>")).list()[2].replace("&#39;", "'"))
   })
 
-  expect small_print[0] == "# --at=-2,14,-9"
-  expect notation.parse(small_print.join("\n")) == quilt.recipe
+  option =
+    small_print.find_where(line => line.starts_with("--at=")) else panic("there's no address")
+  expect notation.parse(small_print[..option].join("\n")) == quilt.recipe
+  expect small_print[option..].join("") == "--at={center}"
 }
