@@ -1,3 +1,4 @@
+import ./book
 import ./notation
 import ./samples { any_quilt }
 
@@ -70,4 +71,21 @@ test "home is the middle of a square, so a quilt of pinwheels turns about it" {
   quilt = Quilt.new(notation.parse(pinwheels))
   medallion = quilt.cells(Area { top_left: quilt.home().moved(-8, -8), width: 16, height: 16 })
   expect quilt.home().level == 0 and medallion.turned(2) == medallion
+}
+
+// Charts have addresses on them, so a change to how the spine is chosen would strand their owners.
+test "an address still shows what it always has" {
+  area = Area { top_left: Place.new(-3, 1_000_003, -77_777), width: 8, height: 2 }
+  shown = book.recipes().map(recipe => {
+    Quilt.new(recipe)
+      .cells(area).rows
+      .flat_map(row => row)
+      .map(cell => "{recipe.cloth(cell.fabric_on(:top)).letter}")
+      .join("")
+  })
+
+  expect shown == [
+    "ccacbcccccabbccc", "bccbcddaabbbbcab", "bbcdccbcbbbddbba", "bcabaabcbcbbaacb",
+    "daaaaddbbdbbdbdd", "bbdbccbbbbdcaacc",
+  ]
 }

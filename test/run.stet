@@ -1,7 +1,6 @@
 // Types into the built program, PROGRAM, on a terminal of its own, and checks what it draws.
-//
-// Keep this to starting, a key or two and quitting. Test whole screens with a ui.Session.
 import exec
+import io
 import net
 import settings
 import tasks
@@ -10,30 +9,53 @@ import extra/tui
 // Plays the program's output on `screen`, which is a terminal emulator, until that shows `text`.
 fn wait_for(terminal: net.Conn, edit screen: tui.Pane, text: Str) {
   while not screen.frame(0).text().contains(text) {
-    output = tasks.limit_waits(10s, () => terminal.next()) catch _ { none }
+    output = tasks.limit_waits(20s, () => terminal.next()) catch _ { none }
     _ = screen.push(output else panic("it didn't show {text}, but {screen.frame(0).text()}"))
   }
 }
 
-fn main() {
+// Zooms in, frames the whole screen at the smallest scale, goes to a copy of that and saves it.
+fn roam_and_save(columns: u16, rows: u16, depth: Size, width: Int, height: Int) {
   program = settings.program("PROGRAM") else panic("PROGRAM isn't set")
   options = exec.Start {
     input: :terminal,
     output: :terminal,
-    rows: 24,
-    columns: 80,
+    rows,
+    columns,
     input_permit: exec.any_input(),
   }
 
   :started(child) = exec.start(program, options) else panic("it didn't start")
   terminal = Exec.stream(child, :input) else panic("it has no terminal")
-  var screen = tui.Pane.new(80, 24, 0)
+  var screen = tui.Pane.new(columns, rows, 0)
   wait_for(terminal, edit screen, "level 0")
-  terminal.add("+".bytes)
-  wait_for(terminal, edit screen, "level 1")
+  terminal.add("[v".bytes)
+  wait_for(terminal, edit screen, "frame {width}×{height}")
+  for level in 100..=depth by 100 {
+    terminal.add("l+".repeat(100).bytes)
+    wait_for(terminal, edit screen, "level {level}")
+  }
+
+  terminal.add("f".bytes)
+  wait_for(terminal, edit screen, "Copy 1 is")
+  terminal.add("s".bytes)
+  wait_for(terminal, edit screen, "Saved the chart as quilt-1.svg")
   terminal.add("q".bytes)
 
   // Read to the end, since it can't end while the terminal's buffer is full.
   while tasks.limit_waits(10s, () => terminal.next()) is not none {}
   if not exec.wait_for_end(child) is :exited(0) { panic("it didn't end cleanly") }
+
+  // A square has four corners and a triangle three, so this adds up their areas in halves.
+  polygons = io.read_text("quilt-1.svg")
+    .lines()
+    .filter(line => line.starts_with("<polygon"))
+    .map(line => line.count(",") - 2)
+  if polygons.sum() != 2 * width * height { panic("the chart's pieces don't add up to the frame") }
+  io.remove("quilt-1.svg")
+}
+
+fn main() {
+  roam_and_save(80, 24, depth: 1000, width: 38, height: 19)
+  roam_and_save(380, 100, depth: 0, width: 188, height: 95)
 }
