@@ -50,8 +50,6 @@ pub fn cut(grid: Grid) -> List<Piece> {
 
   var pieces = List<Piece>()
   for y in 0..grid.height {
-    invariant is_cut_up_to(pieces, grid, 0, y)
-
     for x in 0..grid.width {
       invariant is_cut_up_to(pieces, grid, x, y)
 

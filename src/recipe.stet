@@ -97,10 +97,7 @@ proof fn poses_carry_through_triangles(
 ) {
   require near.fabric < recipe.rules.size and far.fabric < recipe.rules.size
   claim recipe.divide(Cell.split(corner, near, far).placed(pose), pose.apply(quarter))
-      == recipe.divide(Cell.split(corner, near, far), quarter).placed(pose) by {
-    cases corner
-    cases quarter
-  }
+    == recipe.divide(Cell.split(corner, near, far), quarter).placed(pose)
 
   poses_compose(recipe.rules[near.fabric].triangle.corner, triangle_pose(near, corner), pose)
   poses_compose(
