@@ -34,7 +34,9 @@ const time_to_stop = 5s
 fn run_on_screen(edit app: App) -> ui.Ending {
   support = terminal.palette(:output)
   (ending, received) = terminal.full_screen(time_to_stop, screen => with ScreenIo = screen.io() {
-    ui.run(edit app, (edit draft, edit provider) => with ui.View = edit provider {
+    // Without the mouse, the terminal still lets the user select a recipe's text.
+    options = ui.Options { uses_mouse: false }
+    ui.run(edit app, options, (edit draft, edit provider) => with ui.View = edit provider {
       view.show(edit draft, support)
     })
   })

@@ -16,7 +16,7 @@ test "q quits, and the terminal is put back" {
   run_as_written()
   Stdin.after(2s, "q")
   expect main() == 0 and Terminal.mode is :normal
-  expect Stdout.out.contains("quit")
+  expect Stdout.out.contains("quit") and not Stdout.out.contains("\x1b[?1006h")
 }
 
 test "Ctrl-C isn't a success" {
