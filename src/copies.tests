@@ -59,6 +59,36 @@ test "a motif that's larger than the reach is found from the levels before" {
   expect picture(quilt, found.area) == turned(picture(quilt, frame), found.turns)
 }
 
+test "each recipe in the book has a copy of a block, and of a screenful" {
+  set_time_limit(120s)
+  quilt = Quilt.new(book.recipes()[each(0..6)])
+  frame = each(area_at(-4, -4, 8, 8), area_at(70_001, -313, 7, 10), area_at(-900, 4_090, 61, 30))
+  found = find(quilt, frame, []) else panic("there's no copy")
+  expect picture(quilt, found.area) == turned(picture(quilt, frame), found.turns)
+}
+
+test "a mirror image isn't a copy" {
+  quilt = Quilt.new(book.recipes()[0])
+  frame = Area { top_left: quilt.home().moved(-2, -2), width: 4, height: 4 }
+  mirrored = picture(quilt, frame)
+    .map(row => row.reversed().map(cell => [cell[0], cell[3], cell[2], cell[1]]))
+  around = picture(quilt, area_at(0, 0, 200, 200))
+  spot = position_of(around, mirrored) else panic("the sample has no mirror image")
+  expect not matches(quilt, frame, area_at(spot.0, spot.1, 4, 4), each(0..4))
+}
+
+fn position_of(rows: Picture, motif: Picture) -> (Int, Int)? {
+  for y in 0..=rows.size - motif.size {
+    for x in 0..=rows[0].size - motif[0].size {
+      if rows[y..y + motif.size].map(row => copy row[x..x + motif[0].size]) == motif {
+        return (x, y)
+      }
+    }
+  }
+
+  none
+}
+
 test "copies that were seen aren't found again" {
   (quilt, frame) = (Quilt.new(book.recipes()[0]), area_at(0, 0, 3, 2))
   var seen = List<Area>()

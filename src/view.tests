@@ -133,3 +133,11 @@ test "a zoom first shows the coarser patches at twice the size" {
   expect frame_after(keys, wait: 100ms).runs()[1..22] == picture_after(coarser)[1..22]
   expect picture_after(keys) == frame_after(keys + "lh", wait: 0s).runs()
 }
+
+test "f says so if there's no copy, and stays where it is" {
+  lone = "fabric a red R\nfabric b tan T\nsquare a = a2 b b b\nsquare b = b b b b\ntriangle a = b b b\ntriangle b = b b b"
+  var app = App.new([notation.parse(lone)], Place.new(0, 0, 0))
+  app.find_copy()
+  expect app.notice == "There's no copy within 256 squares."
+    and app.finder.center == Place.new(0, 0, 0)
+}
