@@ -12,3 +12,15 @@
 5. The count for each fabric is what I have to cut.
 6. A copy that's reported is somewhere else, and matches patch for patch, allowing for turns.
 7. Saving a chart never replaces a file that I already have.
+
+## Other rules that a user would notice
+- A copy never overlaps the frame. Pressing `f` again also skips whatever overlaps an earlier copy, until the frame is moved, zoomed or resized.
+- The search tries every position within 256 squares in each direction, and takes the nearest. If there's none, it looks further, but only for copies that were divided from the same larger patches, so that one may not be the nearest. It can come back with nothing.
+- When a copy is turned on its side, the frame's width and height swap.
+- The frame starts at 8 by 8, follows whole squares, and keeps its number of squares in a zoom. It can grow past the screen's edges.
+- Each recipe remembers its place and frame until the program ends. Nothing but charts is saved, so an invented recipe is kept by its number or by a chart.
+- An address on a chart has to keep showing the same patches, so the way that `Quilt.new` chooses its spine mustn't change.
+- `--at` takes a level of up to 10^18 either way, and a column and row of any size.
+- Fabrics match by their letter, even if a recipe gives two of them one color.
+- A terminal with 16 colors shows the fabrics in its basic colors, and one with none, or with NO_COLOR set, shows them as shades and letters. Charts always have the recipe's colors.
+- It exits with 2 for a wrong option or recipe, 1 if there's no terminal, and 130 after Ctrl-C.
