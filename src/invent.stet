@@ -1,6 +1,5 @@
 // Invents recipes. Most random ones make noise, so this starts with one and keeps changing a rule,
 // holding on to each change that the critic likes better.
-import arrays
 import random { Rng }
 import ./critic
 import ./palettes
@@ -51,13 +50,15 @@ fn Sketcher.change_one(edit self, edit rules: [Rule]) {
 // come from.
 fn Sketcher.square_rule(edit self, own: Fabric) -> [Cell; 4] {
   (first, second) = (@cell(own), @cell(own))
-  half_turn = Pose { turns: 2 }
-  match @rng.below(8) {
-    0..=4 => arrays.map([0, 1, 2, 3], turns => first.placed(Pose { turns }))
-    5 | 6 =>
-      arrays.map([0, 1, 2, 3], turns => first.placed(Pose { turns, is_mirrored: turns % 2 == 1 }))
-    else => [first, second, first.placed(half_turn), second.placed(half_turn)]
+  (quarter_turn, mirror) = (Pose { turns: 1 }, Pose { turns: 1, is_mirrored: true })
+  neighbor = match @rng.below(8) {
+    0..=4 => first.placed(quarter_turn)
+    5 | 6 => first.placed(mirror)
+    else => second
   }
+
+  half_turn = Pose { turns: 2 }
+  [first, neighbor, first.placed(half_turn), neighbor.placed(half_turn)]
 }
 
 // Most triangles have tips that mirror each other.
