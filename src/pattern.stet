@@ -33,6 +33,28 @@ spec fn is_one_fabric(cell: Cell) -> Bool {
   every side: Side { cell.fabric_on(side) == cell.fabric_on(:top) }
 }
 
+// A frame needs a square of a fabric for each cell that it fills, and a triangle for each that it
+// half fills. These look only at the cells, and know nothing of how they're cut.
+pub spec fn squares_needed(rows: [List<Cell>], fabric: Fabric) -> Int {
+  rows.sum(row => row.count(cell => wedges_of(cell, fabric) == 4))
+}
+
+pub spec fn triangles_needed(rows: [List<Cell>], fabric: Fabric) -> Int {
+  rows.sum(row => row.count(cell => wedges_of(cell, fabric) == 2))
+}
+
+spec fn wedges_of(cell: Cell, fabric: Fabric) -> Int {
+  Side.all.count(side => cell.fabric_on(side) == fabric)
+}
+
+pub spec fn squares_among(pieces: [Piece], fabric: Fabric) -> Int {
+  pieces.count(piece => piece.fabric == fabric and piece.shape is :square)
+}
+
+pub spec fn triangles_among(pieces: [Piece], fabric: Fabric) -> Int {
+  pieces.count(piece => piece.fabric == fabric and piece.shape is not :square)
+}
+
 pub fn cut(grid: Grid) -> List<Piece> {
   // There are no gaps, and no overlaps.
   claim every x in 0..grid.width {
@@ -48,10 +70,19 @@ pub fn cut(grid: Grid) -> List<Piece> {
     (piece.shape is :square) == is_one_fabric(grid.rows[piece.y][piece.x])
   }
 
+  // Whoever cuts what's counted has a piece for each place in the frame, and none left over.
+  claim every fabric: Fabric {
+    squares_among(result, fabric) == squares_needed(grid.rows, fabric)
+      and triangles_among(result, fabric) == triangles_needed(grid.rows, fabric)
+  }
+
   var pieces = List<Piece>()
   for y in 0..grid.height {
+    invariant is_counted_up_to(pieces, grid.rows[..y], [])
+
     for x in 0..grid.width {
       invariant is_cut_up_to(pieces, grid, x, y)
+      invariant is_counted_up_to(pieces, grid.rows[..y], grid.rows[y][..x])
 
       pieces.append(cut_cell(grid.at(x, y), x, y))
     }
@@ -79,6 +110,15 @@ spec fn is_cut_up_to(pieces: [Piece], grid: Grid, column: Int, row: Int) -> Bool
     }
 }
 
+spec fn is_counted_up_to(pieces: [Piece], rows: [List<Cell>], rest: [Cell]) -> Bool {
+  every fabric: Fabric {
+    squares_among(pieces, fabric)
+        == squares_needed(rows, fabric) + rest.count(cell => wedges_of(cell, fabric) == 4)
+      and triangles_among(pieces, fabric)
+        == triangles_needed(rows, fabric) + rest.count(cell => wedges_of(cell, fabric) == 2)
+  }
+}
+
 fn cut_cell(cell: Cell, x: Size, y: Size) -> List<Piece> {
   (upper, lower) = (cell.fabric_on(:top), cell.fabric_on(:bottom))
   if upper == lower { return [Piece { x, y, shape: :square, fabric: upper }] }
@@ -93,6 +133,8 @@ fn cut_cell(cell: Cell, x: Size, y: Size) -> List<Piece> {
 pub data Count { squares: Size, triangles: Size }
 
 pub fn count(pieces: [Piece], fabric: Fabric) -> Count {
+  claim result.squares == squares_among(pieces, fabric)
+  claim result.triangles == triangles_among(pieces, fabric)
   claim result.squares + result.triangles == pieces.count(piece => piece.fabric == fabric)
 
   Count {
