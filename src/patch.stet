@@ -94,6 +94,8 @@ pub fn Cell.has_seam(self) -> Bool { @fabric_on(:top) != @fabric_on(:bottom) }
 
 // Whether two cells would be sewn alike, however they divide.
 pub fn Cell.looks_like(self, other: Cell) -> Bool {
+  claim result == every side: Side { @fabric_on(side) == other.fabric_on(side) }
+
   @fabric_on(:top) == other.fabric_on(:top)
     and @fabric_on(:right) == other.fabric_on(:right)
     and @fabric_on(:bottom) == other.fabric_on(:bottom)
@@ -116,4 +118,69 @@ pub proof fn poses_compose(cell: Cell, first: Pose, next: Pose) {
 // Turning a cell carries each of its fabrics around with it.
 pub proof fn turning_carries_fabrics(cell: Cell, turns: Turns, side: Side) {
   claim cell.placed(Pose { turns }).fabric_on(side.turned(turns)) == cell.fabric_on(side)
+}
+
+// The other modules' claims are written with the helpers above, so a slip in one would change the
+// code and its claim alike. The lemmas below hold those helpers to plain geometry.
+
+// Whether a corner is at one end of a side.
+pub spec fn Corner.touches(self, side: Side) -> Bool {
+  match side {
+    :top => @row == 0
+    :right => @column == 1
+    :bottom => @row == 1
+    :left => @column == 0
+  }
+}
+
+pub proof fn corners_are_where_they_are_named(is_right: Bool, is_bottom: Bool) {
+  claim Corner.top_left.touches(:top) and Corner.top_left.touches(:left)
+  claim Corner.top_right.touches(:top) and Corner.top_right.touches(:right)
+  claim Corner.bottom_right.touches(:bottom) and Corner.bottom_right.touches(:right)
+  claim Corner.bottom_left.touches(:bottom) and Corner.bottom_left.touches(:left)
+  claim Corner.at(is_right, is_bottom).touches(if is_right { :right } else { :left })
+  claim Corner.at(is_right, is_bottom).touches(if is_bottom { :bottom } else { :top })
+}
+
+// A square has one fabric all round, and a triangle has the two sides that meet at its right angle.
+pub proof fn patches_lie_on_their_sides(
+  near: Patch,
+  far: Patch,
+  turns: Turns,
+  corner: Corner,
+  side: Side,
+) {
+  claim Cell.square(near, turns).fabric_on(side) == near.fabric
+  claim Cell.split(corner, near, far).fabric_on(side)
+    == if corner.touches(side) { near.fabric } else { far.fabric }
+}
+
+// Where a pose takes the corner at a column and row. The mirror swaps columns with rows, and each
+// clockwise turn makes the left column, read upward, into the top row.
+pub spec fn posed_position(column: Int, row: Int, pose: Pose) -> (Int, Int) {
+  (x, y) = if pose.is_mirrored { (row, column) } else { (column, row) }
+  match pose.turns {
+    0 => (x, y)
+    1 => (1 - y, x)
+    2 => (1 - x, 1 - y)
+    else => (y, 1 - x)
+  }
+}
+
+// A pose mirrors across the line from the top left to the bottom right, and then turns clockwise.
+// A side turns with the corners at its ends.
+pub proof fn poses_mirror_and_turn_clockwise(pose: Pose, corner: Corner, side: Side) {
+  claim (pose.apply(corner).column, pose.apply(corner).row)
+    == posed_position(corner.column, corner.row, pose)
+  claim corner.turned(pose.turns) == Pose { turns: pose.turns }.apply(corner)
+  claim corner.turned(pose.turns).touches(side.turned(pose.turns)) == corner.touches(side)
+}
+
+// A patch goes where its pose takes it, keeps its fabric, and is flipped just if the pose mirrors.
+pub proof fn patches_follow_their_pose(near: Patch, far: Patch, corner: Corner, pose: Pose) {
+  spec laid = near.mirrored_if(pose.is_mirrored)
+  claim laid.fabric == near.fabric and (laid == near) == not pose.is_mirrored
+  claim Cell.square(near, 0).placed(pose) == :square(laid, pose.turns)
+  claim Cell.split(corner, near, far).placed(pose)
+    == Cell.split(pose.apply(corner), laid, far.mirrored_if(pose.is_mirrored))
 }

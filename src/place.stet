@@ -37,6 +37,9 @@ pub Place is FromText {
 }
 
 pub fn Place.moved(self, east: Int, south: Int) -> Place {
+  claim result.level == @level
+  claim result.x.value() == @x.value() + east and result.y.value() == @y.value() + south
+
   Place { level: @level, x: @x.add_int(east), y: @y.add_int(south) }
 }
 

@@ -60,6 +60,8 @@ pub spec fn Quilt.shows(self, grid: Grid, level: Int, x: Int, y: Int) -> Bool {
 }
 
 pub fn Quilt.new(take recipe: Recipe) -> Quilt {
+  claim identical(result.recipe, old recipe)
+
   spine = spine_from(recipe, liveliest_start(recipe))
   Quilt { recipe, spine }
 }
