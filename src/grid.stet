@@ -70,6 +70,11 @@ pub fn Grid.looks_like(self, other: Grid) -> Bool {
 // Returns `width` by `height` of the smaller cells that this grid divides into, beginning at one
 // quarter of its first cell.
 pub fn Grid.divided(self, recipe: Recipe, start: Corner, width: Size, height: Size) -> Grid {
+  proved require start.column + width <= 2 * @width and start.row + height <= 2 * @height
+  proved require @uses_fabrics_below(recipe.rules.size)
+
+  claim never panics
+  claim result.uses_fabrics_below(recipe.rules.size)
   claim result.width == width and result.height == height
   claim result.is_division_of(self, recipe, start)
 
@@ -77,6 +82,12 @@ pub fn Grid.divided(self, recipe: Recipe, start: Corner, width: Size, height: Si
     (across, down) = (start.column + x, start.row + y)
     recipe.divide(@at(across / 2, down / 2), Corner.at(across % 2 == 1, down % 2 == 1))
   })
+}
+
+pub spec fn Grid.uses_fabrics_below(self, count: Size) -> Bool {
+  every y in 0..@height {
+    every x in 0..@width { @rows[y][x].uses_fabrics_below(count) }
+  }
 }
 
 pub spec fn Grid.is_division_of(self, coarse: Grid, recipe: Recipe, start: Corner) -> Bool {
@@ -96,8 +107,12 @@ pub spec fn Grid.is_division_of(self, coarse: Grid, recipe: Recipe, start: Corne
 
 // Returns all that a cell becomes after dividing this many times.
 pub fn Grid.unfolded(recipe: Recipe, cell: Cell, times: Size) -> Grid {
+  require cell.uses_fabrics_below(recipe.rules.size)
+
   var grid = Grid.of(cell)
   for _ in 0..times {
+    invariant grid.uses_fabrics_below(recipe.rules.size)
+
     grid = grid.divided(recipe, :top_left, 2 * grid.width, 2 * grid.height)
   }
 

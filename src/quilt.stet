@@ -60,6 +60,7 @@ pub spec fn Quilt.shows(self, grid: Grid, level: Int, x: Int, y: Int) -> Bool {
 }
 
 pub fn Quilt.new(take recipe: Recipe) -> Quilt {
+  claim terminates
   claim identical(result.recipe, old recipe)
 
   spine = spine_from(recipe, liveliest_start(recipe))
@@ -76,15 +77,21 @@ fn two_levels_down(recipe: Recipe, cell: Cell) -> Cell {
 fn spine_from(recipe: Recipe, start: Cell) -> List<Cell> {
   require start.uses_fabrics_below(recipe.rules.size)
 
+  claim terminates
   claim is_cycle(recipe, result)
 
   var cells: List<Cell> = [start]
   loop {
+    decreases kinds_of_cell - cells.size
     invariant is_chain(recipe, cells)
+    invariant cells.all_distinct(cell => kind_of(cell))
+    invariant cells.size <= kinds_of_cell
 
     next = two_levels_down(recipe, cells[cells.size - 1])
     if cells.find(next) is some(first) { return copy cells[first..] }
+    prove every cell in cells { kind_of(cell) != kind_of(next) } by { kinds_differ(cell, next) }
     cells.push(next)
+    proof pigeonhole_in_range(cells, cell => kind_of(cell), 0, kinds_of_cell)
   }
 }
 
@@ -135,6 +142,8 @@ type Step { start: Corner, width: Span, height: Span }
 // Returns the cells of an area. It climbs until one cell of the spine holds the whole area, and
 // then divides that back down. Both are loops, since there's no limit to the depth.
 pub fn Quilt.cells(self, area: Area) -> Grid {
+  // There's no edge and no smallest piece. The exception is for a level below the least Int.
+  claim never panics except [Place.parent]
   claim terminates
   claim result.width == area.width and result.height == area.height
   claim @shows(result, area.top_left.level, area.top_left.x.value(), area.top_left.y.value())
@@ -155,6 +164,7 @@ pub fn Quilt.cells(self, area: Area) -> Grid {
   var grid = Grid.of(@spine_cell(above.top_left.level))
   for i, step in reverse steps {
     invariant grid.width == climbed[i].width and grid.height == climbed[i].height
+    invariant grid.uses_fabrics_below(@recipe.rules.size)
     invariant @shows(
       grid,
       climbed[i].top_left.level,

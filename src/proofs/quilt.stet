@@ -16,6 +16,25 @@ spec fn distance_to_climb(area: Area) -> Int {
     + distance_to_spine(level, y + area.height - 1)
 }
 
+// Each kind of cell has a number of its own below this, so a spine has to repeat itself.
+const kinds_of_cell = 3 * 512 * 512
+
+spec fn kind_of(cell: Cell) -> Int {
+  match cell {
+    :square(patch, turns) => 3 * (512 * kind_of_patch(patch) + turns)
+    :rising(near, far) => 3 * (512 * kind_of_patch(near) + kind_of_patch(far)) + 1
+    :falling(near, far) => 3 * (512 * kind_of_patch(near) + kind_of_patch(far)) + 2
+  }
+}
+
+spec fn kind_of_patch(patch: Patch) -> Int {
+  2 * patch.fabric + if patch.is_mirrored { 1 } else { 0 }
+}
+
+proof fn kinds_differ(a: Cell, b: Cell) {
+  claim if a != b { kind_of(a) != kind_of(b) }
+}
+
 proof fn next_in_cycle(n: Int, size: Int) {
   require size > 0
   claim (n + 1).floor_mod(size)
@@ -26,6 +45,8 @@ spec fn leads_to(step: Step, parent: Area, area: Area) -> Bool {
   (from, to) = (parent.top_left, area.top_left)
   step.width == area.width
     and step.height == area.height
+    and step.start.column + area.width <= 2 * parent.width
+    and step.start.row + area.height <= 2 * parent.height
     and to.level == from.level + 1
     and to.x.value() == inner(from.level, from.x.value(), step.start.column)
     and to.y.value() == inner(from.level, from.y.value(), step.start.row)
