@@ -80,6 +80,11 @@ pub fn App.change_scale(edit self, change: Int) {
 
 // Asking again goes on to a copy that the user hasn't seen, instead of back to the first.
 pub fn App.find_copy(edit self) {
+  // The user either stays put, or ends up framing a copy that's somewhere else.
+  claim identical(@quilt, old @quilt)
+  claim identical(@finder, old @finder)
+    or copies.is_another_copy(@quilt, (old @finder).frame(), @finder.frame())
+
   frame = @finder.frame()
   if @last_copy != some(frame) { @trail.clear() }
   found = copies.find(@quilt, frame, @trail.map(earlier => earlier.frame())) else {
@@ -89,6 +94,7 @@ pub fn App.find_copy(edit self) {
 
   @trail.push(@finder)
   @finder.reframe(found.area)
+  proof copies.same_area_same_copy(@quilt, frame, found, @finder.frame())
   @last_copy = found.area
   @shows_frame = true
   @notice = "Copy {@trail.size} is {directions(found)}. Press b to go back."

@@ -3,9 +3,11 @@
 // It first looks at every position within `reach`. A large motif may not come again so soon, so it
 // then looks for the cells that the motif was divided from, one level up at a time. Equal cells
 // divide equally, and each level sees twice as far for the same work.
+part proofs/copies
+
 import ./grid { Grid, turned_position }
 import ./patch { Cell, Pose, Side, Turns, turning_carries_fabrics }
-import ./place { Area, Span }
+import ./place { Area, Span, is_same_place }
 import ./quilt { Quilt }
 
 // How many cells to look in each direction, on each level.
@@ -42,10 +44,32 @@ pub spec fn are_apart(a: Area, b: Area) -> Bool {
   east >= a.width or -east >= b.width or south >= a.height or -south >= b.height
 }
 
+// Whether `other` is a copy of `frame`, turned in any way, that doesn't overlap it.
+pub spec fn is_another_copy(quilt: Quilt, frame: Area, other: Area) -> Bool {
+  are_apart(frame, other) and any turns in 0..4 { is_copy(quilt, frame, other, turns) }
+}
+
+// A copy is still one when its address is worked out afresh.
+pub proof fn same_area_same_copy(quilt: Quilt, frame: Area, found: Sighting, shown: Area) {
+  require is_copy(quilt, frame, found.area, found.turns) and are_apart(frame, found.area)
+  require is_same_place(shown.top_left, found.area.top_left)
+  require shown.width == found.area.width and shown.height == found.area.height
+
+  claim is_another_copy(quilt, frame, shown)
+
+  prove is_copy(quilt, frame, shown, found.turns)
+}
+
 // Returns a nearby copy that overlaps neither the frame nor any of `seen`, which are on its level.
 pub fn find(quilt: Quilt, frame: Area, seen: [Area]) -> Sighting? {
   claim if result is some(found) {
     is_copy(quilt, frame, found.area, found.turns) and are_apart(frame, found.area)
+  }
+
+  // The distances that the user is told lead to the copy.
+  claim if result is some(found) {
+    found.area.top_left.x.value() == frame.top_left.x.value() + found.east
+      and found.area.top_left.y.value() == frame.top_left.y.value() + found.south
   }
 
   (rect, turns) = try search(quilt, frame, seen)
@@ -65,11 +89,20 @@ pub fn find(quilt: Quilt, frame: Area, seen: [Area]) -> Sighting? {
 fn matches(quilt: Quilt, frame: Area, other: Area, turns: Turns) -> Bool {
   require other.top_left.level == frame.top_left.level
 
-  claim if result { is_copy(quilt, frame, other, turns) }
+  claim result == is_copy(quilt, frame, other, turns)
 
   (motif, found) = (quilt.cells(frame), quilt.cells(other))
   turned = motif.turned(turns)
-  if not found.looks_like(turned) { return false }
+  if not found.looks_like(turned) {
+    prove not is_copy(quilt, frame, other, turns) by {
+      if is_copy(quilt, frame, other, turns) {
+        a_copy_looks_alike(quilt, frame, other, turns, motif, turned, found)
+      }
+    }
+
+    return false
+  }
+
   prove every x in 0..frame.width {
     every y in 0..frame.height {
       (to_x, to_y) = turned_position(x, y, frame.width, frame.height, turns)

@@ -43,6 +43,10 @@ pub fn Place.moved(self, east: Int, south: Int) -> Place {
   Place { level: @level, x: @x.add_int(east), y: @y.add_int(south) }
 }
 
+pub spec fn is_same_place(a: Place, b: Place) -> Bool {
+  a.level == b.level and a.x.value() == b.x.value() and a.y.value() == b.y.value()
+}
+
 pub fn Place.is_on_spine(self) -> Bool { @x.is_zero() and @y.is_zero() }
 
 // The column, on the next level, of the left half (0) or the right half (1) of a cell in column

@@ -1,6 +1,6 @@
 // Where the user is in the quilt, and what they have framed.
 import ./patch { Corner }
-import ./place { Area, Place, Span }
+import ./place { Area, Place, Span, is_same_place }
 
 // The view is centered on the top left corner of `center`. `way_back` has the quarters that zooming
 // out has left, so that zooming in again returns to the very same place.
@@ -55,8 +55,4 @@ pub fn zooming_is_undone(finder: Viewfinder) -> ProofOnly<Bool> {
   proof_only(
     is_same_place(out_first.center, finder.center) and is_same_place(in_first.center, finder.center)
   )
-}
-
-spec fn is_same_place(a: Place, b: Place) -> Bool {
-  a.level == b.level and a.x.value() == b.x.value() and a.y.value() == b.y.value()
 }
