@@ -1,66 +1,161 @@
 import big { Integer }
+import colors
 import system { FakeDisk }
 import tasks
 import ./patch { Side }
-import ./place { Place }
+import ./place { Place, Span }
+import ./printout { Point, Printout, bounds_of }
 import ./samples { any_quilt }
 
 with Fs, Disk, FileInfo, FileControl = FakeDisk.new()
 
 type Small = Int where 1 <= it <= 7
 
-// A polygon that was read back from a chart.
-type Drawn { points: List<(Int, Int)>, fill: Text }
-
-fn number(text: Str) -> Int { text.to_int() else panic("{text} isn't a number") }
-
-fn polygons(svg: Str) -> List<Drawn> {
-  svg.lines().filter(line => line.starts_with("<polygon")).map(line => {
-    quoted = line.split('"').list()
-    points = quoted[1].words().map(word => word.split(',').map(part => number(part)))
-    Drawn { points: points.map(point => (point[0], point[1])), fill: quoted[3] }
-  })
+fn framed(width: Span, height: Span, x: Int = 0) -> Viewfinder {
+  var finder = Viewfinder.new(Place.new(3, x, 9))
+  finder.resize(width, height)
+  finder
 }
 
-// The points go clockwise, so a point is inside if it's to the right of every edge.
-fn Drawn.holds(self, x: Int, y: Int) -> Bool {
-  for i, from in @points {
-    to = @points[(i + 1) % @points.size]
-    if (to.0 - from.0) * (y - from.1) <= (to.1 - from.1) * (x - from.0) { return false }
+fn printed(quilt: Quilt, finder: Viewfinder) -> Printout { Printout.read(draw(quilt, finder)) }
+
+// The scale is written in decimal, so positions on the page are only as exact as floats are.
+fn is_near(a: F64, b: F64) -> Bool { (a - b).abs() < 1e-6 }
+
+// Returns a point of the diagram, counting in cells from its top left.
+fn spot(page: Printout, columns: Int, x: F64, y: F64) -> Point {
+  bounds = bounds_of(page.pieces)
+  cell = (bounds.right - bounds.left) / F64(columns)
+  Point { x: bounds.left + cell * x, y: bounds.top + cell * y }
+}
+
+test "the chart's pieces cover the frame once, in the quilt's colors" (
+  seed: Int,
+  width: Small,
+  height: Small,
+) {
+  (quilt, finder) = (any_quilt(seed), framed(width, height, seed))
+  page = printed(quilt, finder)
+  expect is_near(bounds_of(page.pieces).bottom, spot(page, width, 0.0, F64(height)).y)
+
+  // Every corner of a piece is a corner of a cell, so a point in each wedge tells the rest.
+  corner = spot(page, width, 0.0, 0.0)
+  cell_side = spot(page, width, 1.0, 0.0).x - corner.x
+  for point in page.pieces.flat_map(piece => piece.points) {
+    (x, y) = ((point.x - corner.x) / cell_side, (point.y - corner.y) / cell_side)
+    expect is_near(x, x.round()) and is_near(y, y.round())
   }
 
-  true
+  wedges = [(Side.top, 0.5, 0.08), (:right, 0.92, 0.5), (:bottom, 0.5, 0.92), (:left, 0.08, 0.5)]
+  for y, row in quilt.cells(finder.frame()).rows {
+    for x, cell in row {
+      for (side, east, south) in wedges {
+        point = spot(page, width, F64(x) + east, F64(y) + south)
+        fills =
+          page.pieces.filter(piece => piece.holds(point)).map(piece => colors.parse(piece.fill))
+        expect fills == [some(quilt.recipe.cloth(cell.fabric_on(side)).color)]
+      }
+    }
+  }
 }
 
-test "the chart's polygons cover the frame once, and its table counts them" (
+test "each piece has its fabric's letter on it" (seed: Int, width: Small, height: Small) {
+  quilt = any_quilt(seed)
+  page = printed(quilt, framed(width, height, seed))
+  for cloth in quilt.recipe.cloths {
+    for piece in page.pieces.filter(piece => piece.fill == cloth.hex()) {
+      on_it = page.labels.filter(label => piece.holds(label.at))
+      expect on_it.map(label => (label.text, label.anchor)) == [("{cloth.letter}", "middle")]
+    }
+  }
+}
+
+test "a letter is white on dark cloth, and black on light" {
+  (color, ink) = each(
+    ("black", "white"),
+    ("#1f3a5f", "white"),
+    ("#c0452e", "white"),
+    ("#e8a93a", "black"),
+    ("#4fa8a8", "black"),
+    ("white", "black"),
+  )
+  recipe = notation.parse("fabric k {color} Plain\nsquare k = k k k k\ntriangle k = k k k")
+  page = printed(Quilt.new(recipe), framed(1, 1))
+  expect page.labels.filter(label => label.text == "k").map(label => label.fill) == [ink]
+}
+
+test "the columns and rows are numbered from 1" (width: Small, height: Small) {
+  page = printed(any_quilt(1), framed(width, height))
+  corner = spot(page, width, 0.0, 0.0)
+  cell = spot(page, width, 1.0, 0.0).x - corner.x
+  above = page.labels.filter(label => label.at.y < corner.y)
+  beside = page.labels.filter(label => label.at.x < corner.x)
+  expect above.map(label => (label.text, ((label.at.x - corner.x) / cell).floor()))
+    == List.filled_by(width, x => ("{x + 1}", F64(x)))
+  expect beside.map(label => (label.text, ((label.at.y - corner.y) / cell).floor()))
+    == List.filled_by(height, y => ("{y + 1}", F64(y)))
+}
+
+test "the table counts the pieces that are drawn, each under its heading" (
   seed: Int,
   width: Small,
   height: Small,
 ) {
   quilt = any_quilt(seed)
-  var finder = Viewfinder.new(Place.new(3, seed, 9))
-  finder.resize(width, height)
-  (svg, grid) = (draw(quilt, finder), quilt.cells(finder.frame()))
-  drawn = polygons(svg)
-  expect drawn.all(
-    one => one.points.all(((x, y)) => 0 <= x <= 60 * width and 0 <= y <= 60 * height)
-  )
-
-  spots = [(Side.top, 30, 5), (:right, 55, 30), (:bottom, 30, 55), (:left, 5, 30)]
-  for y, row in grid.rows {
-    for x, cell in row {
-      for (side, east, south) in spots {
-        fills = drawn.filter(one => one.holds(60 * x + east, 60 * y + south)).map(one => one.fill)
-        expect fills == [quilt.recipe.cloth(cell.fabric_on(side)).hex()]
-      }
-    }
+  page = printed(quilt, framed(width, height, seed))
+  for cloth in quilt.recipe.cloths {
+    title = "{cloth.letter}: {cloth.name}"
+    own = page.pieces.filter(piece => piece.fill == cloth.hex())
+    expect page.entry(title, "Squares") == "{own.count(piece => piece.points.size == 4)}"
+    expect page.entry(title, "Triangles") == "{own.count(piece => piece.points.size == 3)}"
+    expect page.entry(title, "Pieces") == "{own.size}"
   }
 
+  noun = if page.pieces.size == 1 { "piece" } else { "pieces" }
+  expect page.lines[0].text == "Sample"
+  expect page.lines[1].text == "{width} by {height} squares, in {page.pieces.size} {noun}"
+}
+
+test "each fabric's swatch is beside its name" (seed: Int) {
+  quilt = any_quilt(seed)
+  page = printed(quilt, framed(2, 2))
+  expect page.swatches.size == quilt.recipe.cloths.size
   for cloth in quilt.recipe.cloths {
-    line = svg.lines().first_where(text => text.contains(": {cloth.name}<")) else panic("no row")
-    own = drawn.filter(one => one.fill == cloth.hex())
-    expect line.split('>').filter_map(part => part.cut('<').0.to_int())
-      == [own.count(one => one.points.size == 4), own.count(one => one.points.size == 3), own.size]
+    name = page.line("{cloth.letter}: {cloth.name}")
+    beside = page.swatches.filter(swatch => {
+      bounds = bounds_of([swatch])
+      bounds.top < name.at.y < bounds.bottom and bounds.right < name.at.x
+    })
+
+    expect beside.map(swatch => swatch.fill) == [cloth.hex()]
+  }
+}
+
+// A finished square grows by a seam on each side. A triangle's long seam adds ⅜ inch more.
+test "the seam allowances are a quilter's usual ones" {
+  lines = printed(any_quilt(1), framed(1, 1)).lines.map(line => line.text)
+  expect lines.any(line => line.ends_with("For ¼ inch seams, cut squares ½ inch larger than that."))
+  expect lines.any(line => line.starts_with("For triangles, cut squares ⅞ inch larger, and halve"))
+}
+
+test "a frame of any shape fits the page, clear of the text, and as large as there's room for" {
+  (width, height) = each((1, 1), (8, 8), (9, 9), (40, 3), (3, 40), (38, 19), (700, 1), (1, 700))
+  page = printed(any_quilt(1), framed(width, height))
+  diagram = bounds_of(page.pieces)
+  (across, down) = (diagram.right - diagram.left, diagram.bottom - diagram.top)
+  expect is_near(across / F64(width), down / F64(height))
+  expect 40.0 < diagram.left and diagram.right < page.width - 40.0 and down < page.width - 80.0
+  expect max(across, down) >= F64(min(70 * max(width, height), 600))
+
+  // From the top down, no line of text is printed over another, or over the diagram.
+  (subtitle, headings) = (page.lines[1], page.line("Fabric"))
+  expect page.labels.all(label => label.at.x > 40.0 and label.at.y - label.size > subtitle.at.y)
+  expect diagram.bottom < headings.at.y - headings.size
+  for i in 1..page.lines.size {
+    (before, line) = (page.lines[i - 1], page.lines[i])
+    expect line.at.y - line.size >= before.at.y
+      or (line.at.y == before.at.y and line.at.x > before.at.x)
+    expect line.at.y < page.height and 0.0 < line.at.x < page.width
   }
 }
 
@@ -90,13 +185,6 @@ test "members who save in one folder at once each get their own chart" {
 test "the chart says how to come back, however long the address is" {
   (quilt, center) =
     (any_quilt(5), Place { ..Place.new(-2, 0, -9), x: Integer.from_int(14).shl(each(0, 900)) })
-  svg = draw(quilt, Viewfinder.new(center))
-  small_print = svg.lines().filter(line => line.contains("monospace")).map(line => {
-    Text(line.split_in(ascii_set("<>")).list()[2].replace("&#39;", "'"))
-  })
-
-  option =
-    small_print.find_where(line => line.starts_with("--at=")) else panic("there's no address")
-  expect notation.parse(small_print[..option].join("\n")) == quilt.recipe
-  expect small_print[option..].join("") == "--at={center}"
+  (recipe, option) = printed(quilt, Viewfinder.new(center)).way_back()
+  expect notation.parse(recipe) == quilt.recipe and option == "--at={center}"
 }

@@ -5,13 +5,21 @@ import ./patch { Cell, Fabric, Patch, Pose }
 import ./quilt { Quilt }
 import ./recipe { Cloth, Recipe, Rule, TriangleRule }
 
+// The letters aren't in order, so that one can't be mistaken for its fabric's position.
+const dyes: [(Char, colors.Color); 4] = [
+  ('m', colors.rgb(16, 32, 96)),
+  ('a', colors.rgb(250, 240, 200)),
+  ('z', colors.rgb(160, 8, 40)),
+  ('b', colors.rgb(90, 200, 170)),
+]
+
 // Returns the quilt of a recipe with up to four fabrics, and no taste at all.
 pub fn any_quilt(seed: Int) -> Quilt {
   var rng = random.new(seed), cloths = List<Cloth>(), rules = List<Rule>()
   count = rng.between(1, 4)
   for fabric in 0..count {
-    color = colors.rgb(u8(60 * fabric), 0, 0)
-    cloths.push(Cloth { letter: Char(u8('a' + fabric)), name: "Shade {fabric}", color })
+    (letter, color) = dyes[fabric]
+    cloths.push(Cloth { letter, name: "Shade {fabric}", color })
 
     var square = [Cell.square(Patch { fabric: 0 }, 0); 4]
     for edit cell in square { cell = any_cell(edit rng, count) }
