@@ -1,6 +1,7 @@
 // Draws a pattern as a chart to print: the pieces, how many to cut of each fabric, and its recipe.
 import io
 import markup
+import unicode
 import ./notation
 import ./patch { Corner, Fabric }
 import ./pattern { Piece }
@@ -10,6 +11,13 @@ import ./viewfinder { Viewfinder }
 
 const page_width = 800
 const margin = 40
+const text_width = page_width - 2 * margin
+
+// How wide a letter is taken to be, as a share of its font's size. Most are narrower.
+const letter_width = 0.65
+
+// How much of a row of the table is for the fabric's name.
+const name_width = 420
 
 // A cell's side in the diagram's own units. The diagram is then scaled to fit on the page.
 const cell_size = 60
@@ -39,7 +47,7 @@ pub fn draw(quilt: Quilt, finder: Viewfinder) -> Text {
   pieces = pattern.cut(quilt.cells(frame))
 
   var page = Page {}
-  page.add_line(recipe.name, size: 28, font: "serif")
+  page.add_line(recipe.name, size: size_to_fit(recipe.name, 28.0, text_width), font: "serif")
   page.add_line(
     "{frame.width} by {frame.height} squares, in {pieces.size.with_noun("piece", "pieces")}"
   )
@@ -53,9 +61,9 @@ pub fn draw(quilt: Quilt, finder: Viewfinder) -> Text {
   )
   page.bottom += 16
   page.add_line("To come back here, save this recipe in a file:")
-  page.add_small_print(notation.write(recipe))
+  for line in notation.write(recipe).lines() { page.add_small_print(line) }
   page.add_line("Then open that file with this option:")
-  page.add_small_print("--at={finder.center}")
+  page.add_address("--at={finder.center}")
 
   height = page.bottom + margin
   svg: Html = """
@@ -67,20 +75,28 @@ pub fn draw(quilt: Quilt, finder: Viewfinder) -> Text {
   svg.xml()
 }
 
-fn Page.add_line(edit self, text: Str, size: Int = 14, font: Str = "sans-serif") {
-  @bottom += size * 3 / 2
+fn Page.add_line(edit self, text: Str, size: F64 = 14.0, font: Str = "sans-serif") {
+  @bottom += (1.5 * max(size, 11.0)).to_int() else panic("a font is small")
   @parts.push("""
     <text x="{margin}" y="{@bottom}" font-size="{size}" font-family="{font}">{text}</text>
 
     """)
 }
 
-// A line that's too long for the page, such as a deep address, goes on below.
-fn Page.add_small_print(edit self, text: Str) {
-  for line in text.lines() {
-    for chunk in line.char_list().chunks(100) {
-      @add_line(chunk.map(char => "{char}").join(""), size: 11, font: "monospace")
-    }
+// Returns `size`, or a smaller one if that's what it takes for the text to fit in `room`. A name
+// may be of any length, and a recipe's line wouldn't read back if it were broken in two.
+fn size_to_fit(text: Str, size: F64, room: Int) -> F64 {
+  min(size, F64(room) / (letter_width * F64(unicode.display_width(text))))
+}
+
+fn Page.add_small_print(edit self, line: Str) {
+  @add_line(line, size: size_to_fit(line, 11.0, text_width), font: "monospace")
+}
+
+// A deep address is too long for the page at any size, so it goes on below.
+fn Page.add_address(edit self, option: Str) {
+  for chunk in option.char_list().chunks(100) {
+    @add_small_print(chunk.map(char => "{char}").join(""))
   }
 }
 
@@ -97,7 +113,7 @@ fn Page.add_diagram(edit self, recipe: Recipe, pieces: [Piece], columns: Size, r
   }
 
   (width, height) = ((columns + 1) * cell_size, (rows + 1) * cell_size)
-  scale = min(F64(page_width - 2 * margin) / F64(max(width, height)), 1.25)
+  scale = min(F64(text_width) / F64(max(width, height)), 1.25)
   @parts.push("""
     <g transform="translate({margin} {@bottom}) scale({scale}) translate(50 50)" text-anchor="middle" stroke-linejoin="round">
     {parts}</g>
@@ -155,7 +171,10 @@ fn Page.add_counts(edit self, recipe: Recipe, pieces: [Piece]) {
 
 fn Page.add_row(edit self, left: Int, cells: [Text; 4], weight: Str) {
   @bottom += 26
-  var parts: List<Html> = ["<text x=\"{left}\" y=\"{@bottom}\">{cells[0]}</text>"]
+  size = size_to_fit(cells[0], 14.0, name_width)
+  var parts: List<Html> = [
+    "<text x=\"{left}\" y=\"{@bottom}\" font-size=\"{size}\">{cells[0]}</text>",
+  ]
   for column in 1..4 {
     right = page_width - margin - 100 * (3 - column)
     parts.push("<text x=\"{right}\" y=\"{@bottom}\" text-anchor=\"end\">{cells[column]}</text>")

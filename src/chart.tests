@@ -4,7 +4,7 @@ import system { FakeDisk }
 import tasks
 import ./patch { Side }
 import ./place { Place, Span }
-import ./printout { Point, Printout, bounds_of }
+import ./printout { Label, Point, Printout, bounds_of }
 import ./samples { any_quilt }
 
 with Fs, Disk, FileInfo, FileControl = FakeDisk.new()
@@ -187,4 +187,19 @@ test "the chart says how to come back, however long the address is" {
     (any_quilt(5), Place { ..Place.new(-2, 0, -9), x: Integer.from_int(14).shl(each(0, 900)) })
   (recipe, option) = printed(quilt, Viewfinder.new(center)).way_back()
   expect notation.parse(recipe) == quilt.recipe and option == "--at={center}"
+}
+
+// Few letters of a usual font are wider than 0.6 of its size.
+fn right_end(line: Label) -> F64 { line.at.x + 0.6 * line.size * F64(line.text.char_count()) }
+
+test "a long name stays on the page, clear of the counts, and in a recipe that reads back" {
+  name = "Wine " + "from the second shelf ".repeat(each(0, 2, 3, 5, 40)) + "of the closet"
+  recipe =
+    notation.parse("name {name}\nfabric k red {name}\nsquare k = k k k k\ntriangle k = k k k")
+  page = printed(Quilt.new(recipe), framed(2, 2))
+  expect notation.parse(page.way_back().0) == recipe
+  expect right_end(page.line("k: {name}")) < page.line("Squares").at.x - 60.0
+  for line in page.lines.filter(line => line.text.contains(name)) {
+    expect right_end(line) <= page.width - 40.0
+  }
 }
