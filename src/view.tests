@@ -2,19 +2,30 @@
 import io
 import system { FakeDisk }
 import ./book
+import ./chart
 import ./place { Place }
+import ./printout { Point, Printout, bounds_of }
+import ./samples { any_quilt }
 
 with Fs, Disk, FileInfo, FileControl = FakeDisk.new()
 
 fn frame_after(keys: Str, size: (Int, Int) = (80, 24), wait: Duration = 1s) -> tui.Frame {
-  var app = App.new(book.recipes(), Place.new(0, 3, 3)), session = ui.Session.new(size)
-  session.send_keys(keys)
-  _ = session.render((edit provider) => with ui.View = edit provider {
-    show(edit app, :true_color)
-  })
+  var app = App.new(book.recipes(), Place.new(0, 3, 3))
+  play(edit app, keys, size, wait)
+}
 
+fn play(
+  edit app: App,
+  keys: Str,
+  size: (Int, Int) = (80, 24),
+  wait: Duration = 1s,
+  support: ColorSupport = :true_color,
+) -> tui.Frame {
+  var session = ui.Session.new(size)
+  session.send_keys(keys)
+  _ = session.render((edit provider) => with ui.View = edit provider { show(edit app, support) })
   session.advance(wait)
-  session.render((edit provider) => with ui.View = edit provider { show(edit app, :true_color) })
+  session.render((edit provider) => with ui.View = edit provider { show(edit app, support) })
 }
 
 fn screen_after(keys: Str) -> Text { frame_after(keys).text() }
@@ -140,4 +151,104 @@ test "f says so if there's no copy, and stays where it is" {
   app.find_copy()
   expect app.notice == "There's no copy within 256 squares."
     and app.finder.center == Place.new(0, 0, 0)
+}
+
+type Small = Int where 1 <= it <= 5
+
+// Opens a sample quilt, with a frame of this size.
+fn sample_app(seed: Int, width: Small, height: Small) -> App {
+  var app = App.new([any_quilt(seed).recipe], Place.new(2, seed, -7))
+  app.resize_frame(width, height)
+  app
+}
+
+fn hex(color: tui.Color) -> Text {
+  :rgb(red, green, blue) = color else panic("it isn't a full color")
+  "#{red.hex(2)}{green.hex(2)}{blue.hex(2)}"
+}
+
+// The colors of each framed cell's top, right, bottom and left, as the user sees them.
+type Sight = List<List<List<Text>>>
+
+// This is for a scale of 4, where a cell is eight characters by four. The ones that are read here
+// touch no diagonal, so each is a single color.
+fn inside_border(screen: tui.Frame) -> Sight {
+  shown =
+    screen.runs().map(runs => runs.flat_map(run => run.text.char_list().map(c => (c, run.style))))
+  top = shown.find_where(line => line.any(c => c.0 == '┏')) else panic("there's no border")
+  bottom = shown.find_where(line => line.any(c => c.0 == '┗')) else panic("it isn't closed")
+  left = shown[top].find_where(c => c.0 == '┏') else panic("it was just found")
+  right = shown[top].find_where(c => c.0 == '┓') else panic("it isn't closed")
+  wedges: List<(Int, Int)> = [(4, 0), (7, 2), (3, 3), (0, 1)]
+  List.filled_by((bottom - top - 1) / 4, y => List.filled_by((right - left - 1) / 8, x => {
+    wedges.map(
+      ((column, row)) => hex(shown[top + 1 + 4 * y + row][left + 1 + 8 * x + column].1.background)
+    )
+  }))
+}
+
+fn on_chart(page: Printout, width: Small, height: Small) -> Sight {
+  bounds = bounds_of(page.pieces)
+  side = (bounds.right - bounds.left) / F64(width)
+  wedges: List<(F64, F64)> = [(0.5, 0.1), (0.9, 0.5), (0.5, 0.9), (0.1, 0.5)]
+  List.filled_by(height, y => List.filled_by(width, x => wedges.flat_map(((east, south)) => {
+    point = Point {
+      x: bounds.left + side * (F64(x) + east),
+      y: bounds.top + side * (F64(y) + south),
+    }
+
+    page.pieces.filter(piece => piece.holds(point)).map(piece => piece.fill)
+  })))
+}
+
+test "the saved chart has the colors that were inside the border" (
+  seed: Int,
+  width: Small,
+  height: Small,
+) {
+  var app = sample_app(seed, width, height)
+  screen = play(edit app, "]]-j++hs", (52, 32))
+  page = Printout.read(io.read_text("quilt-1.svg"))
+  expect on_chart(page, width, height) == inside_border(screen)
+}
+
+test "the screen's counts are the chart's, each after its own fabric's swatch" (
+  seed: Int,
+  width: Small,
+  height: Small,
+) {
+  var app = sample_app(seed, width, height)
+  screen = play(edit app, "", (100, 8))
+  page = Printout.read(chart.draw(app.quilt, app.finder))
+  used =
+    app.quilt.recipe.cloths.filter(cloth => page.pieces.any(piece => piece.fill == cloth.hex()))
+  counts =
+    used.map(cloth => "██ {page.entry("{cloth.letter}: {cloth.name}", "Pieces")} {cloth.name}")
+  total = if page.pieces.size == 1 { "1 piece" } else { "{page.pieces.size} pieces" }
+  expect screen.text().lines()[6].trim() == "{total}: {counts.join("  ")}"
+
+  swatches = screen.runs()[6].filter(run => run.text == "██")
+  expect swatches.map(run => hex(run.style.color)) == used.map(cloth => cloth.hex())
+}
+
+test "on any terminal, a fabric's swatch looks like its patches" {
+  // Each fabric divides into the next, so each level of this quilt is one plain fabric.
+  var text = ""
+  letters = ["e", "d", "c", "b", "a"]
+  for i, letter in letters {
+    next = letters[(i + 1) % 5]
+    text.add("fabric {letter} #{i}02{i}f{i} Blue\nsquare {letter} = {next} {next} {next} {next}\n")
+    text.add("triangle {letter} = {next} {next} {next}\n")
+  }
+
+  var app = App.new([notation.parse(text)], Place.new(each(0..5), 0, 0))
+  support: ColorSupport = each(:true_color, :ansi256, :ansi16, :no_color, :plain)
+  screen = play(edit app, " ", (40, 8), support: support)
+  if support is :no_color | :plain {
+    mark = screen.text().lines()[3].pad_end(1).char_list()[0]
+    expect screen.text().contains("64 pieces: [{mark}] 64 Blue")
+  } else {
+    swatches = screen.runs()[6].filter(run => run.text == "██")
+    expect swatches.map(run => run.style.color) == [screen.runs()[3][0].style.background]
+  }
 }
