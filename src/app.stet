@@ -133,5 +133,7 @@ test "directions name each way that the copy lies" {
   expect directions(Sighting { area, turns: 0, east: 4, south: 0 }) == "4 east"
   expect directions(Sighting { area, turns: 1, east: -2, south: 9 })
     == "2 west and 9 south, turned right"
+  expect directions(Sighting { area, turns: 2, east: 1, south: 1 })
+    == "1 east and 1 south, turned halfway"
   expect directions(Sighting { area, turns: 3, east: 0, south: -1 }) == "1 north, turned left"
 }

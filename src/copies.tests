@@ -89,12 +89,21 @@ fn position_of(rows: Picture, motif: Picture) -> (Int, Int)? {
   none
 }
 
-test "copies that were seen aren't found again" {
-  (quilt, frame) = (Quilt.new(book.recipes()[0]), area_at(0, 0, 3, 2))
+fn places_in(area: Area) -> List<Place> {
+  List.filled_by(area.width * area.height, i => area.top_left.moved(i % area.width, i / area.width))
+}
+
+test "copies that were seen aren't found again, and nor is one that overlaps them" {
+  set_time_limit(120s)
+  (quilt, frame) =
+    (Quilt.new(each(book.recipes()[0], notation.parse(plain_cloth))), area_at(0, 0, 3, 2))
   var seen = List<Area>()
   for _ in 0..6 {
     found = find(quilt, frame, seen) else panic("there's no copy")
     expect not seen.has(found.area)
+    expect not seen.any(
+      earlier => places_in(earlier).any(place => places_in(found.area).has(place))
+    )
     seen.push(found.area)
   }
 }
@@ -127,4 +136,66 @@ test "the last check accepts just what the model does" (
   other = if is_swapped { area_at(x, 0, height, width) } else { area_at(x, 0, width, height) }
   expect matches(quilt, frame, other, turns)
     == (picture(quilt, other) == turned(picture(quilt, frame), turns))
+}
+
+const plain_cloth = "fabric a red Red\nsquare a = a a a a\ntriangle a = a a a"
+
+test "of copies that are equally near, one that isn't turned is taken, even if it touches the frame" {
+  found = find(Quilt.new(notation.parse(plain_cloth)), area_at(0, 0, 2, 2), [])
+    else panic("there's no copy")
+  expect found.turns == 0 and found.east.abs() + found.south.abs() == 2
+}
+
+// Returns a square that comes again just once in every 256 by 256, and its quilt. The first nine
+// fabrics mark the top left of a block as it divides eight times, and the other nine fill the rest.
+fn lattice() -> (Quilt, Area) {
+  var text = ""
+  for i in 0..18 {
+    (letter, next) = (Char(u8('a' + i)), Char(u8('a' + i + 1)))
+    rest = Char(u8('a' + 10 + i % 9))
+    cells = if i % 9 == 8 { "a a a a" } else { "{next} {rest} {rest} {rest}" }
+    text.add("fabric {letter} red Red\nsquare {letter} = {cells}\ntriangle {letter} = a a a\n")
+  }
+
+  quilt = Quilt.new(notation.parse(text))
+  var place = Place.new(0, 0, 0)
+  while picture(quilt, Area { top_left: place, width: 1, height: 1 })[0][0][0] != 8 {
+    place = place.child(:top_left)
+  }
+
+  (quilt, Area { top_left: place, width: 1, height: 1 })
+}
+
+// All of this quilt's fabrics are red, so this also shows that they match by letter and not by
+// color.
+test "the search reaches 256 squares each way on the frame's own level" {
+  set_time_limit(120s)
+  (quilt, frame) = lattice()
+  cover = Cover { area: frame, unit: 1, inside: Rect.of(frame) }
+  var taken: List<Rect> = [Rect.of(frame)]
+  for _ in 0..8 {
+    (rect, _) = nearest(quilt, cover, taken) else panic("there's no copy")
+    taken.push(rect)
+  }
+
+  offsets = taken.map(rect => (rect.x, rect.y))
+  expect offsets[1..5].sorted() == [(-256, 0), (0, -256), (0, 256), (256, 0)]
+  expect offsets[5..].sorted() == [(-256, -256), (-256, 256), (256, -256), (256, 256)]
+}
+
+// A slip here would make `find` panic, and only for a motif that has no copy close by.
+test "what's found from the levels before is a copy, however it's turned" {
+  set_time_limit(120s)
+  var turns_seen = Set<Int>()
+  for seed in 0..12 {
+    (quilt, frame) = (any_quilt(seed), area_at(seed * 37, -seed, 3 + seed % 3, 2 + seed % 5))
+    var cover = Cover { area: frame, unit: 1, inside: Rect.of(frame) }
+    for _ in 0..=seed % 2 { cover = cover.parent() }
+    (rect, turns) = nearest(quilt, cover, [Rect.of(frame)]) else panic("there's no copy")
+    found = area_at(seed * 37 + rect.x, rect.y - seed, rect.width, rect.height)
+    expect picture(quilt, found) == turned(picture(quilt, frame), turns)
+    turns_seen.add(turns)
+  }
+
+  expect turns_seen.size == 4
 }

@@ -3,7 +3,7 @@ import io
 import system { FakeDisk }
 import ./book
 import ./chart
-import ./place { Place }
+import ./place { Area, Place }
 import ./printout { Point, Printout, bounds_of }
 import ./samples { any_quilt }
 
@@ -251,4 +251,81 @@ test "on any terminal, a fabric's swatch looks like its patches" {
     swatches = screen.runs()[6].filter(run => run.text == "██")
     expect swatches.map(run => run.style.color) == [screen.runs()[3][0].style.background]
   }
+}
+
+// After a turn to the right, the left column read upward is the top row, and each left side is on
+// top.
+fn turned_right(sight: Sight) -> Sight {
+  List.filled_by(sight[0].size, x => sight.reversed().map(row => row[x][3..] + row[x][..3]))
+}
+
+// Returns what a notice such as "Copy 1 is 2 west and 9 south, turned right." tells the user.
+fn told(notice: Str) -> (Int, Int, Int) {
+  words = notice.split_in(ascii_set(" ,.")).list()
+  var east = 0, south = 0, turns = 0
+  for i, word in words {
+    distance = words[max(i - 1, 0)].to_int() else 0
+    match word {
+      "east" => east = distance
+      "west" => east = -distance
+      "south" => south = distance
+      "north" => south = -distance
+      "right" => turns = 1
+      "halfway" => turns = 2
+      "left" => turns = 3
+      else => {}
+    }
+  }
+
+  (east, south, turns)
+}
+
+test "a copy is as far away as the notice says, and is turned as it says" {
+  set_time_limit(120s)
+  var turns_seen = Set<Int>()
+  for seed in 0..8 {
+    var app = sample_app(seed, 3, 2)
+    var sight = inside_border(play(edit app, "]]", (72, 32)))
+    for _ in 0..4 {
+      from = app.finder.frame().top_left
+      screen = play(edit app, "f", (72, 32))
+      (east, south, turns) = told(screen.text().lines()[31])
+      expect app.finder.frame().top_left == from.moved(east, south)
+      for _ in 0..turns { sight = turned_right(sight) }
+      expect inside_border(screen) == sight
+      turns_seen.add(turns)
+    }
+  }
+
+  expect turns_seen.size == 4
+}
+
+test "f says so when every copy has been seen, and b still goes back" {
+  // Each level has one red square, one green, and two blue ones.
+  pair = """
+    fabric a red Red
+    fabric b white Background
+    fabric c green Green
+    fabric d blue Blue
+    square a = a2 c b b
+    square b = b b b b
+    square c = d b b d
+    square d = b b b b
+    triangle a = b b b
+    triangle b = b b b
+    triangle c = b b b
+    triangle d = b b b
+    """
+  var app = App.new([notation.parse(pair)])
+  blue = app.quilt.cells(Area { top_left: Place.new(0, -8, -8), width: 16, height: 16 }).rows
+      .flat_map(row => row)
+      .find_where(cell => cell.fabric_on(:top) == 3)
+    else panic("there's no blue")
+  start = Place.new(0, blue % 16 - 8, blue / 16 - 8)
+  app.finder.reframe(Area { top_left: start, width: 1, height: 1 })
+  expect play(edit app, "f").text().contains("Copy 1 is")
+  other = app.finder.center
+  expect play(edit app, "f").text().contains("There's no new copy") and app.finder.center == other
+  _ = play(edit app, "b")
+  expect app.finder.center == start
 }
