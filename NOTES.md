@@ -19,6 +19,7 @@
 - When a copy is turned on its side, the frame's width and height swap.
 - The frame starts at 8 by 8, follows whole squares, and keeps its number of squares in a zoom. It can grow past the screen's edges.
 - Each recipe remembers its place and frame until the program ends. Nothing but charts is saved, so an invented recipe is kept by its number or by a chart.
+- A number has to keep giving the same invented recipe, so the inventor's random draws, its critic and its palettes mustn't change.
 - An address on a chart has to keep showing the same patches, so the way that `Quilt.new` chooses its spine mustn't change.
 - On a chart, a name that's too long for its place is set in smaller type. A long address goes on over several lines, which have to be joined.
 - `--at` takes a level of up to 10^18 either way, and a column and row of any size.

@@ -1,5 +1,6 @@
 import ./book
 import ./notation
+import ./samples { any_quilt }
 
 test "plain cloth has nothing to admire" {
   plain = notation.parse("fabric a red Red\nsquare a = a a a a\ntriangle a = a a a")
@@ -23,4 +24,14 @@ test "a pinwheel is a star, and the same triangles all facing one way aren't" {
     Grid.filled_by(4, 4, (x, y) => blade.placed(Pose { turns: Int(Corner.at(x >= 2, y >= 2)) }))
   expect stars_in(pinwheel).size == 1
   expect stars_in(Grid.filled_by(4, 4, (_, _) => blade)).is_empty()
+}
+
+// The scores decide which recipe a number gives. A small change to them may alter just one number
+// in a hundred, which the tests of a few numbers would miss.
+test "the scores are what they always have been" {
+  expect book.recipes().map(recipe => score(recipe)) == [138, 142, 131, 129, 135, 109]
+  expect List.filled_by(24, seed => score(any_quilt(seed).recipe)) == [
+    -264, -383, -206, -234, -106, -694, -171, -164, -248, -206, -171, -206, -153, -206, -260, -180,
+    -226, -233, -161, -301, -241, -206, -314, -90,
+  ]
 }

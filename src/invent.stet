@@ -9,7 +9,7 @@ import ./recipe { Recipe, Rule, TriangleRule }
 // With many more tries, every seed would drift to the same few recipes.
 const tries = 400
 
-// The same seed always gives the same recipe.
+// The same seed always gives the same recipe, in later versions too, since users keep just that.
 pub fn recipe(seed: u32) -> Recipe {
   var rng = random.new(seed)
   (theme, cloths) = palettes.choose(edit rng)

@@ -1,5 +1,7 @@
+import crc
 import ./book
 import ./notation
+import ./patch { Side }
 import ./samples { any_quilt }
 
 type Small = Int where 1 <= it <= 6
@@ -88,4 +90,20 @@ test "an address still shows what it always has" {
     "ccacbcccccabbccc", "bccbcddaabbbbcab", "bbcdccbcbbbddbba", "bcabaabcbcbbaacb",
     "daaaaddbbdbbdbdd", "bbdbccbbbbdcaacc",
   ]
+}
+
+// The book's recipes alone have too few ties and too few long cycles to pin how a spine is chosen.
+test "an address still shows what it always has, in recipes of every sort" {
+  var checksum: u32 = 0
+  for seed in 0..200 {
+    quilt = any_quilt(seed)
+    for level in [-1_000_000_000_000_000_000, -7, -2, 0, 1, 4, 1001] {
+      cells = quilt.cells(Area { top_left: Place.new(level, -3, -3), width: 7, height: 7 })
+      fabrics =
+        cells.rows.flat_map(row => row).flat_map(cell => Side.all.map(side => cell.fabric_on(side)))
+      checksum = crc.crc32(checksum, fabrics)
+    }
+  }
+
+  expect checksum == 1_490_857_031
 }
