@@ -15,6 +15,9 @@ import ./place { Place }
 import ./recipe { Recipe }
 import ./view
 
+// No part of the program can replace, change or remove a file.
+claim never uses files except [io.read_text, io.exists, io.save_new]
+
 // Roams a quilt that has no edge and no smallest piece.
 data Options {
   recipe: cli.File?,  // a file with a recipe of your own
