@@ -2,6 +2,7 @@
 import sockets { FakeSignals }
 import system { FakeDisk, FakeEnv, FakeLog, FakeStdin, FakeStdout }
 import unix { FakeTerminal }
+import ./printout { Printout }
 
 with Env = FakeEnv.new(),
   Fs, Disk, FileInfo, FileControl = FakeDisk.new(),
@@ -75,4 +76,37 @@ test "a recipe that's missing or wrong is reported" {
   )
   Env.arguments = [file]
   expect main() == 2 and Log.lines.any(line => line.contains(message))
+}
+
+test "a wrong option is refused" {
+  Env.arguments = each("--at=1,2", "--at=1000000000000000001,0,0", "--invent=-1", "--zoom")
+    .words()
+    .map(word => Text(word))
+  expect main() == 2
+}
+
+test "a chart's recipe and address lead back to the same chart" {
+  run_as_written()
+  set_time_limit(120s)
+  route: Text = each("", "nLj--k", "H" + "+k".repeat(400), "ih+f")
+  Stdin.after(1s, "{route}sq")
+  expect main() == 0
+  first = io.read_text("quilt-1.svg")
+
+  (recipe, option) = Printout.read(first).way_back()
+  io.save("ours.txt", recipe)
+  Env.arguments = ["ours.txt", option]
+  Stdin.after(1s, "sq")
+  expect main() == 0 and io.read_text("quilt-2.svg") == first
+}
+
+test "NO_COLOR leaves the screen without colors, but not the chart" {
+  run_as_written()
+  has_color = each(true, false)
+  (Env.vars["TERM"], Env.vars["COLORTERM"]) = ("xterm-256color", "truecolor")
+  if not has_color { Env.vars["NO_COLOR"] = "1" }
+  Stdin.after(1s, "sq")
+  expect main() == 0 and Stdout.out.contains("2;31;58;95") == has_color
+  expect Stdout.out.contains("░") != has_color
+  expect Printout.read(io.read_text("quilt-1.svg")).pieces.any(piece => piece.fill == "#1f3a5f")
 }

@@ -1,3 +1,5 @@
+import ./samples { any_quilt }
+
 const sample = """
   name Two Tones
   fabric a #00000a Black Wool
@@ -77,5 +79,10 @@ test "a damaged recipe is refused, or else survives being written" (
 ) {
   start = at % (sample.size - 3)
   recipe = parse(sample[..start] + typed + sample[start + cut..]) catch Mistake(_) { return }
+  expect parse(write(recipe)) == recipe
+}
+
+test "any recipe reads back as it was written" (seed: Int) {
+  recipe = any_quilt(seed).recipe
   expect parse(write(recipe)) == recipe
 }

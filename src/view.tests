@@ -329,3 +329,73 @@ test "f says so when every copy has been seen, and b still goes back" {
   _ = play(edit app, "b")
   expect app.finder.center == start
 }
+
+table Press | key: Str {
+  east      | "l"
+  far_north | "K"
+  zoom_in   | "+"
+  zoom_out  | "-"
+  larger    | "]"
+  smaller   | "["
+  home      | "o"
+  wider     | "w"
+  shorter   | "T"
+  find      | "f"
+  back      | "b"
+  next      | "n"
+  previous  | "p"
+}
+
+type Route = List<Press> where it.size <= 10
+
+// This would catch anything that's kept from one key to the next, and goes stale.
+test "after any keys, the screen is what a newcomer to that address sees" (route: Route) {
+  set_time_limit(120s)
+  recipes = book.recipes()[..3]
+  var app = App.new(recipes)
+  screen = play(edit app, route.map(press => press.key).join(""), (60, 16))
+
+  page =
+    (route.count(press => press is :next) - route.count(press => press is :previous)).floor_mod(3)
+  var newcomer = App { ..App.new([recipes[page]], app.finder.center), scale: app.scale }
+  newcomer.resize_frame(app.finder.width, app.finder.height)
+  expect screen.runs()[..15] == play(edit newcomer, "", (60, 16)).runs()[..15]
+}
+
+test "each key does what the list of keys says" {
+  (keys, heading) = each(
+    ("h", "at 2, 3"),
+    ("\x1b[D", "at 2, 3"),
+    ("H", "at -5, 3"),
+    ("\x1b[1;2D", "at -5, 3"),
+    ("j", "at 3, 4"),
+    ("\x1b[B", "at 3, 4"),
+    ("J", "at 3, 11"),
+    ("\x1b[1;2B", "at 3, 11"),
+    ("k", "at 3, 2"),
+    ("\x1b[A", "at 3, 2"),
+    ("K", "at 3, -5"),
+    ("\x1b[1;2A", "at 3, -5"),
+    ("l", "at 4, 3"),
+    ("\x1b[C", "at 4, 3"),
+    ("L", "at 11, 3"),
+    ("\x1b[1;2C", "at 11, 3"),
+    ("+", "level 1 at 6, 6"),
+    ("=", "level 1 at 6, 6"),
+    ("w", "frame 9×8"),
+    ("W", "frame 7×8"),
+    ("t", "frame 8×9"),
+    ("T", "frame 8×7"),
+  )
+  expect "{screen_after(keys).lines()[0]} ".contains("{heading} ")
+}
+
+test "a zoom keeps the frame's number of squares, and each recipe keeps its own frame" {
+  expect screen_after(each("wT+", "wT--", "wTo", "wTnWWtp")).contains("frame 9×7")
+}
+
+test "a far address is shortened to its last digits" {
+  expect shortened(Integer.from_int(-999_999_999)) == "-999999999"
+  expect shortened(Integer.from_int(1_000_000_042)) == "…000042"
+  expect shortened(Integer.from_int(-7_000_654_321)) == "-…654321"
+}
