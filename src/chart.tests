@@ -219,7 +219,9 @@ test "if the disk or the power fails, older charts are kept, and none is left ha
 test "the chart says how to come back, however long the address is" {
   (quilt, center) =
     (any_quilt(5), Place { ..Place.new(-2, 0, -9), x: Integer.from_int(14).shl(each(0, 900)) })
-  (recipe, option) = printed(quilt, Viewfinder.new(center)).way_back()
+  page = printed(quilt, Viewfinder.new(center))
+  expect page.lines.all(line => line.size >= 11.0)
+  (recipe, option) = page.way_back()
   expect notation.parse(recipe) == quilt.recipe and option == "--at={center}"
 }
 

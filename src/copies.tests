@@ -29,7 +29,10 @@ fn area_at(x: Int, y: Int, width: Span, height: Span) -> Area {
 test "a copy matches, and the model knows of none that's nearer" {
   set_time_limit(120s)
   seed = each(0..12)
-  (quilt, width, height) = (any_quilt(seed), 1 + seed % 3, 1 + seed % 4)
+
+  // A long frame's center moves furthest from its top left when it's turned.
+  (width, height) = each((1 + seed % 3, 1 + seed % 4), (1, 6), (7, 1))
+  quilt = each(any_quilt(seed), Quilt.new(book.recipes()[seed % 6]))
   frame = area_at(seed * 37, -seed, width, height)
   found = find(quilt, frame, []) else panic("there's no copy")
   expect found.area.top_left == frame.top_left.moved(found.east, found.south)
@@ -181,6 +184,11 @@ test "the search reaches 256 squares each way on the frame's own level" {
   offsets = taken.map(rect => (rect.x, rect.y))
   expect offsets[1..5].sorted() == [(-256, 0), (0, -256), (0, 256), (256, 0)]
   expect offsets[5..].sorted() == [(-256, -256), (-256, 256), (256, -256), (256, 256)]
+
+  // Once those have been seen, it looks further.
+  seen = offsets[1..].map(((x, y)) => Area { ..frame, top_left: frame.top_left.moved(x, y) })
+  further = find(quilt, frame, seen) else panic("there's no copy")
+  expect further.east.abs() + further.south.abs() == 512
 }
 
 // A slip here would make `find` panic, and only for a motif that has no copy close by.

@@ -17,3 +17,12 @@ test "every fabric has an ink of its own, on any terminal" {
     }
   }
 }
+
+test "without colors, a fabric that has no shade is shown by its letter" {
+  var text = ""
+  for letter in ["f", "e", "d", "c", "b", "a"] {
+    text.add("fabric {letter} red Red\nsquare {letter} = a a a a\ntriangle {letter} = a a a\n")
+  }
+
+  expect Inks.new(notation.parse(text), :no_color) == :marks([" ", "█", "░", "▒", "b", "a"])
+}

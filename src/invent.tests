@@ -17,6 +17,7 @@ test "a seed repeats its recipe, and another gives another" {
 // someone's quilt. That includes a change to the critic, the palettes or the order of the draws.
 test "a number still gives the recipe that it always has" {
   set_time_limit(120s)
+  expect tries == 400  // One more or fewer would change too few numbers for a sample to show.
   expect notation.write(recipe(7)) == """
     name First Frost No. 7
     fabric a #1b2550 Midnight

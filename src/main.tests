@@ -56,6 +56,12 @@ test "--print needs no terminal" {
   expect main() == 0 and Stdout.out == plain.bytes
 }
 
+test "--print fails if its output is lost" {
+  Env.arguments = ["--print"]
+  Stdout.lost = true
+  expect main() == 1
+}
+
 test "--invent starts with the recipe that has that number" {
   Env.arguments = ["--invent", "7", "--print"]
   expect main() == 0 and Stdout.out == notation.write(invent.recipe(7)).bytes

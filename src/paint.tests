@@ -5,15 +5,24 @@ import ./viewfinder { Viewfinder }
 const red = Patch { fabric: 0 }
 const white = Patch { fabric: 1 }
 
+// The characters that fill each quadrant, in reading order. This comes from their names in Unicode,
+// and not from the table that the code paints with.
+const glyphs_that_fill: [Str; 4] = ["▀▌█▘▙▚▛▜", "▀▐█▛▜▝▞▟", "▄▌█▖▙▛▞▟", "▄▐█▗▙▚▜▟"]
+
 // Returns a picture of the quadrants that were painted, with # for red and . for white.
 fn painted(cell: Cell, scale: Scale) -> List<Text> {
   var lines = List.filled(2 * scale, Text())
   for row in 0..scale {
     for column in 0..2 * scale {
       (glyph, style) = character(cell, column, row, scale, :colors([:red, :white]))
-      filled = quadrant_glyphs.find(glyph) else panic("it isn't a quadrant glyph")
+      expect glyph == " " or glyphs_that_fill.any(glyphs => glyphs.contains(glyph))
       for quadrant in 0..4 {
-        color = if ((filled >> quadrant) & 1) == 1 { style.color } else { style.background }
+        color = if glyphs_that_fill[quadrant].contains(glyph) {
+          style.color
+        } else {
+          style.background
+        }
+
         lines[2 * row + quadrant / 2].add(if color == :red { "#" } else { "." })
       }
     }
@@ -26,6 +35,14 @@ test "triangles meet on the diagonal" {
   expect painted(:rising(red, white), 2) == ["#######.", "#####...", "###.....", "#......."]
   expect painted(:falling(red, white), 1) == [".###", "...#"]
   expect painted(:square(white, 0), 1) == ["....", "...."]
+}
+
+test "each glyph fills the quadrants that its position in the table says" {
+  for filled, glyph in quadrant_glyphs {
+    for quadrant, glyphs in glyphs_that_fill {
+      expect glyphs.contains(glyph) == (((filled >> quadrant) & 1) == 1)
+    }
+  }
 }
 
 test "each triangle gets half of the cell" (scale: Scale, turns: patch.Turns) {

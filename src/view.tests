@@ -3,6 +3,7 @@ import io
 import system { FakeDisk }
 import ./book
 import ./chart
+import ./invent
 import ./place { Area, Place }
 import ./printout { Point, Printout, bounds_of }
 import ./samples { any_quilt }
@@ -118,6 +119,11 @@ test "pressing f again never returns to an earlier copy, until the frame is move
   expect screen_after("fff").contains("Copy 3 is") and screen_after("ff+f").contains("Copy 1 is")
 }
 
+test "f after b goes on from there, and f shows a hidden frame" {
+  expect picture_after("fffbbf") == picture_after("ff")
+  expect picture_after(" f") == picture_after("f")
+}
+
 test "b says so when there's nowhere to go" {
   expect screen_after(each("b", "fbb", "fnb")).contains("There's no earlier copy")
 }
@@ -125,6 +131,17 @@ test "b says so when there's nowhere to go" {
 test "i invents a recipe, which stays in the book" {
   Random.below.answer_next(42)
   expect screen_after("inp").contains(" No. 42 ")
+}
+
+test "i invents the recipe that its number gives" {
+  Random.below.answer_next(42)
+  var app = App.new(book.recipes())
+  expect play(edit app, "i").text().contains(" No. 42 ") and app.quilt.recipe == invent.recipe(42)
+}
+
+test "a recipe opens at its home, which is the same by any route" {
+  expect picture_after("Ln") == picture_after("nLo")
+  expect picture_after("h-o+") == picture_after("o+")
 }
 
 test "each recipe keeps its own place" {
@@ -143,6 +160,10 @@ test "a zoom first shows the coarser patches at twice the size" {
   (keys, coarser) = each((" +", " ]]"), (" -", " -]]"), (" ++", " +]]"))
   expect frame_after(keys, wait: 100ms).runs()[1..22] == picture_after(coarser)[1..22]
   expect picture_after(keys) == frame_after(keys + "lh", wait: 0s).runs()
+}
+
+test "a zoom works at the largest scale" {
+  expect frame_after("]".repeat(20) + "+", wait: 100ms).text().contains("level 1")
 }
 
 test "f says so if there's no copy, and stays where it is" {
