@@ -14,7 +14,7 @@
 7. Saving a chart never replaces a file that I already have.
 
 ## Other rules that a user would notice
-- A copy never overlaps the frame. Pressing `f` again also skips whatever overlaps an earlier copy, until the frame is moved, zoomed or resized.
+- A copy never overlaps the frame. Pressing `f` again also skips whatever overlaps an earlier copy, until the frame is moved, zoomed or resized. Putting it back just as it was, before the next `f`, counts as not moving it.
 - The search tries every position within 256 squares in each direction, and takes the nearest. If there's none, it looks further, but only for copies that were divided from the same larger patches, so that one may not be the nearest. It can come back with nothing.
 - When a copy is turned on its side, the frame's width and height swap.
 - The frame starts at 8 by 8, follows whole squares, and keeps its number of squares in a zoom. It can grow past the screen's edges.
@@ -22,7 +22,7 @@
 - A number has to keep giving the same invented recipe, so the inventor's random draws, its critic and its palettes mustn't change.
 - An address on a chart has to keep showing the same patches, so the way that `Quilt.new` chooses its spine mustn't change.
 - On a chart, a name that's too long for its place is set in smaller type. A long address goes on over several lines, which have to be joined.
-- `--at` takes a level of up to 10^18 either way, and a column and row of any size.
+- `--at` takes a level of up to 10^18 either way, and a column and row of any size. You can zoom past that level, but the address on a chart from there is refused.
 - Fabrics match by their letter, even if a recipe gives two of them one color.
 - A terminal with 16 colors shows the fabrics in its basic colors, and one with none, or with NO_COLOR set, shows them as shades and letters. Charts always have the recipe's colors.
 - It exits with 2 for a wrong option or recipe, 1 if there's no terminal, and 130 after Ctrl-C.

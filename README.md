@@ -47,14 +47,22 @@ Each fabric has a letter, a color, a name, and two rules.
 
 Proved, for every recipe, place and frame:
 
-- The patches that are worked out for a place depend only on its recipe and address, whichever view it's part of, and working them out never goes on forever. Zooming out and back in, or in and back out, returns to the same address.
-- On every level, each patch divides as the recipe says, and a patch that's turned or mirrored divides into patches that are turned or mirrored with it.
-- The pieces that are cut for a frame cover it with no gap, no overlap and nothing outside, each in the quilt's fabric. A square that's all one fabric is one piece. A fabric's squares and triangles add up to its number of pieces.
+- The patches that are worked out for a place depend only on its recipe and address, whichever view it's part of. Zooming out and back in, or in and back out, returns to the same address.
+- There's no edge and no smallest piece: working out an area never goes on forever, and never crashes. That leaves out running out of memory, and the step from an address to the one above it, which would overflow below level -2^63. Setting up a recipe's quilt is proved to end, but it's only tested that it doesn't crash.
+- On every level, each patch divides as the recipe says, and a patch that's turned or mirrored divides into patches that are turned or mirrored with it. Turns go clockwise, and the mirror runs from the top left to the bottom right. Reading a recipe from its text is only tested.
+- The pieces that are cut for a frame cover it with no gap, no overlap and nothing outside, each in the quilt's fabric. A square that's all one fabric is one piece.
+- A fabric's count of squares is the number of the frame's cells that it fills, and its count of triangles is the number that it half fills. These proofs stop at the list of pieces and its counts. Putting those on the chart and the screen is only tested.
 
 Checked on every call:
 
-- Before a copy is reported, it's compared with the frame, patch for patch. It's proved that this lets through only a true copy, perhaps turned, that doesn't overlap the frame. That the search finds one, and how near, is only tested.
+- Before a copy is reported, it's compared with the frame, patch for patch. It's proved that this comparison accepts every true copy, perhaps turned, and nothing else. It's also proved that `f` either leaves the frame where it is or moves it onto such a copy, which doesn't overlap it, and that the distances worked out for the notice lead there. That the search finds a copy, how near it is, that it skips earlier ones, and the notice's words are only tested.
 
-The compiler checks that saving a chart can only create a new file, and never replaces one.
+The compiler checks that the program's only way to write a file is to create a new one, so it never replaces one. That relies on the disk. On one with no hard links and no exclusive rename, such as some shared folders, a file that another program creates at that very moment could still be replaced.
 
-Only tested: that nothing crashes, that turns and mirrors go the way this page says, painting the screen, what the keys do, drawing the pieces and their counts on the chart, reading and writing recipes, and inventing them.
+Only tested:
+
+- **The chart.** Tests read it back with its positions on the page, and check each piece's color and letter, the numbers under each heading, the swatches, that it fits the page, and that its recipe and address lead back to the same chart. They estimate the width of text, and use no real font.
+- **Saving,** by several members at once, and when the disk or the power fails.
+- **The screen.** Its colors, counts and swatches are compared with the chart's, and a copy's picture with the distance and turn in its notice. After a random route, it has to show what a fresh start at that address does.
+- **What stays the same from one version to the next.** Tests pin the recipes that 11 numbers give, the scores that choose them, and what addresses show in about 200 recipes.
+- What the keys and options do, reading and writing recipes, inventing them, and that nothing else crashes.
