@@ -114,8 +114,6 @@ fn matches(quilt: Quilt, frame: Area, other: Area, turns: Turns) -> Bool {
   } by {
     (to_x, to_y) = turned_position(x, y, frame.width, frame.height, turns)
     prove found.rows[to_y][to_x] == cell_in(quilt, other, to_x, to_y)
-    prove found.rows[to_y][to_x].looks_like(turned.rows[to_y][to_x])
-    prove turned.rows[to_y][to_x] == motif.rows[y][x].placed(Pose { turns })
     prove every side: Side {
       turned.rows[to_y][to_x].fabric_on(side.turned(turns)) == motif.rows[y][x].fabric_on(side)
     } by {

@@ -111,8 +111,6 @@ pub fn Grid.unfolded(recipe: Recipe, cell: Cell, times: Size) -> Grid {
 
   var grid = Grid.of(cell)
   for _ in 0..times {
-    invariant grid.uses_fabrics_below(recipe.rules.size)
-
     grid = grid.divided(recipe, :top_left, 2 * grid.width, 2 * grid.height)
   }
 

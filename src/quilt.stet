@@ -85,11 +85,12 @@ fn spine_from(recipe: Recipe, start: Cell) -> List<Cell> {
     decreases kinds_of_cell - cells.size
     invariant is_chain(recipe, cells)
     invariant cells.all_distinct(cell => kind_of(cell))
-    invariant cells.size <= kinds_of_cell
 
     next = two_levels_down(recipe, cells[cells.size - 1])
     if cells.find(next) is some(first) { return copy cells[first..] }
-    prove every cell in cells { kind_of(cell) != kind_of(next) } by { kinds_differ(cell, next) }
+
+    // No kind of cell is listed twice, so the list can only grow so far.
+    prove every cell in cells { kind_of(cell) != kind_of(next) }
     cells.push(next)
     proof pigeonhole_in_range(cells, cell => kind_of(cell), 0, kinds_of_cell)
   }

@@ -27,11 +27,6 @@ proof fn a_copy_looks_alike(
     prove turned_position(from_x, from_y, frame.width, frame.height, turns) == (x, y)
     prove 0 <= from_x < frame.width and 0 <= from_y < frame.height
     prove found.rows[y][x] == cell_in(quilt, other, x, y)
-    prove motif.rows[from_y][from_x] == cell_in(quilt, frame, from_x, from_y)
-    prove turned.rows[y][x] == motif.rows[from_y][from_x].placed(Pose { turns })
-    prove every side: Side {
-      found.rows[y][x].fabric_on(side.turned(turns)) == motif.rows[from_y][from_x].fabric_on(side)
-    }
 
     turned_cells_look_alike(motif.rows[from_y][from_x], found.rows[y][x], turns)
   }

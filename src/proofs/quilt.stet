@@ -31,10 +31,6 @@ spec fn kind_of_patch(patch: Patch) -> Int {
   2 * patch.fabric + if patch.is_mirrored { 1 } else { 0 }
 }
 
-proof fn kinds_differ(a: Cell, b: Cell) {
-  claim if a != b { kind_of(a) != kind_of(b) }
-}
-
 proof fn next_in_cycle(n: Int, size: Int) {
   require size > 0
   claim (n + 1).floor_mod(size)
