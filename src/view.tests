@@ -321,6 +321,14 @@ test "a copy is as far away as the notice says, and is turned as it says" {
   expect turns_seen.size == 4
 }
 
+test "following the notice with the arrows leads to a copy that's turned on its side" {
+  var app = App.new(book.recipes(), Place.new(0, 60, 5))
+  app.resize_frame(12, 2)
+  shown = play(edit app, "f").text().lines()
+  expect shown[0].contains("frame 2×12  level 0 at 37, 10")
+  expect shown[23].contains("Copy 1 is 23 west and 5 south, turned left.")
+}
+
 test "f says so when every copy has been seen, and b still goes back" {
   // Each level has one red square, one green, and two blue ones.
   pair = """
