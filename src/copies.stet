@@ -66,10 +66,9 @@ pub fn find(quilt: Quilt, frame: Area, seen: [Area]) -> Sighting? {
     is_copy(quilt, frame, found.area, found.turns) and are_apart(frame, found.area)
   }
 
-  // The distances that the user is told lead to the copy.
+  // The distances that the user is told lead from their address to the copy's.
   claim if result is some(found) {
-    found.area.top_left.x.value() == frame.top_left.x.value() + found.east
-      and found.area.top_left.y.value() == frame.top_left.y.value() + found.south
+    is_same_place(frame.center().moved(found.east, found.south), found.area.center())
   }
 
   (rect, turns) = try search(quilt, frame, seen)

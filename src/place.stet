@@ -82,6 +82,9 @@ pub type Span = Size where it >= 1
 // A rectangle of cells on one level.
 pub data Area { top_left: Place, width: Span, height: Span }
 
+// The address that the user sees when this area is framed. An odd cell lies to the east or south.
+pub fn Area.center(self) -> Place { @top_left.moved(@width / 2, @height / 2) }
+
 // Returns the smallest area on the level before that holds this one, and which quarter of its first
 // cell this one starts in.
 pub fn Area.parent(self) -> (Area, Corner) {

@@ -14,6 +14,9 @@ pub type Viewfinder {
 pub fn Viewfinder.new(take center: Place) -> Viewfinder { Viewfinder { center } }
 
 pub fn Viewfinder.frame(self) -> Area {
+  claim is_same_place(result.center(), @center)
+  claim result.width == @width and result.height == @height
+
   Area { top_left: @center.moved(-(@width / 2), -(@height / 2)), width: @width, height: @height }
 }
 
@@ -22,7 +25,7 @@ pub fn Viewfinder.reframe(edit self, area: Area) {
   claim is_same_place(@frame().top_left, area.top_left)
   claim @frame().width == area.width and @frame().height == area.height
 
-  @go_to(area.top_left.moved(area.width / 2, area.height / 2))
+  @go_to(area.center())
   (@width, @height) = (area.width, area.height)
 }
 
