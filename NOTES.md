@@ -16,7 +16,7 @@
 ## Other rules that a user would notice
 - A copy never overlaps the frame. Pressing `f` again also skips whatever overlaps an earlier copy, until the frame is moved, zoomed or resized. Putting it back just as it was, before the next `f`, counts as not moving it.
 - The search tries every position within 256 squares in each direction, and takes the nearest. If there's none, it looks further, but only for copies that were divided from the same larger patches, so that one may not be the nearest. It can come back with nothing.
-- When a copy is turned on its side, the frame's width and height swap.
+- When a copy is turned on its side, the frame's width and height swap. The distances in its notice are from center to center, so they're the change in the address.
 - The frame starts at 8 by 8, follows whole squares, and keeps its number of squares in a zoom. It can grow past the screen's edges.
 - Each recipe remembers its place and frame until the program ends. Nothing but charts is saved, so an invented recipe is kept by its number or by a chart.
 - A number has to keep giving the same invented recipe, so the inventor's random draws, its critic and its palettes mustn't change.

@@ -13,7 +13,7 @@ import ./quilt { Quilt }
 // How many cells to look in each direction, on each level.
 pub const reach = 256
 
-// The motif lies in `area` after `turns`. Its top left is this far from the frame's.
+// The motif lies in `area` after `turns`. Its center is this far from the frame's.
 pub data Sighting { area: Area, turns: Turns, east: Int, south: Int }
 
 // Whether `other` has what `frame` does, patch for patch, after the frame is turned clockwise.
@@ -82,7 +82,9 @@ pub fn find(quilt: Quilt, frame: Area, seen: [Area]) -> Sighting? {
     panic("the search returned something that isn't another copy")
   }
 
-  Sighting { area, turns, east: rect.x, south: rect.y }
+  east = rect.x + area.width / 2 - frame.width / 2
+  south = rect.y + area.height / 2 - frame.height / 2
+  Sighting { area, turns, east, south }
 }
 
 fn matches(quilt: Quilt, frame: Area, other: Area, turns: Turns) -> Bool {

@@ -35,11 +35,11 @@ test "a copy matches, and the model knows of none that's nearer" {
   quilt = each(any_quilt(seed), Quilt.new(book.recipes()[seed % 6]))
   frame = area_at(seed * 37, -seed, width, height)
   found = find(quilt, frame, []) else panic("there's no copy")
-  expect found.area.top_left == frame.top_left.moved(found.east, found.south)
+  expect found.area.center() == frame.center().moved(found.east, found.south)
   expect picture(quilt, found.area) == turned(picture(quilt, frame), found.turns)
 
-  distance = (2 * found.east + found.area.width - width).pow(2)
-    + (2 * found.south + found.area.height - height).pow(2)
+  rect = Rect.from(frame, found.area) else panic("it isn't nearby")
+  distance = (2 * rect.x + rect.width - width).pow(2) + (2 * rect.y + rect.height - height).pow(2)
   for turns in 0..4 {
     motif = turned(picture(quilt, frame), turns)
     (across, down) = (motif[0].size, motif.size)

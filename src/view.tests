@@ -308,10 +308,10 @@ test "a copy is as far away as the notice says, and is turned as it says" {
     var app = sample_app(seed, 3, 2)
     var sight = inside_border(play(edit app, "]]", (72, 32)))
     for _ in 0..4 {
-      from = app.finder.frame().top_left
+      from = app.finder.center
       screen = play(edit app, "f", (72, 32))
       (east, south, turns) = told(screen.text().lines()[31])
-      expect app.finder.frame().top_left == from.moved(east, south)
+      expect app.finder.center == from.moved(east, south)
       for _ in 0..turns { sight = turned_right(sight) }
       expect inside_border(screen) == sight
       turns_seen.add(turns)
