@@ -12,3 +12,15 @@ opens() {
 
 ln -s ../guild/ours.txt linked.txt
 opens linked.txt
+opens "$PWD/linked.txt"
+
+ln -s ../guild shelf
+opens shelf/ours.txt
+
+ln -s ours.txt ../guild/latest.txt
+opens ../guild/latest.txt
+
+cp ../guild/ours.txt "my copy.txt"
+opens "my copy.txt"
+opens ../guild/ours.txt
+opens /dev/stdin < ../guild/ours.txt
