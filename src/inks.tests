@@ -1,3 +1,4 @@
+import extra/tui
 import ./notation
 
 test "every fabric has an ink of its own, on any terminal" {
@@ -25,4 +26,21 @@ test "without colors, a fabric that has no shade is shown by its letter" {
   }
 
   expect Inks.new(notation.parse(text), :no_color) == :marks([" ", "█", "░", "▒", "b", "a"])
+}
+
+// Returns what a terminal is sent for the swatches of fabrics that have these colors.
+fn sent(dyes: [Text], support: ColorSupport) -> List<Text> {
+  var text = ""
+  for i, dye in dyes {
+    letter = Char(u8('a' + i))
+    text.add("fabric {letter} {dye} Dyed\nsquare {letter} = a a a a\ntriangle {letter} = a a a\n")
+  }
+
+  inks = Inks.new(notation.parse(text), support)
+  List.filled_by(dyes.size, i => tui.format_runs([inks.swatch(Fabric(i))], support))
+}
+
+test "with 256 colors, indigo and pine aren't the same gray" {
+  swatches = sent(["#1f3a5f", "#24503a"], :ansi256)
+  expect swatches[0] != swatches[1]
 }
