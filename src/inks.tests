@@ -1,4 +1,5 @@
 import extra/tui
+import ./book
 import ./notation
 
 test "every fabric has an ink of its own, on any terminal" {
@@ -43,4 +44,26 @@ fn sent(dyes: [Text], support: ColorSupport) -> List<Text> {
 test "with 256 colors, indigo and pine aren't the same gray" {
   swatches = sent(["#1f3a5f", "#24503a"], :ansi256)
   expect swatches[0] != swatches[1]
+}
+
+type Tints = List<u8> where 1 <= it.size <= 26
+
+// These colors are all close together, and some are repeated.
+test "fabrics look alike just if their colors are the same" (base: u32, tints: Tints) {
+  dyes = tints.map(tint => "#{((base >> 8) ^ u32(tint % 32)).hex(6)}")
+  swatches = sent(dyes, each(:ansi256, :true_color))
+  for one in 0..dyes.size {
+    for other in 0..one {
+      expect (swatches[one] == swatches[other]) == (dyes[one] == dyes[other])
+    }
+  }
+}
+
+test "fabrics that a terminal can tell apart keep the colors that it would give them" {
+  support: ColorSupport = each(:ansi256, :true_color)
+  cloths = book.recipes()[each(0..6)].cloths
+  expect sent(cloths.map(cloth => cloth.hex()), support) == cloths.map(cloth => {
+    color = Color.rgb(cloth.color.red(), cloth.color.green(), cloth.color.blue())
+    tui.format_runs([Run { text: "██", style: Style { color } }], support)
+  })
 }
