@@ -24,5 +24,5 @@
 - On a chart, a name that's too long for its place is set in smaller type. A long address goes on over several lines, which have to be joined.
 - `--at` takes a level of up to 10^18 either way, and a column and row of any size. You can zoom past that level, but the address on a chart from there is refused.
 - Fabrics match by their letter, even if a recipe gives two of them one color.
-- A terminal with 16 colors shows the fabrics in its basic colors, and one with none, or with NO_COLOR set, shows them as shades and letters. Charts always have the recipe's colors.
+- A terminal with 256 colors shows each fabric in the nearest that can be told from those of the fabrics before it. One with 16 shows up to eight fabrics in its basic colors. With more fabrics than that, no colors, or NO_COLOR set, they're shades and letters. Charts always have the recipe's colors.
 - It exits with 2 for a wrong option or recipe, 1 if there's no terminal, and 130 after Ctrl-C.

@@ -2,7 +2,7 @@
 import colors { ColorSupport }
 import extra/tui { Color, Run, Style }
 import ./patch { Fabric }
-import ./recipe { Recipe }
+import ./recipe { Cloth, Recipe }
 
 // Each list has an entry for each fabric. Marks are characters, for a terminal without colors.
 pub type Inks = colors(List<Color>) | marks(List<Text>)
@@ -10,13 +10,18 @@ pub type Inks = colors(List<Color>) | marks(List<Text>)
 const basic_colors: [Color; 8] = [:blue, :white, :red, :yellow, :green, :magenta, :cyan, :black]
 const shades: [Str; 4] = [" ", "█", "░", "▒"]
 
+// This is the smallest step in a terminal's cube of colors. Its grays are too close to tell apart.
+const visible_difference = 40 * 40
+
 pub fn Inks.new(recipe: Recipe, support: ColorSupport) -> Inks {
   cloths = recipe.cloths
-  if support is :true_color | :ansi256 {
+  if support is :true_color {
     return :colors(
       cloths.map(cloth => Color.rgb(cloth.color.red(), cloth.color.green(), cloth.color.blue()))
     )
   }
+
+  if support is :ansi256 { return :colors(numbered_colors(cloths)) }
 
   // The nearest of so few colors would often be the same for two fabrics.
   if support is :ansi16 and cloths.size <= basic_colors.size {
@@ -28,6 +33,41 @@ pub fn Inks.new(recipe: Recipe, support: ColorSupport) -> Inks {
   } else {
     "{cloths[i].letter}"
   }))
+}
+
+// Gives each color the nearest of a terminal's 256 that can be told from those already taken. The
+// first 16 are left out, since they depend on the user's theme.
+fn numbered_colors(cloths: [Cloth]) -> List<Color> {
+  var free = List.filled_by(240, i => u8(255 - i)), chosen = Map<u32, u8>()
+  for cloth in cloths {
+    if chosen.has(cloth.color.rgba) { continue }
+    nearest = free.min_by(number => difference(cloth.color, color_of(number)))
+      else panic("there are more colors than fabrics")
+    chosen[cloth.color.rgba] = nearest
+    free.retain(number => difference(color_of(number), color_of(nearest)) >= visible_difference)
+  }
+
+  cloths.map(cloth => Color.numbered(chosen[cloth.color.rgba]))
+}
+
+// A terminal has a cube of colors with six steps to a side, and then 24 grays.
+fn color_of(number: u8) -> colors.Color {
+  require number >= 16
+
+  if number >= 232 {
+    gray = 8 + 10 * (number - 232)
+    return colors.rgb(gray, gray, gray)
+  }
+
+  steps: [u8; 6] = [0, 95, 135, 175, 215, 255]
+  index = number - 16
+  colors.rgb(steps[index / 36], steps[index / 6 % 6], steps[index % 6])
+}
+
+fn difference(a: colors.Color, b: colors.Color) -> Int {
+  (Int(a.red()) - b.red()).pow(2)
+    + (Int(a.green()) - b.green()).pow(2)
+    + (Int(a.blue()) - b.blue()).pow(2)
 }
 
 // Returns a sample of a fabric, for a legend.

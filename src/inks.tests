@@ -43,7 +43,7 @@ fn sent(dyes: [Text], support: ColorSupport) -> List<Text> {
 
 test "with 256 colors, indigo and pine aren't the same gray" {
   swatches = sent(["#1f3a5f", "#24503a"], :ansi256)
-  expect swatches[0] != swatches[1]
+  expect swatches[0].contains(";5;237m") and swatches[1].contains(";5;23m")  // gray and green
 }
 
 type Tints = List<u8> where 1 <= it.size <= 26
