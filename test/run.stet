@@ -15,8 +15,20 @@ fn wait_for(terminal: net.Conn, edit screen: tui.Pane, text: Str) {
 }
 
 // Zooms in, frames the whole screen at the smallest scale, goes to a copy of that and saves it.
-fn roam_and_save(columns: u16, rows: u16, depth: Size, width: Int, height: Int) {
-  program = settings.program("PROGRAM") else panic("PROGRAM isn't set")
+fn roam_and_save(
+  columns: u16,
+  rows: u16,
+  depth: Size,
+  width: Int,
+  height: Int,
+  recipe: Str? = none,
+) {
+  var program = settings.program("PROGRAM") else panic("PROGRAM isn't set")
+  if recipe is some(text) {
+    io.save("ours.txt", text)
+    program = "{program} ours.txt"
+  }
+
   options = exec.Start {
     input: :terminal,
     output: :terminal,
@@ -58,4 +70,8 @@ fn roam_and_save(columns: u16, rows: u16, depth: Size, width: Int, height: Int) 
 fn main() {
   roam_and_save(80, 24, depth: 1000, width: 38, height: 19)
   roam_and_save(380, 100, depth: 0, width: 188, height: 95)
+
+  // Here the frame matches itself at every position that overlaps it.
+  plain = "fabric a red Red\nsquare a = a a a a\ntriangle a = a a a"
+  roam_and_save(600, 200, depth: 0, width: 298, height: 195, recipe: plain)
 }
