@@ -139,10 +139,11 @@ fn Rect.from(frame: Area, area: Area) -> Rect? {
 }
 
 fn Rect.overlaps(self, other: Rect) -> Bool {
-  @x < other.x + other.width
-    and other.x < @x + @width
-    and @y < other.y + other.height
-    and other.y < @y + @height
+  @x < other.x + other.width and other.x < @x + @width and @shares_a_row(other)
+}
+
+fn Rect.shares_a_row(self, other: Rect) -> Bool {
+  @y < other.y + other.height and other.y < @y + @height
 }
 
 // Returns where this lies after turning the rectangle of `width` by `height` that it's in.
@@ -192,16 +193,19 @@ fn nearest(quilt: Quilt, cover: Cover, taken: [Rect]) -> (Rect, Turns)? {
     var motif = Motif { cells: cells.turned(turns), is_exact: unit > 1 }
     inside = frame.turned_in(area.width * unit, area.height * unit, turns)
     for row in 0..=2 * reach {
+      y = (row - reach) * unit + inside.y - frame.y
+      in_the_way = taken.filter(other => other.shares_a_row(Rect { ..inside, y }))
       for column in 0..=2 * reach {
         x = (column - reach) * unit + inside.x - frame.x
-        y = (row - reach) * unit + inside.y - frame.y
 
         // This is four times the square of the distance between their centers.
         distance = (2 * x + inside.width - frame.width).pow(2)
           + (2 * y + inside.height - frame.height).pow(2)
-        if distance >= best_distance or not motif.lies_at(field, column, row) { continue }
+        if distance >= best_distance { continue }
+
+        // The cells are compared last, since on plain cloth they'd all match at every position.
         rect = Rect { ..inside, x, y }
-        if not taken.any(other => other.overlaps(rect)) {
+        if not in_the_way.any(other => other.overlaps(rect)) and motif.lies_at(field, column, row) {
           (best, best_distance) = ((rect, turns), distance)
         }
       }
