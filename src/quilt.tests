@@ -61,6 +61,20 @@ test "a background that never divides into anything else doesn't swallow the qui
   expect quilt.cell(Place.new(each(-9..9), 0, 0)).fabric_on(:top) == 1
 }
 
+test "nor does a background swallow a quilt whose motif is made of triangles" {
+  sierpinski = """
+    fabric a red Red
+    fabric b white Background
+    square a = a/b b\\a a\\b b/a
+    triangle a = a/b a a
+    square b = b b b b
+    triangle b = b b b
+    """
+  quilt = Quilt.new(notation.parse(sierpinski))
+  view = quilt.cells(Area { top_left: quilt.home().moved(-10, -5), width: 20, height: 10 })
+  expect view.rows.any(row => row.any(cell => cell.fabric_on(:top) == 0))
+}
+
 test "home is the middle of a square, so a quilt of pinwheels turns about it" {
   pinwheels = """
     fabric a red Red
