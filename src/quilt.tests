@@ -2,6 +2,7 @@ import crc
 import ./book
 import ./notation
 import ./patch { Side }
+import ./recipe { Rule, TriangleRule }
 import ./samples { any_quilt }
 
 type Small = Int where 1 <= it <= 6
@@ -73,6 +74,43 @@ test "nor does a background swallow a quilt whose motif is made of triangles" {
   quilt = Quilt.new(notation.parse(sierpinski))
   view = quilt.cells(Area { top_left: quilt.home().moved(-10, -5), width: 20, height: 10 })
   expect view.rows.any(row => row.any(cell => cell.fabric_on(:top) == 0))
+}
+
+// Returns a sample recipe whose first fabric only divides into more of itself.
+fn with_background(seed: Int) -> Recipe {
+  (sample, plain) = (any_quilt(seed).recipe, Patch { fabric: 0 })
+  triangle = TriangleRule { corner: :square(plain, 0), top_right: plain, bottom_left: plain }
+  Recipe { ..sample, rules: [Rule { square: [triangle.corner; 4], triangle }] + sample.rules[1..] }
+}
+
+fn has_two_fabrics(grid: Grid) -> Bool {
+  cells = grid.rows.flat_map(row => row)
+  cells.any(cell => cell.has_seam() or not cell.looks_like(cells[0]))
+}
+
+test "if any cell keeps a pattern along the spine, the quilt has one, and shows it at home" {
+  set_time_limit(120s)
+  recipe = with_background(each(0..150))
+  patches = List.filled_by(2 * recipe.rules.size, i => Patch {
+    fabric: Fabric(i / 2),
+    is_mirrored: i % 2 == 1,
+  })
+
+  var cells = patches.flat_map(near => Corner.all.flat_map(corner => {
+    patches.map(far => Cell.split(corner, near, far)) + [Cell.square(near, Int(corner))]
+  }))
+
+  // After as many steps as there are cells, each is one that comes again forever.
+  for _ in 0..cells.size {
+    cells = Set.of(cells.map(cell => two_levels_down(recipe, cell))).keys()
+  }
+
+  if cells.any(cell => has_two_fabrics(Grid.unfolded(recipe, cell, 2))) {
+    quilt = Quilt.new(recipe)
+    around = Area { top_left: Place.new(0, -16, -16), width: 32, height: 32 }
+    expect has_two_fabrics(quilt.cells(around))
+    expect has_two_fabrics(quilt.cells(Area { ..around, top_left: quilt.home().moved(-16, -16) }))
+  }
 }
 
 test "home is the middle of a square, so a quilt of pinwheels turns about it" {
