@@ -20,7 +20,7 @@
 - The frame starts at 8 by 8, follows whole squares, and keeps its number of squares in a zoom. It can grow past the screen's edges.
 - Each recipe remembers its place and frame until the program ends. Nothing but charts is saved, so an invented recipe is kept by its number or by a chart.
 - A number has to keep giving the same invented recipe, so the inventor's random draws, its critic and its palettes mustn't change.
-- An address on a chart has to keep showing the same patches, so the way that `Quilt.new` chooses its spine mustn't change.
+- An address on a chart has to keep showing the same patches, so the way that `Quilt.new` chooses its spine mustn't change for any quilt that isn't blank.
 - On a chart, a name that's too long for its place is set in smaller type. A long address goes on over several lines, which have to be joined.
 - `--at` takes a level of up to 10^18 either way, and a column and row of any size. You can zoom past that level, but the address on a chart from there is refused.
 - Fabrics match by their letter, even if a recipe gives two of them one color.

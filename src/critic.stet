@@ -41,7 +41,7 @@ pub fn score(recipe: Recipe) -> Int {
 
 pub fn review(recipe: Recipe) -> Review {
   area = Area { top_left: Place.new(0, 43, -85), width: sample_size, height: sample_size }
-  sample = Quilt.new(recipe).cells(area)
+  sample = Quilt.from_a_square(recipe).cells(area)
   cells = sample.rows.flat_map(row => row)
   uses =
     List.filled_by(recipe.cloths.size, fabric => cells.sum(cell => wedges_of(cell, Fabric(fabric))))

@@ -34,4 +34,7 @@ test "the scores are what they always have been" {
     -264, -383, -206, -234, -106, -694, -171, -164, -248, -206, -171, -206, -153, -206, -260, -180,
     -226, -233, -161, -301, -241, -206, -314, -90,
   ]
+
+  // This one's quilt is blank if its spine starts from a square.
+  expect score(any_quilt(139).recipe) == -894
 }

@@ -63,7 +63,22 @@ pub fn Quilt.new(take recipe: Recipe) -> Quilt {
   claim terminates
   claim identical(result.recipe, old recipe)
 
-  spine = spine_from(recipe, liveliest_start(recipe))
+  // Squares come first, so that the addresses on older charts still show the same patches.
+  var spine = spine_from(recipe, liveliest(recipe, squares(recipe)))
+  if is_blank(recipe, spine[0]) {
+    lasting = (squares(recipe) + triangle_pairs(recipe)).filter(
+      start => not is_blank(recipe, spine_from(recipe, start)[0])
+    )
+    if not lasting.is_empty() { spine = spine_from(recipe, liveliest(recipe, lasting)) }
+  }
+
+  Quilt { recipe, spine }
+}
+
+// This is the same as `new`, unless it's blank. The critic judges this one, since any change to its
+// scores would change the recipe that a number gives.
+pub fn Quilt.from_a_square(take recipe: Recipe) -> Quilt {
+  spine = spine_from(recipe, liveliest(recipe, squares(recipe)))
   Quilt { recipe, spine }
 }
 
@@ -96,21 +111,40 @@ fn spine_from(recipe: Recipe, start: Cell) -> List<Cell> {
   }
 }
 
+fn patches(recipe: Recipe) -> List<Patch> {
+  List.filled_by(2 * recipe.rules.size, i => Patch {
+    fabric: Fabric(i / 2),
+    is_mirrored: i % 2 == 1,
+  })
+}
+
+fn squares(recipe: Recipe) -> List<Cell> {
+  patches(recipe).flat_map(patch => List.filled_by(4, turns => Cell.square(patch, turns)))
+}
+
+fn triangle_pairs(recipe: Recipe) -> List<Cell> {
+  all = patches(recipe)
+  all.flat_map(near => all.flat_map(far => [Cell.rising(near, far), :falling(near, far)]))
+}
+
 // If a recipe has a background that only divides into more of itself, a spine that fell into that
-// would make the whole quilt blank. So this tries every square, and picks the one that keeps the
-// most kinds of cell.
-fn liveliest_start(recipe: Recipe) -> Cell {
-  var starts = List<Cell>()
-  for fabric in 0..recipe.rules.size {
-    for is_mirrored in [false, true] {
-      for turns in 0..4 {
-        starts.push(:square(Patch { fabric: Fabric(fabric), is_mirrored }, turns))
-      }
-    }
+// would make the whole quilt blank. So this picks the start that keeps the most kinds of cell.
+fn liveliest(recipe: Recipe, starts: [Cell]) -> Cell {
+  starts.max_by(start => variety(recipe, spine_from(recipe, start)[0]))
+    else panic("there's a start to choose")
+}
+
+// Whether a cell is all one fabric, however often it divides.
+fn is_blank(recipe: Recipe, cell: Cell) -> Bool {
+  // One fabric makes only 16 kinds of cell, so by then it has made all that it ever will.
+  var kinds: List<Cell> = [cell]
+  for _ in 0..=16 {
+    if kinds.any(kind => kind.has_seam() or not kind.looks_like(cell)) { return false }
+    kinds =
+      Set.of(kinds.flat_map(kind => Corner.all.map(quarter => recipe.divide(kind, quarter)))).keys()
   }
 
-  starts.max_by(start => variety(recipe, spine_from(recipe, start)[0]))
-    else panic("a recipe has at least one fabric")
+  true
 }
 
 // Returns how many kinds of cell this one has after a few zooms.
@@ -119,12 +153,13 @@ fn variety(recipe: Recipe, cell: Cell) -> Size {
 }
 
 // Returns a place on level 0 to start at. It's the middle of a large square near the spine, if
-// there is one, because that's where a recipe's symmetry shows best.
+// there is one that isn't blank, because that's where a recipe's symmetry shows best.
 pub fn Quilt.home(self) -> Place {
   (corner, side) = (Place.new(-4, 0, 0), 6)
   large = @cells(Area { top_left: corner, width: side, height: side }).rows.flat_map(row => row)
-  best = large.find_max_by(cell => (cell is :square(_, _), variety(@recipe, cell)))
-    else panic("an area isn't empty")
+  best = large.find_max_by(
+    cell => (not is_blank(@recipe, cell), cell is :square(_, _), variety(@recipe, cell))
+  ) else panic("an area isn't empty")
   var place = corner.moved(best % side, best / side).child(:bottom_right)
   while place.level < 0 { place = place.child(:top_left) }
   place

@@ -157,5 +157,14 @@ test "an address still shows what it always has, in recipes of every sort" {
     }
   }
 
-  expect checksum == 1_490_857_031
+  expect checksum == 3_318_154_561
+}
+
+test "a spine that starts from a square is kept, unless its quilt is blank" {
+  set_time_limit(120s)
+  seed = each(0..200)
+  recipe = each(any_quilt(seed).recipe, with_background(seed))
+  first = Quilt.from_a_square(recipe)
+  expect Quilt.new(recipe).spine == first.spine
+    or not has_two_fabrics(Grid.unfolded(recipe, first.spine[0], 6))
 }
