@@ -46,16 +46,23 @@ pub fn Viewfinder.zoom_out(edit self) {
   @way_back.push(quarter)
 }
 
-// Zooming out and back in, or in and back out, loses nothing.
+// A zoom goes to a quarter of the user's place, or to the place that it's a quarter of. Zooming out
+// and back in, or in and back out, loses nothing.
 pub fn zooming_is_undone(finder: Viewfinder) -> ProofOnly<Bool> {
   claim result
 
   var out_first = finder, in_first = finder
   out_first.zoom_out()
+  spec coarser = out_first.center
   out_first.zoom_in()
   in_first.zoom_in()
+  spec finer = in_first.center
   in_first.zoom_out()
   proof_only(
-    is_same_place(out_first.center, finder.center) and is_same_place(in_first.center, finder.center)
+    is_same_place(out_first.center, finder.center)
+      and is_same_place(in_first.center, finder.center)
+      and is_same_place(coarser, finder.center.parent().0)
+      and is_same_place(finer.parent().0, finder.center)
+      and out_first.way_back == finder.way_back
   )
 }
