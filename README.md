@@ -47,7 +47,7 @@ Each fabric has a letter, a color, a name, and two rules.
 
 Proved, for every recipe, place and frame:
 
-- The patches that are worked out for a place depend only on its recipe and address, whichever view it's part of. Zooming out and back in, or in and back out, returns to the same address.
+- The patches that are worked out for a place depend only on its recipe and address, whichever view it's part of. Zooming out by one level and back in, or in and back out, returns to the same address. Longer routes are only tested.
 - There's no edge and no smallest piece: working out an area never goes on forever, and never crashes. That leaves out running out of memory, and the step from an address to the one above it, which would overflow below level -2^63. Setting up a recipe's quilt is proved to end, but it's only tested that it doesn't crash.
 - On every level, each patch divides as the recipe says, and a patch that's turned or mirrored divides into patches that are turned or mirrored with it. Turns go clockwise, and the mirror runs from the top left to the bottom right. Reading a recipe from its text is only tested.
 - The pieces that are cut for a frame cover it with no gap, no overlap and nothing outside, each in the quilt's fabric. A square that's all one fabric is one piece.
@@ -55,14 +55,15 @@ Proved, for every recipe, place and frame:
 
 Checked on every call:
 
-- Before a copy is reported, it's compared with the frame, patch for patch. It's proved that this comparison accepts every true copy, perhaps turned, and nothing else. It's also proved that `f` either leaves the frame where it is or moves it onto such a copy, which doesn't overlap it, and that the distances worked out for the notice lead there. That the search finds a copy, how near it is, that it skips earlier ones, and the notice's words are only tested.
+- Before a copy is reported, it's compared with the frame, patch for patch. It's proved that this comparison accepts every true copy, perhaps turned, and nothing else. It's also proved that `f` either leaves the frame where it is or moves it onto such a copy, which doesn't overlap it, and that the distances worked out for the notice lead from your address to the copy's. That the search finds a copy, how near it is, that it skips earlier ones, and the notice's words are only tested.
 
 The compiler checks that the program's only way to write a file is to create a new one, so it never replaces one. That relies on the disk. On one with no hard links and no exclusive rename, such as some shared folders, a file that another program creates at that very moment could still be replaced.
 
 Only tested:
 
-- **The chart.** Tests read it back with its positions on the page, and check each piece's color and letter, the numbers under each heading, the swatches, that it fits the page, and that its recipe and address lead back to the same chart. They estimate the width of text, and use no real font.
+- **The chart.** Tests read it back with its positions on the page, and check each piece's color and letter, the numbers under each heading, the swatches, that it fits the page, and that its recipe and address lead back to the same chart, once the frame is the same size. They estimate the width of text, and use no real font.
 - **Saving,** by several members at once, and when the disk or the power fails.
 - **The screen.** Its colors, counts and swatches are compared with the chart's, and a copy's picture with the distance and turn in its notice. After a random route, it has to show what a fresh start at that address does.
 - **What stays the same from one version to the next.** Tests pin the recipes that 11 numbers give, the scores that choose them, and what addresses show in about 200 recipes.
+- That fabrics of different colors stay different on a terminal with 256, and that a plain background doesn't make a quilt blank where that can be helped (NOTES.md says where it can't).
 - What the keys and options do, reading and writing recipes, inventing them, and that nothing else crashes.

@@ -106,6 +106,19 @@ test "a chart's recipe and address lead back to the same chart" {
   expect main() == 0 and io.read_text("quilt-2.svg") == first
 }
 
+test "a chart's address opens a frame of 8 by 8, which makes the same chart once it's resized" {
+  run_as_written()
+  set_time_limit(120s)
+  Stdin.after(1s, "wTTTLj+sq")
+  expect main() == 0
+  first = io.read_text("quilt-1.svg")
+
+  Env.arguments = [Printout.read(first).way_back().1]
+  Stdin.after(1s, "swTTTsq")
+  expect main() == 0 and io.read_text("quilt-2.svg").contains("8 by 8 squares")
+  expect io.read_text("quilt-3.svg") == first
+}
+
 test "NO_COLOR leaves the screen without colors, but not the chart" {
   run_as_written()
   has_color = each(true, false)
