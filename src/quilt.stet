@@ -99,7 +99,7 @@ fn spine_from(recipe: Recipe, start: Cell) -> List<Cell> {
   loop {
     decreases kinds_of_cell - cells.size
     invariant is_chain(recipe, cells)
-    invariant cells.all_distinct(cell => kind_of(cell))
+    invariant cells.all_distinct(cell => kind_of(cell))  // This is why the loop ends.
 
     next = two_levels_down(recipe, cells[cells.size - 1])
     if cells.find(next) is some(first) { return copy cells[first..] }
