@@ -428,3 +428,37 @@ test "a far address is shortened to its last digits" {
   expect shortened(Integer.from_int(1_000_000_042)) == "…000042"
   expect shortened(Integer.from_int(-7_000_654_321)) == "-…654321"
 }
+
+// The red square is in a corner of the one before, but never in the opposite corner of the next.
+const lost_motif = """
+  name Mine
+  fabric a #cc2222 Red
+  fabric b #ffffff White
+  square a = a b b b
+  triangle a = b b b
+  square b = b b b b
+  triangle b = b b b
+  """
+
+const all_white = "This recipe makes a blank quilt. It's all White."
+
+// Returns the screen's last line after some keys, in a book that starts with this recipe.
+fn last_line_of(recipe: Str, keys: Str, start: Place? = none) -> Text {
+  var app = App.new([notation.parse(recipe)] + book.recipes(), start)
+  play(edit app, keys).text().lines()[23].trim()
+}
+
+test "a blank quilt says so when it's opened or turned to, until the next key" {
+  expect last_line_of(lost_motif, each("", "np", "lpn")) == all_white
+  expect last_line_of(lost_motif, each("l", "x", "n", "npl", "??")) == main_keys
+}
+
+test "a quilt with one red square on each level isn't blank, even where the view is all white" {
+  start: Place? = each(none, some(Place.new(0, 1000, 1000)))
+  expect last_line_of(lost_motif.replace("a b b b", "a2 b b b"), "", start) == main_keys
+}
+
+test "a recipe with only one fabric gets no notice" {
+  plain = "fabric a red Red\nsquare a = a a a a\ntriangle a = a a a"
+  expect last_line_of(plain, each("", "np")) == main_keys
+}
