@@ -1,6 +1,7 @@
 // Quilts for tests.
 import colors
 import random
+import ./notation
 import ./patch { Cell, Fabric, Patch, Pose }
 import ./quilt { Quilt }
 import ./recipe { Cloth, Recipe, Rule, TriangleRule }
@@ -48,4 +49,26 @@ fn any_cell(edit rng: random.Rng, count: Int) -> Cell {
   }
 
   cell.placed(Pose { turns: rng.below(4) })
+}
+
+// Returns a recipe whose fabrics mostly divide into themselves, so that its quilt is often blank,
+// and often only just escapes that.
+pub fn sparse_recipe(seed: Int) -> Recipe {
+  var rng = random.new(seed), text = ""
+  count = rng.between(1, 3)
+  for own, (letter, _) in dyes[..count] {
+    text.add("fabric {letter} red Shade {own}\n")
+    stray = [0.0, 0.1, 0.6][rng.below(3)]
+    p = List.filled_by(12, _ => dyes[if rng.chance(stray) { rng.below(count) } else { own }].0)
+    cells = List.filled_by(5, i => match rng.below(4) {
+      0 => "{p[i]}/{p[5 + i]}"
+      1 => "{p[i]}\\{p[5 + i]}'"
+      else => "{p[i]}{rng.below(4)}"
+    })
+
+    text.add("square {letter} = {cells[..4].join(" ")}\n")
+    text.add("triangle {letter} = {cells[4]} {p[10]} {p[11]}\n")
+  }
+
+  notation.parse(text) catch _ { panic("a sample has a mistake") }
 }

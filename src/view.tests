@@ -4,9 +4,11 @@ import system { FakeDisk }
 import ./book
 import ./chart
 import ./invent
+import ./patch { Corner, Side }
 import ./place { Area, Place }
 import ./printout { Point, Printout, bounds_of }
-import ./samples { any_quilt }
+import ./quilt { Quilt }
+import ./samples { any_quilt, sparse_recipe }
 
 with Fs, Disk, FileInfo, FileControl = FakeDisk.new()
 
@@ -461,4 +463,41 @@ test "a quilt with one red square on each level isn't blank, even where the view
 test "a recipe with only one fabric gets no notice" {
   plain = "fabric a red Red\nsquare a = a a a a\ntriangle a = a a a"
   expect last_line_of(plain, each("", "np")) == main_keys
+}
+
+// A plain model. It takes cells from near and far on many levels, and divides them until no new
+// kind turns up.
+fn fabrics_in(quilt: Quilt) -> List<Fabric> {
+  var kinds = List.filled_by(24, i => {
+    quilt.cells(Area { top_left: Place.new(-i, i / 2 * 77, -i / 2), width: 1, height: 1 }).at(0, 0)
+  })
+
+  var done = 0
+  while done < kinds.size {
+    for quarter in Corner.all { kinds.push_unique(quilt.recipe.divide(kinds[done], quarter)) }
+    done += 1
+  }
+
+  Set.of(kinds.flat_map(cell => Side.all.map(side => cell.fabric_on(side)))).keys()
+}
+
+test "I'm told that a quilt is blank just when it is, and its recipe has several fabrics" {
+  set_time_limit(120s)
+  var told_count = 0
+  for seed in 0..300 {
+    recipe = if seed % 5 == 0 { any_quilt(seed).recipe } else { sparse_recipe(seed) }
+    var expected: Text = main_keys
+    if fabrics_in(Quilt.new(recipe)) is [only] and recipe.cloths.size > 1 {
+      expected = "This recipe makes a blank quilt. It's all {recipe.cloths[only].name}."
+      told_count += 1
+    }
+
+    // It's opened, turned to afresh, and turned back to.
+    var app = App.new([recipe, recipe], Place.new(seed % 7, seed, -1000))
+    for keys in ["", "n", "lp"] {
+      expect play(edit app, keys, (80, 4)).text().lines()[3].trim() == expected
+    }
+  }
+
+  expect 30 <= told_count <= 150
 }
