@@ -43,6 +43,25 @@ Each fabric has a letter, a color, a name, and two rules.
 - A **cell** is a square, such as `a`, or two triangles on either side of a seam, such as `a/b` or `a\b`.
 - `'` after any letter mirrors that patch, across the line from its top left to its bottom right. A square may then take 1, 2 or 3 quarter turns clockwise, as in `a1` or `a'3`. A triangle is turned by where it lies. Turns and mirrors show when the patch divides in its turn.
 
+### If your quilt is blank
+
+A quilt is blank when it's one fabric at every place on every level. If a recipe with several fabrics makes one, the last line says so when you open it. This one is all White:
+
+    fabric a #cc2222 Red
+    fabric b #ffffff White
+    square a = a b b b
+    triangle a = b b b
+    square b = b b b b
+    triangle b = b b b
+
+The quilt has no edge because it grows outward around one patch, to the top left and to the bottom right by turns. So a motif has to last along a diagonal: in one corner of a cell, then in the opposite corner of that corner, and so on forever. Here a red square has red at its top left, but that smaller square has White at its bottom right, and White only ever divides into White. When every diagonal of every patch ends in such a plain background, the quilt is blank.
+
+Any one of these changes avoids it:
+
+- Keep the motif at both ends of a diagonal: `square a = a b b a`.
+- Give it a half turn, so that it changes corners each time: `square a = a2 b b b`. That leaves just one red square on each level, so most views are still white.
+- Let the background divide into some of the motif: `square b = b b a b`.
+
 ## How sure it is
 
 Proved, for every recipe, place and frame:
@@ -65,5 +84,5 @@ Only tested:
 - **Saving,** by several members at once, and when the disk or the power fails.
 - **The screen.** Its colors, counts and swatches are compared with the chart's, and a copy's picture with the distance and turn in its notice. After a random route, it has to show what a fresh start at that address does.
 - **What stays the same from one version to the next.** Tests pin the recipes that 11 numbers give, the scores that choose them, and what addresses show in about 200 recipes.
-- That fabrics of different colors stay different on a terminal with 256, and that a plain background doesn't make a quilt blank where that can be helped (NOTES.md says where it can't).
+- That fabrics of different colors stay different on a terminal with 256, and that a plain background doesn't make a quilt blank where that can be helped ("If your quilt is blank" says where it can't).
 - What the keys and options do, reading and writing recipes, inventing them, and that nothing else crashes.

@@ -30,7 +30,7 @@ pub data App {
   // Where the user was before each copy that they've been shown, and the latest of those copies.
   trail: List<Viewfinder> = [],
   last_copy: Area? = none,
-  // What the last key did, if the picture doesn't show it.
+  // What the last key did, or that the quilt is blank, since the picture doesn't show it.
   notice: Text = "",
 }
 
@@ -38,7 +38,14 @@ pub data App {
 pub fn App.new(recipes: [Recipe], start: Place? = none) -> App {
   quilt = Quilt.new(recipes[0])
   finder = Viewfinder.new(start else quilt.home())
-  App { pages: recipes.map(recipe => Page { recipe }), quilt, finder }
+  App { pages: recipes.map(recipe => Page { recipe }), quilt, finder, notice: blank_notice(quilt) }
+}
+
+// This is empty for most quilts. A recipe with one fabric is plainly meant to be blank.
+fn blank_notice(quilt: Quilt) -> Text {
+  if quilt.recipe.cloths.size == 1 { return "" }
+  fabric = quilt.blank_fabric() else return ""
+  "This recipe makes a blank quilt. It's all {quilt.recipe.cloth(fabric).name}."
 }
 
 pub fn App.zoom_in(edit self) {
@@ -62,6 +69,7 @@ pub fn App.turn_page(edit self, count: Int) {
   @quilt = Quilt.new(@pages[@page].recipe)
   if @pages[@page].bookmark is some(finder) { @finder = finder } else { @go_home() }
   @trail.clear()
+  @notice = blank_notice(@quilt)
 }
 
 pub fn App.invent(edit self, seed: u32) {

@@ -56,6 +56,28 @@ test "--print needs no terminal" {
   expect main() == 0 and Stdout.out == plain.bytes
 }
 
+test "a blank quilt opens with a notice and can be saved, and --print says nothing of it" {
+  run_as_written()
+  blank = """
+    name Mine
+    fabric a #cc2222 Red
+    fabric b #ffffff White
+    square a = a b b b
+    triangle a = b b b
+    square b = b b b b
+    triangle b = b b b
+
+    """
+  io.save("ours.txt", blank)
+  Env.arguments = ["--print", "ours.txt"]
+  expect main() == 0 and Stdout.out == blank.bytes and Log.lines.is_empty()
+
+  Env.arguments = ["ours.txt"]
+  Stdin.after(1s, "sq")
+  expect main() == 0 and Stdout.out.contains("This recipe makes a blank quilt. It's all White.")
+  expect io.exists("quilt-1.svg")
+}
+
 test "--print fails if its output is lost" {
   Env.arguments = ["--print"]
   Stdout.lost = true

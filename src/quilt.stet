@@ -82,6 +82,12 @@ pub fn Quilt.from_a_square(take recipe: Recipe) -> Quilt {
   Quilt { recipe, spine }
 }
 
+// Returns the quilt's one fabric, if it's blank. Every place is divided from a cell of the spine,
+// and each of those from the first.
+pub fn Quilt.blank_fabric(self) -> Fabric? {
+  if is_blank(@recipe, @spine[0]) { @spine[0].fabric_on(:top) } else { none }
+}
+
 fn two_levels_down(recipe: Recipe, cell: Cell) -> Cell {
   require cell.uses_fabrics_below(recipe.rules.size)
 

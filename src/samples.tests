@@ -51,15 +51,19 @@ fn any_cell(edit rng: random.Rng, count: Int) -> Cell {
   cell.placed(Pose { turns: rng.below(4) })
 }
 
-// Returns a recipe whose fabrics mostly divide into themselves, so that its quilt is often blank,
-// and often only just escapes that.
+// Returns a recipe whose fabrics mostly divide into one background, so that its quilt is often
+// blank, and often only just escapes that.
 pub fn sparse_recipe(seed: Int) -> Recipe {
   var rng = random.new(seed), text = ""
   count = rng.between(1, 3)
+  background = rng.below(count)
   for own, (letter, _) in dyes[..count] {
     text.add("fabric {letter} red Shade {own}\n")
-    stray = [0.0, 0.1, 0.6][rng.below(3)]
-    p = List.filled_by(12, _ => dyes[if rng.chance(stray) { rng.below(count) } else { own }].0)
+    stray = if own == background { 0.08 } else { 0.4 }
+    p = List.filled_by(
+      12,
+      _ => dyes[if rng.chance(stray) { rng.below(count) } else { background }].0,
+    )
     cells = List.filled_by(5, i => match rng.below(4) {
       0 => "{p[i]}/{p[5 + i]}"
       1 => "{p[i]}\\{p[5 + i]}'"

@@ -460,6 +460,15 @@ test "a quilt with one red square on each level isn't blank, even where the view
   expect last_line_of(lost_motif.replace("a b b b", "a2 b b b"), "", start) == main_keys
 }
 
+test "each change that README.md suggests keeps a quilt from being blank" {
+  (rule, changed) = each(
+    ("square a = a b b b", "square a = a b b a"),
+    ("square a = a b b b", "square a = a2 b b b"),
+    ("square b = b b b b", "square b = b b a b"),
+  )
+  expect last_line_of(lost_motif.replace(rule, changed), "") == main_keys
+}
+
 test "a recipe with only one fabric gets no notice" {
   plain = "fabric a red Red\nsquare a = a a a a\ntriangle a = a a a"
   expect last_line_of(plain, each("", "np")) == main_keys
