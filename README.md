@@ -69,6 +69,7 @@ Proved, for every recipe, place and frame:
 - The patches that are worked out for a place depend only on its recipe and address, whichever view it's part of. Zooming out by one level and back in, or in and back out, returns to the same address. Longer routes are only tested.
 - There's no edge and no smallest piece: working out an area never goes on forever, and never crashes. That leaves out running out of memory, and the step from an address to the one above it, which would overflow below level -2^63. Setting up a recipe's quilt is proved to end, but it's only tested that it doesn't crash.
 - On every level, each patch divides as the recipe says, and a patch that's turned or mirrored divides into patches that are turned or mirrored with it. Turns go clockwise, and the mirror runs from the top left to the bottom right. Reading a recipe from its text is only tested.
+- Opening or turning to a recipe sets a notice just when it has several fabrics and its quilt is one fabric at every place on every level. The notice's words, and that the last line shows it until the next key, are only tested.
 - The pieces that are cut for a frame cover it with no gap, no overlap and nothing outside, each in the quilt's fabric. A square that's all one fabric is one piece.
 - A fabric's count of squares is the number of the frame's cells that it fills, and its count of triangles is the number that it half fills. These proofs stop at the list of pieces and its counts. Putting those on the chart and the screen is only tested.
 

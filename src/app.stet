@@ -6,6 +6,7 @@ import ./place { Area, Place }
 import ./quilt { Quilt }
 import ./recipe { Recipe }
 import ./viewfinder { Viewfinder }
+import ./patch { Fabric }
 
 // A recipe that the user can turn to, and where they left it if they've been there.
 pub data Page { recipe: Recipe, bookmark: Viewfinder? = none }
@@ -36,13 +37,21 @@ pub data App {
 
 // Opens the first recipe, at its home unless `start` says where.
 pub fn App.new(recipes: [Recipe], start: Place? = none) -> App {
+  claim (not result.notice.is_empty()) == is_unexpectedly_blank(result.quilt)
+
   quilt = Quilt.new(recipes[0])
   finder = Viewfinder.new(start else quilt.home())
   App { pages: recipes.map(recipe => Page { recipe }), quilt, finder, notice: blank_notice(quilt) }
 }
 
+spec fn is_unexpectedly_blank(quilt: Quilt) -> Bool {
+  quilt.recipe.cloths.size > 1 and any fabric: Fabric { quilt.is_all(fabric) }
+}
+
 // This is empty for most quilts. A recipe with one fabric is plainly meant to be blank.
 fn blank_notice(quilt: Quilt) -> Text {
+  claim (not result.is_empty()) == is_unexpectedly_blank(quilt)
+
   if quilt.recipe.cloths.size == 1 { return "" }
   fabric = quilt.blank_fabric() else return ""
   "This recipe makes a blank quilt. It's all {quilt.recipe.cloth(fabric).name}."
@@ -64,6 +73,8 @@ pub fn App.begin_key(edit self) { (@notice, @glimpse) = ("", none) }
 pub fn App.go_home(edit self) { @finder.go_to(@quilt.home()) }
 
 pub fn App.turn_page(edit self, count: Int) {
+  claim (not @notice.is_empty()) == is_unexpectedly_blank(@quilt)
+
   @pages[@page].bookmark = @finder
   @page = (@page + count).floor_mod(@pages.size)
   @quilt = Quilt.new(@pages[@page].recipe)

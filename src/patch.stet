@@ -92,6 +92,12 @@ pub fn Cell.fabric_on(self, side: Side) -> Fabric {
 
 pub fn Cell.has_seam(self) -> Bool { @fabric_on(:top) != @fabric_on(:bottom) }
 
+pub fn Cell.is_all(self, fabric: Fabric) -> Bool {
+  claim result == every side: Side { @fabric_on(side) == fabric }
+
+  @fabric_on(:top) == fabric and @fabric_on(:bottom) == fabric
+}
+
 // Whether two cells would be sewn alike, however they divide.
 pub fn Cell.looks_like(self, other: Cell) -> Bool {
   claim result == every side: Side { @fabric_on(side) == other.fabric_on(side) }

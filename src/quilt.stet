@@ -9,7 +9,7 @@ part proofs/quilt
 import ./grid { Grid }
 import ./patch { Cell, Corner, Fabric, Patch }
 import ./place { Area, Place, Span, inner }
-import ./recipe { Recipe }
+import ./recipe { Recipe, Rule }
 
 // `spine` is one cycle of the cells at (0, 0) on the even levels, starting at level 0.
 pub type Quilt { pub readonly recipe: Recipe, spine: List<Cell> }
@@ -82,9 +82,22 @@ pub fn Quilt.from_a_square(take recipe: Recipe) -> Quilt {
   Quilt { recipe, spine }
 }
 
+// Whether the quilt is this one fabric at every place on every level.
+pub spec fn Quilt.is_all(self, fabric: Fabric) -> Bool {
+  every level: Int {
+    every x: Int {
+      every y: Int { @cell_at(level, x, y).is_all(fabric) }
+    }
+  }
+}
+
 // Returns the quilt's one fabric, if it's blank. Every place is divided from a cell of the spine,
 // and each of those from the first.
 pub fn Quilt.blank_fabric(self) -> Fabric? {
+  claim every fabric: Fabric { (result == some(fabric)) == @is_all(fabric) } by {
+    blank_at_the_spine_is_blank_everywhere(self, fabric)
+  }
+
   if is_blank(@recipe, @spine[0]) { @spine[0].fabric_on(:top) } else { none }
 }
 
@@ -140,17 +153,16 @@ fn liveliest(recipe: Recipe, starts: [Cell]) -> Cell {
     else panic("there's a start to choose")
 }
 
-// Whether a cell is all one fabric, however often it divides.
+// Whether a cell is all one fabric, however often it divides. A fabric has only two rules, so two
+// zooms use all that it ever will.
 fn is_blank(recipe: Recipe, cell: Cell) -> Bool {
-  // One fabric makes only 16 kinds of cell, so by then it has made all that it ever will.
-  var kinds: List<Cell> = [cell]
-  for _ in 0..=16 {
-    if kinds.any(kind => kind.has_seam() or not kind.looks_like(cell)) { return false }
-    kinds =
-      Set.of(kinds.flat_map(kind => Corner.all.map(quarter => recipe.divide(kind, quarter)))).keys()
-  }
+  require cell.uses_fabrics_below(recipe.rules.size)
 
-  true
+  fabric = cell.fabric_on(:top)
+  cell.is_all(fabric) and Corner.all.all(first => {
+    quarter = recipe.divide(cell, first)
+    quarter.is_all(fabric) and Corner.all.all(next => recipe.divide(quarter, next).is_all(fabric))
+  })
 }
 
 // Returns how many kinds of cell this one has after a few zooms.

@@ -80,3 +80,132 @@ proof fn dividing_keeps_the_view(
     )
   }
 }
+
+// Whether a cell is all one fabric, and so are the rules that it will ever use. That's the rule for
+// its own shape, and the other one too if the first makes the other shape.
+spec fn stays(recipe: Recipe, cell: Cell, fabric: Fabric) -> Bool {
+  if fabric >= recipe.rules.size or not cell.is_all(fabric) { return false }
+  (rule, is_square) = (recipe.rules[fabric], cell is :square(_, _))
+  keeps_to(rule, is_square, fabric)
+    and (keeps_to(rule, not is_square, fabric) or not changes_shape(rule, is_square))
+}
+
+spec fn keeps_to(rule: Rule, is_square: Bool, fabric: Fabric) -> Bool {
+  if is_square {
+    return every corner: Corner { rule.square[Int(corner)].is_all(fabric) }
+  }
+
+  rule.triangle.corner.is_all(fabric)
+    and rule.triangle.top_right.fabric == fabric
+    and rule.triangle.bottom_left.fabric == fabric
+}
+
+spec fn changes_shape(rule: Rule, is_square: Bool) -> Bool {
+  if is_square {
+    return any corner: Corner { rule.square[Int(corner)] is not :square(_, _) }
+  }
+
+  rule.triangle.corner is :square(_, _)
+}
+
+proof fn one_zoom_shows_a_rule(recipe: Recipe, cell: Cell, fabric: Fabric) {
+  require fabric < recipe.rules.size and cell.is_all(fabric)
+
+  spec is_square = cell is :square(_, _)
+  claim keeps_to(recipe.rules[fabric], is_square, fabric)
+    == Corner.all.all(quarter => recipe.divide(cell, quarter).is_all(fabric))
+  claim if changes_shape(recipe.rules[fabric], is_square) {
+    Corner.all.any(quarter => (recipe.divide(cell, quarter) is :square(_, _)) != is_square)
+  }
+}
+
+proof fn two_zooms_tell(recipe: Recipe, cell: Cell, fabric: Fabric) {
+  require cell.uses_fabrics_below(recipe.rules.size)
+  claim (cell.is_all(fabric) and is_blank(recipe, cell)) == stays(recipe, cell, fabric)
+
+  if stays(recipe, cell, fabric) {
+    prove every first: Corner {
+      every next: Corner {
+        quarter = recipe.divide(cell, first)
+        quarter.is_all(fabric) and recipe.divide(quarter, next).is_all(fabric)
+      }
+    } by {
+      a_quarter_stays(recipe, cell, fabric, first)
+      a_quarter_stays(recipe, recipe.divide(cell, first), fabric, next)
+    }
+  }
+
+  if cell.is_all(fabric) and is_blank(recipe, cell) {
+    one_zoom_shows_a_rule(recipe, cell, fabric)
+    prove every first: Corner {
+      keeps_to(recipe.rules[fabric], recipe.divide(cell, first) is :square(_, _), fabric)
+    } by {
+      one_zoom_shows_a_rule(recipe, recipe.divide(cell, first), fabric)
+    }
+  }
+}
+
+proof fn blank_at_the_spine_is_blank_everywhere(quilt: Quilt, fabric: Fabric) {
+  claim quilt.is_all(fabric)
+    == (quilt.spine[0].is_all(fabric) and is_blank(quilt.recipe, quilt.spine[0]))
+
+  two_zooms_tell(quilt.recipe, quilt.spine[0], fabric)
+  if stays(quilt.recipe, quilt.spine[0], fabric) {
+    prove every level: Int {
+      every x: Int {
+        every y: Int { quilt.cell_at(level, x, y).is_all(fabric) }
+      }
+    } by {
+      every_place_stays(quilt, fabric, level, x, y)
+    }
+  }
+
+  if quilt.is_all(fabric) {
+    prove quilt.cell_at(0, 0, 0) == quilt.spine[0]
+    prove every first: Corner {
+      every next: Corner {
+        quarter = quilt.recipe.divide(quilt.spine[0], first)
+        quarter.is_all(fabric) and quilt.recipe.divide(quarter, next).is_all(fabric)
+      }
+    } by {
+      every_cell_divides(quilt, 0, 0, 0, first)
+      every_cell_divides(quilt, 1, inner(0, 0, first.column), inner(0, 0, first.row), next)
+    }
+  }
+}
+
+proof fn every_place_stays(quilt: Quilt, fabric: Fabric, level: Int, x: Int, y: Int) {
+  require stays(quilt.recipe, quilt.spine[0], fabric)
+  decreases distance_to_spine(level, x) + distance_to_spine(level, y)
+  claim stays(quilt.recipe, quilt.cell_at(level, x, y), fabric)
+
+  if x == 0 and y == 0 {
+    i = level.floor_div(2).floor_mod(quilt.spine.size)
+    the_spine_stays(quilt, fabric, i)
+    a_quarter_stays(quilt.recipe, quilt.spine[i], fabric, :top_left)
+  } else {
+    shift = (level - 1).floor_mod(2)
+    (above_x, above_y) = ((x + shift).floor_div(2), (y + shift).floor_div(2))
+    quarter = Corner.at((x + shift).floor_mod(2) == 1, (y + shift).floor_mod(2) == 1)
+    every_place_stays(quilt, fabric, level - 1, above_x, above_y)
+    a_quarter_stays(quilt.recipe, quilt.cell_at(level - 1, above_x, above_y), fabric, quarter)
+  }
+}
+
+proof fn the_spine_stays(quilt: Quilt, fabric: Fabric, i: Int) {
+  require stays(quilt.recipe, quilt.spine[0], fabric) and 0 <= i < quilt.spine.size
+  decreases i
+  claim stays(quilt.recipe, quilt.spine[i], fabric)
+
+  if i > 0 {
+    (recipe, above) = (quilt.recipe, quilt.spine[i - 1])
+    the_spine_stays(quilt, fabric, i - 1)
+    a_quarter_stays(recipe, above, fabric, :top_left)
+    a_quarter_stays(recipe, recipe.divide(above, :top_left), fabric, :bottom_right)
+  }
+}
+
+proof fn a_quarter_stays(recipe: Recipe, cell: Cell, fabric: Fabric, quarter: Corner) {
+  require stays(recipe, cell, fabric)
+  claim stays(recipe, recipe.divide(cell, quarter), fabric)
+}
