@@ -16,8 +16,8 @@ Build it with `stet build -o quilt`. It looks best in a large terminal with full
 | `+` `-` | Zoom in, so that every patch divides, or out |
 | `]` `[` | Draw the same patches larger or smaller |
 | `o` | Go home |
-| `w` `W`, `t` `T` | Make the frame wider or narrower, taller or shorter |
-| `v`, space | Frame the whole view, and hide or show the frame |
+| `w` `W`, `t` `T` | Make the frame wider or narrower, taller or shorter, up to 500 squares each way |
+| `v`, space | Frame the whole view, up to that limit, and hide or show the frame |
 | `f`, `b` | Find another copy of what's framed, and go back |
 | `s` | Save what's framed as a chart |
 | `n` `p`, `i`, `r` | Turn to the next or previous recipe, invent one, and read this one |

@@ -140,7 +140,7 @@ test "the seam allowances are a quilter's usual ones" {
 }
 
 test "a frame of any shape fits the page, clear of the text, and as large as there's room for" {
-  (width, height) = each((1, 1), (8, 8), (9, 9), (40, 3), (3, 40), (38, 19), (700, 1), (1, 700))
+  (width, height) = each((1, 1), (8, 8), (9, 9), (40, 3), (3, 40), (38, 19), (500, 1), (1, 500))
   page = printed(any_quilt(1), framed(width, height))
   diagram = bounds_of(page.pieces)
   (across, down) = (diagram.right - diagram.left, diagram.bottom - diagram.top)

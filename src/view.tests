@@ -77,6 +77,24 @@ test "the frame grows and shrinks, but never to nothing" {
   expect screen_after("WT".repeat(20)).contains("frame 1×1")
 }
 
+test "w and t stop at 500" {
+  (width, height, keys, heading) = each(
+    (500, 1, "w", "frame 500×1 "),
+    (500, 1, "wW", "frame 499×1 "),
+    (499, 1, "wwt", "frame 500×2 "),
+    (1, 500, "t", "frame 1×500 "),
+    (1, 500, "tT", "frame 1×499 "),
+  )
+  var app = App.new(book.recipes())
+  app.resize_frame(width, height)
+  expect play(edit app, keys).text().contains(heading)
+}
+
+test "v stops at 500 on a side where more would fit, and still fills the other" {
+  expect frame_after("[v", (1100, 8)).text().contains("frame 500×3 ")
+  expect frame_after("[v", (60, 600)).text().contains("frame 28×500 ")
+}
+
 test "space hides the frame, until it's resized" {
   expect screen_after("").contains("┏") and not screen_after(" ").contains("┏")
   expect screen_after("  ").contains("┏") and screen_after(" w").contains("┏")

@@ -1,13 +1,18 @@
 // Where the user is in the quilt, and what they have framed.
 import ./patch { Corner }
-import ./place { Area, Place, Span, is_same_place }
+import ./place { Area, Place, is_same_place }
+
+const max_side = 500
+
+// How many squares a frame has across or down.
+type FrameSide = Int where 1 <= it <= max_side
 
 // The view is centered on the top left corner of `center`. `way_back` has the quarters that zooming
 // out has left, so that zooming in again returns to the very same place.
 pub type Viewfinder {
   pub readonly center: Place,
-  pub readonly width: Span = 8,
-  pub readonly height: Span = 8,
+  pub readonly width: FrameSide = 8,
+  pub readonly height: FrameSide = 8,
   way_back: List<Corner> = [],
 }
 
@@ -22,6 +27,8 @@ pub fn Viewfinder.frame(self) -> Area {
 
 // Moves the view so that this area is framed.
 pub fn Viewfinder.reframe(edit self, area: Area) {
+  proved require area.width <= max_side and area.height <= max_side
+
   claim is_same_place(@frame().top_left, area.top_left)
   claim @frame().width == area.width and @frame().height == area.height
 
@@ -29,9 +36,11 @@ pub fn Viewfinder.reframe(edit self, area: Area) {
   (@width, @height) = (area.width, area.height)
 }
 
-// Does nothing if that would leave the frame empty.
+// Each side stops at the largest that's allowed. Does nothing if the frame would be empty.
 pub fn Viewfinder.resize(edit self, width: Int, height: Int) {
-  if width >= 1 and height >= 1 { (@width, @height) = (width, height) }
+  if width >= 1 and height >= 1 {
+    (@width, @height) = (min(width, max_side), min(height, max_side))
+  }
 }
 
 pub fn Viewfinder.go_to(edit self, take center: Place) { (@center, @way_back) = (center, []) }
