@@ -7,6 +7,7 @@ Build it with `stet build -o quilt`. It looks best in a large terminal with full
     ./quilt                        # opens the first of six recipes
     ./quilt --invent 2027          # starts with an invented one, by its number
     ./quilt --at 3,534,30          # starts at an address: level, column and row
+    ./quilt --frame 30x36          # starts with a frame 30 squares wide and 36 tall
     ./quilt --print > ours.txt     # writes a recipe out, for you to change
     ./quilt ours.txt               # opens your own
 

@@ -14,6 +14,7 @@ import ./notation
 import ./place { Place }
 import ./recipe { Recipe }
 import ./view
+import ./viewfinder { FrameSize }
 
 // No part of the program can replace, change or remove a file.
 claim never uses files except [io.read_text, io.exists, io.save_new]
@@ -22,11 +23,14 @@ claim never uses files except [io.read_text, io.exists, io.save_new]
 data Options {
   recipe: cli.File?,  // a file with a recipe of your own
   invent: u32?,       // start with the invented recipe that has this number
+  frame: FrameSize?,  // start with a frame W squares wide and H tall, each from 1 to 500
   at: Place?,         // start at this address, which is on each chart
   print: Bool,        // print the recipe, and don't show the quilt
 } where recipe is none or invent is none, "give a recipe or --invent, but not both"
 
-Options is cli.Cli { recipe as "RECIPE", at as "--at LEVEL,X,Y" }
+Options is cli.Cli {
+  recipe as "RECIPE", frame as "--frame WxH", at as "--at LEVEL,X,Y"
+}
 
 type Refusal { message: LogLine }
 
@@ -79,6 +83,7 @@ fn main() -> u8 {
   }
 
   var app = App.new(recipes, options.at)
+  if options.frame is some(size) { app.resize_frame(size.width, size.height) }
   ending = run_on_screen(edit app) catch e {
     return io.report(1, "quilt: can't use the terminal: {e}")
   }

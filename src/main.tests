@@ -113,6 +113,36 @@ test "a wrong option is refused" {
   expect main() == 2
 }
 
+fn set_arguments(line: Str) { Env.arguments = line.words().map(word => Text(word)) }
+
+test "--frame goes with anything, and is just like resizing by keys" {
+  run_as_written()
+  set_time_limit(120s)
+  io.save("ours.txt", plain)
+  others = each("", "ours.txt", "--invent=7", "--at=2,-14,9")
+  keys = each("s", "+ons")
+  set_arguments(others)
+  Stdin.after(1s, "wwwTTT{keys}q")
+  expect main() == 0
+
+  set_arguments("--frame 11x5 {others}")
+  Stdin.after(1s, "{keys}q")
+  expect main() == 0 and io.read_text("quilt-2.svg") == io.read_text("quilt-1.svg")
+  expect io.read_text("quilt-2.svg").contains("11 by 5 squares")
+}
+
+test "a wrong frame is refused with its form and range, even with --print" {
+  size = each("0x8", "8x501", "-3x8", "8", "8x8x8", "8.5x8", "501x8", "8x0", "+8x8", "8X8", "x", "")
+  set_arguments("--frame={size} {each("", "--print")}")
+  expect main() == 2 and Stdout.out.is_empty()
+  expect Log.lines.any(line => line.contains("WxH") and line.contains("from 1 to 500"))
+}
+
+test "--print ignores a frame that's right" {
+  set_arguments("--print --frame={each("1x1", "500x500")}")
+  expect main() == 0 and Stdout.out == notation.write(book.recipes()[0]).bytes
+}
+
 test "a chart's recipe and address lead back to the same chart" {
   run_as_written()
   set_time_limit(120s)

@@ -7,6 +7,25 @@ const max_side = 500
 // How many squares a frame has across or down.
 type FrameSide = Int where 1 <= it <= max_side
 
+pub data FrameSize { width: FrameSide, height: FrameSide }
+
+// A frame's size is written as WxH.
+pub FrameSize is Shown {
+  fn text(self) -> Text { "{@width}x{@height}" }
+}
+
+pub FrameSize is FromText {
+  misfit = "must be WxH, with whole numbers from 1 to {max_side}, as in 30x36"
+
+  fn read(text: Str) -> FrameSize? {
+    [width, height] = text.split('x').list() else return none
+    FrameSize {
+      width: try FrameSide.of(try width.parse_digits(10)),
+      height: try FrameSide.of(try height.parse_digits(10)),
+    }
+  }
+}
+
 // The view is centered on the top left corner of `center`. `way_back` has the quarters that zooming
 // out has left, so that zooming in again returns to the very same place.
 pub type Viewfinder {

@@ -37,3 +37,5 @@ test "the frame is centered, with an odd cell to the east or south" {
   finder.resize(4, 3)
   expect finder.frame() == Area { top_left: Place.new(2, 8, 19), width: 4, height: 3 }
 }
+
+test "a frame's size reads back" (size: FrameSize) { expect FrameSize.read("{size}") == size }
