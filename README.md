@@ -24,7 +24,11 @@ Build it with `stet build -o quilt`. It looks best in a large terminal with full
 | `n` `p`, `i`, `r` | Turn to the next or previous recipe, invent one, and read this one |
 | `?`, `q` | List the keys, and quit |
 
-A chart is saved in the working folder as quilt-1.svg, quilt-2.svg and so on. Open it in a browser to print it. It shows every piece with its fabric's letter, how many squares and triangles to cut of each fabric, and the recipe and address that lead back there.
+A chart is saved in the working folder as quilt-1.svg, quilt-2.svg and so on. Open it in a browser to print it. It shows every piece with its fabric's letter, how many squares and triangles to cut of each fabric, and the recipe and options that bring back that very chart, such as `--frame=30x36 --at=0,51,3`. An older chart has only `--at`, which opens a frame of 8 by 8.
+
+A chart is one page, so a large one prints small: at 38 squares across, its letters are about 3 points.
+
+`--at` takes levels up to 10^18 either way. You can zoom past that, but a chart from beyond it can't be reopened.
 
 ## Writing a recipe
 
@@ -82,7 +86,7 @@ The compiler checks that the program's only way to write a file is to create a n
 
 Only tested:
 
-- **The chart.** Tests read it back with its positions on the page, and check each piece's color and letter, the numbers under each heading, the swatches, that it fits the page, and that its recipe and address lead back to the same chart, once the frame is the same size. They estimate the width of text, and use no real font.
+- **The chart.** Tests read it back with its positions on the page, and check each piece's color and letter, the numbers under each heading, the swatches, that it fits the page, and that its recipe and options lead back to the same chart. They estimate the width of text, and use no real font.
 - **Saving,** by several members at once, and when the disk or the power fails.
 - **The screen.** Its colors, counts and swatches are compared with the chart's, and a copy's picture with the distance and turn in its notice. After a random route, it has to show what a fresh start at that address does.
 - **What stays the same from one version to the next.** Tests pin the recipes that 11 numbers give, the scores that choose them, and what addresses show in about 200 recipes.

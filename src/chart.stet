@@ -7,7 +7,7 @@ import ./patch { Corner, Fabric }
 import ./pattern { Piece }
 import ./quilt { Quilt }
 import ./recipe { Cloth, Recipe }
-import ./viewfinder { Viewfinder }
+import ./viewfinder { FrameSize, Viewfinder }
 
 const page_width = 800
 const margin = 40
@@ -62,8 +62,9 @@ pub fn draw(quilt: Quilt, finder: Viewfinder) -> Text {
   page.bottom += 16
   page.add_line("To come back here, save this recipe in a file:")
   for line in notation.write(recipe).lines() { page.add_small_print(line) }
-  page.add_line("Then open that file with this option:")
-  page.add_address("--at={finder.center}")
+  page.add_line("Then open that file with these options:")
+  size = FrameSize { width: finder.width, height: finder.height }
+  page.add_options("--frame={size} --at={finder.center}")
 
   height = page.bottom + margin
   svg: Html = """
@@ -93,9 +94,10 @@ fn Page.add_small_print(edit self, line: Str) {
   @add_line(line, size: size_to_fit(line, 11.0, text_width), font: "monospace")
 }
 
-// A deep address is too long for the page at any size, so it goes on below.
-fn Page.add_address(edit self, option: Str) {
-  for chunk in option.char_list().chunks(100) {
+// A deep address is too long for the page at any size, so it goes on below. All that comes before
+// it fits on the first line.
+fn Page.add_options(edit self, options: Str) {
+  for chunk in options.char_list().chunks(100) {
     @add_small_print(chunk.map(char => "{char}").join(""))
   }
 }

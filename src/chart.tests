@@ -219,10 +219,14 @@ test "if the disk or the power fails, older charts are kept, and none is left ha
 test "the chart says how to come back, however long the address is" {
   (quilt, center) =
     (any_quilt(5), Place { ..Place.new(-2, 0, -9), x: Integer.from_int(14).shl(each(0, 900)) })
-  page = printed(quilt, Viewfinder.new(center))
+  var finder = Viewfinder.new(center)
+  (width, height) = each((8, 8), (500, 1), (2, 12))
+  finder.resize(width, height)
+  page = printed(quilt, finder)
   expect page.lines.all(line => line.size >= 11.0)
-  (recipe, option) = page.way_back()
-  expect notation.parse(recipe) == quilt.recipe and option == "--at={center}"
+  (recipe, options) = page.way_back()
+  expect notation.parse(recipe) == quilt.recipe
+  expect options == "--frame={width}x{height} --at={center}"
 }
 
 // Few letters of a usual font are wider than 0.6 of its size.

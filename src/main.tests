@@ -143,29 +143,73 @@ test "--print ignores a frame that's right" {
   expect main() == 0 and Stdout.out == notation.write(book.recipes()[0]).bytes
 }
 
-test "a chart's recipe and address lead back to the same chart" {
-  run_as_written()
-  set_time_limit(120s)
-  route: Text = each("", "nLj--k", "H" + "+k".repeat(400), "ih+f")
-  Stdin.after(1s, "{route}sq")
-  expect main() == 0
+// Checks that quilt-1.svg's way back, and no key but s, saves the same bytes again.
+fn expect_a_way_back() {
   first = io.read_text("quilt-1.svg")
-
-  (recipe, option) = Printout.read(first).way_back()
+  (recipe, options) = Printout.read(first).way_back()
   io.save("ours.txt", recipe)
-  Env.arguments = ["ours.txt", option]
+  set_arguments("ours.txt {options}")
   Stdin.after(1s, "sq")
   expect main() == 0 and io.read_text("quilt-2.svg") == first
 }
 
-test "a chart's address opens a frame of 8 by 8, which makes the same chart once it's resized" {
+test "a chart's recipe and options lead back to the same chart" {
+  run_as_written()
+  set_time_limit(120s)
+  route: Text = each("", "nLj--k", "H" + "+k".repeat(400), "ih+f", "wTTTLj+", "[v-", "Wttffb")
+  Stdin.after(1s, "{route}sq")
+  expect main() == 0
+  expect_a_way_back()
+}
+
+test "so do those of a chart from the last level that an address may name" {
+  run_as_written()
+  (start, key) = each(("999999999999999999", "+"), ("-999999999999999999", "-"))
+  set_arguments("--frame=3x2 --at={start},-5,4")
+  Stdin.after(1s, "{key}sq")
+  expect main() == 0 and io.read_text("quilt-1.svg").contains("1000000000000000000,")
+  expect_a_way_back()
+}
+
+test "so do those of a copy that's turned on its side" {
+  run_as_written()
+  set_time_limit(120s)
+  set_arguments("--frame=12x2 --at=0,60,5")
+  Stdin.after(1s, "fsq")
+  expect main() == 0
+  page = Printout.read(io.read_text("quilt-1.svg"))
+  expect page.pieces.size == 38 and page.way_back().1 == "--frame=2x12 --at=0,37,10"
+  expect_a_way_back()
+}
+
+test "a chart has the options that it was opened with" {
+  run_as_written()
+  set_time_limit(120s)
+  set_arguments("--frame=30x36 --at=0,51,3")
+  Stdin.after(1s, "sq")
+  expect main() == 0 and Stdout.out.contains("Evening Star") and Stdout.out.contains("frame 30×36")
+  page = Printout.read(io.read_text("quilt-1.svg"))
+  expect page.pieces.size == 1647 and page.way_back().1 == "--frame=30x36 --at=0,51,3"
+  expect ["a: Indigo", "b: Muslin", "c: Cheddar"].map(title => page.entry(title, "Pieces"))
+    == ["745", "259", "643"]
+}
+
+test "an address alone, as on an older chart, opens a frame of 8 by 8" {
+  run_as_written()
+  set_arguments("--at=0,51,3")
+  Stdin.after(1s, "sq")
+  expect main() == 0 and Stdout.out.contains("frame 8×8") and Stdout.out.contains("112 pieces")
+  expect Printout.read(io.read_text("quilt-1.svg")).way_back().1 == "--frame=8x8 --at=0,51,3"
+}
+
+test "an address alone makes the same chart once its frame is resized" {
   run_as_written()
   set_time_limit(120s)
   Stdin.after(1s, "wTTTLj+sq")
   expect main() == 0
   first = io.read_text("quilt-1.svg")
 
-  Env.arguments = [Printout.read(first).way_back().1]
+  set_arguments(Printout.read(first).way_back().1.trim_prefix("--frame=9x5"))
   Stdin.after(1s, "swTTTsq")
   expect main() == 0 and io.read_text("quilt-2.svg").contains("8 by 8 squares")
   expect io.read_text("quilt-3.svg") == first

@@ -162,10 +162,12 @@ pub fn Printout.line(self, text: Str) -> Label {
   @lines.first_where(line => line.text == text) else panic("the chart doesn't say {text}")
 }
 
-// Returns the recipe and the option that lead back to the chart's place.
+// Returns the recipe and the options that lead back to the chart.
 pub fn Printout.way_back(self) -> (Text, Text) {
   small_print = @lines.filter(line => line.font == "monospace").map(line => line.text)
-  option =
-    small_print.find_where(line => line.starts_with("--at=")) else panic("there's no address")
-  (small_print[..option].join("\n"), small_print[option..].join(""))
+  first = small_print.find_where(line => line.starts_with("--")) else panic("there are no options")
+
+  // Only the address may break across lines.
+  expect small_print[first].contains(" --at=")
+  (small_print[..first].join("\n"), small_print[first..].join(""))
 }
