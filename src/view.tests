@@ -139,6 +139,23 @@ test "pressing f again never returns to an earlier copy, until the frame is move
   expect screen_after("fff").contains("Copy 3 is") and screen_after("ff+f").contains("Copy 1 is")
 }
 
+test "f doesn't repeat itself far from home, where an address doesn't fit in an Int" {
+  set_time_limit(120s)
+  far = each("100000000000000000000", "-100000000000000000000")
+  address = each("70,{far},0", "70,0,{far}", "70,{far},{far}")
+  var app = App.new(book.recipes(), Place.read(address) else panic("it's an address"))
+  var covered = Set<Text>()
+  for count in 0..=4 {
+    if count > 0 {
+      expect play(edit app, "f").text().contains("Copy {count} is")
+    }
+
+    covered.extend(List.filled_by(64, i => "{app.finder.frame().top_left.moved(i % 8, i / 8)}"))
+  }
+
+  expect covered.size == 5 * 64
+}
+
 test "f after b goes on from there, and f shows a hidden frame" {
   expect picture_after("fffbbf") == picture_after("ff")
   expect picture_after(" f") == picture_after("f")
