@@ -75,12 +75,13 @@ Proved, for every recipe, place and frame:
 - There's no edge and no smallest piece: working out an area never goes on forever, and never crashes. That leaves out running out of memory, and the step from an address to the one above it, which would overflow below level -2^63. Setting up a recipe's quilt is proved to end, but it's only tested that it doesn't crash.
 - On every level, each patch divides as the recipe says, and a patch that's turned or mirrored divides into patches that are turned or mirrored with it. Turns go clockwise, and the mirror runs from the top left to the bottom right. Reading a recipe from its text is only tested.
 - Opening or turning to a recipe sets a notice just when it has several fabrics and its quilt is one fabric at every place on every level. The notice's words, and that the last line shows it until the next key, are only tested.
+- However far from home you are, pressing `f` again never goes to a copy that overlaps one of the frames that it remembers. That it remembers the right ones is only tested.
 - The pieces that are cut for a frame cover it with no gap, no overlap and nothing outside, each in the quilt's fabric. A square that's all one fabric is one piece.
 - A fabric's count of squares is the number of the frame's cells that it fills, and its count of triangles is the number that it half fills. These proofs stop at the list of pieces and its counts. Putting those on the chart and the screen is only tested.
 
 Checked on every call:
 
-- Before a copy is reported, it's compared with the frame, patch for patch. It's proved that this comparison accepts every true copy, perhaps turned, and nothing else. It's also proved that `f` either leaves the frame where it is or moves it onto such a copy, which doesn't overlap it, and that the distances worked out for the notice lead from your address to the copy's. That the search finds a copy, how near it is, that it skips earlier ones, and the notice's words are only tested.
+- Before a copy is reported, it's compared with the frame, patch for patch. It's proved that this comparison accepts every true copy, perhaps turned, and nothing else. It's also proved that `f` either leaves the frame where it is or moves it onto such a copy, which doesn't overlap it, and that the distances worked out for the notice lead from your address to the copy's. That the search finds a copy, how near it is, and the notice's words are only tested.
 
 The compiler checks that the program's only way to write a file is to create a new one, so it never replaces one. That relies on the disk. On one with no hard links and no exclusive rename, such as some shared folders, a file that another program creates at that very moment could still be replaced.
 

@@ -104,9 +104,15 @@ pub fn App.find_copy(edit self) {
   claim identical(@finder, old @finder)
     or copies.is_another_copy(@quilt, (old @finder).frame(), @finder.frame())
 
+  // If the frame is still on the latest copy, the next one overlaps none that came before.
+  claim if not identical(@finder, old @finder) and old @last_copy == some((old @finder).frame()) {
+    every earlier in old @trail { not @finder.overlaps(earlier) }
+  }
+
   frame = @finder.frame()
   if @last_copy != some(frame) { @trail.clear() }
-  found = copies.find(@quilt, frame, @trail.map(earlier => earlier.frame())) else {
+  seen = List.filled_by(@trail.size, i => @trail[i].frame())
+  found = copies.find(@quilt, frame, seen) else {
     @notice = "There's no {if @trail.is_empty() { "copy" } else { "new copy" }} within {copies.reach} squares."
     return
   }

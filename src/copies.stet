@@ -66,6 +66,10 @@ pub fn find(quilt: Quilt, frame: Area, seen: [Area]) -> Sighting? {
     is_copy(quilt, frame, found.area, found.turns) and are_apart(frame, found.area)
   }
 
+  claim if result is some(found) {
+    every earlier in seen { are_apart(earlier, found.area) }
+  }
+
   // The distances that the user is told lead from their address to the copy's.
   claim if result is some(found) {
     is_same_place(frame.center().moved(found.east, found.south), found.area.center())
@@ -133,6 +137,14 @@ fn Rect.of(area: Area) -> Rect { Rect { x: 0, y: 0, width: area.width, height: a
 
 // Returns where an area lies from the frame, or none if it's too far off for any search to meet.
 fn Rect.from(frame: Area, area: Area) -> Rect? {
+  spec east = area.top_left.x.value() - frame.top_left.x.value()
+  spec south = area.top_left.y.value() - frame.top_left.y.value()
+  claim if result is some(rect) {
+    rect.x == east and rect.y == south and rect.width == area.width and rect.height == area.height
+  } else {
+    max(east.abs(), south.abs()) > Int.max_value()
+  }
+
   x = try area.top_left.x.sub(frame.top_left.x).to_int()
   y = try area.top_left.y.sub(frame.top_left.y).to_int()
   Rect { ..Rect.of(area), x, y }
@@ -168,6 +180,10 @@ fn Cover.parent(self) -> Cover {
 
 // Returns where a copy lies from the frame's top left, and how it's turned.
 fn search(quilt: Quilt, frame: Area, seen: [Area]) -> (Rect, Turns)? {
+  claim if result is some((rect, _)) {
+    every earlier in seen { rect.is_clear_of(frame, earlier) }
+  }
+
   taken = seen.filter_map(area => Rect.from(frame, area)) + [Rect.of(frame)]
   var cover = Cover { area: frame, unit: 1, inside: Rect.of(frame) }
 
@@ -182,6 +198,8 @@ fn search(quilt: Quilt, frame: Area, seen: [Area]) -> (Rect, Turns)? {
 
 // Of copies that are equally near, this returns the one with the fewest turns.
 fn nearest(quilt: Quilt, cover: Cover, taken: [Rect]) -> (Rect, Turns)? {
+  claim is_free(result, taken)
+
   (area, unit, frame) = (cover.area, cover.unit, cover.inside)
   side = 2 * reach + max(area.width, area.height)
   field =
@@ -190,12 +208,18 @@ fn nearest(quilt: Quilt, cover: Cover, taken: [Rect]) -> (Rect, Turns)? {
 
   var best: (Rect, Turns)? = none, best_distance = Int.max_value()
   for turns in 0..4 {
+    invariant is_free(best, taken)
+
     var motif = Motif { cells: cells.turned(turns), is_exact: unit > 1 }
     inside = frame.turned_in(area.width * unit, area.height * unit, turns)
     for row in 0..=2 * reach {
+      invariant is_free(best, taken)
+
       y = (row - reach) * unit + inside.y - frame.y
       in_the_way = taken.filter(other => other.shares_a_row(Rect { ..inside, y }))
       for column in 0..=2 * reach {
+        invariant is_free(best, taken)
+
         x = (column - reach) * unit + inside.x - frame.x
 
         // This is four times the square of the distance between their centers.

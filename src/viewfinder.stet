@@ -44,6 +44,13 @@ pub fn Viewfinder.frame(self) -> Area {
   Area { top_left: @center.moved(-(@width / 2), -(@height / 2)), width: @width, height: @height }
 }
 
+// Whether two frames on one level share a square.
+pub spec fn Viewfinder.overlaps(self, other: Viewfinder) -> Bool {
+  east = (other.center.x.value() - other.width / 2) - (@center.x.value() - @width / 2)
+  south = (other.center.y.value() - other.height / 2) - (@center.y.value() - @height / 2)
+  -other.width < east < @width and -other.height < south < @height
+}
+
 // Moves the view so that this area is framed.
 pub fn Viewfinder.reframe(edit self, area: Area) {
   proved require area.width <= max_side and area.height <= max_side

@@ -42,3 +42,23 @@ proof fn turned_cells_look_alike(cell: Cell, other: Cell, turns: Turns) {
   require every side: Side { other.fabric_on(side.turned(turns)) == cell.fabric_on(side) }
   claim other.looks_like(cell.placed(Pose { turns }))
 }
+
+// Whether what was found, if anything, overlaps nothing that's taken. It's also too near to meet an
+// area that's too far off to be measured.
+spec fn is_free(found: (Rect, Turns)?, taken: [Rect]) -> Bool {
+  (rect, _) = found else return true
+  max(rect.x.abs(), rect.y.abs()) <= 1 << 62 and every other in taken {
+    rect.is_apart_from(other.x, other.y, other.width, other.height)
+  }
+}
+
+spec fn Rect.is_apart_from(self, x: Int, y: Int, width: Int, height: Int) -> Bool {
+  @x >= x + width or x >= @x + @width or @y >= y + height or y >= @y + @height
+}
+
+// This rectangle is measured from the frame's top left.
+spec fn Rect.is_clear_of(self, frame: Area, area: Area) -> Bool {
+  east = area.top_left.x.value() - frame.top_left.x.value()
+  south = area.top_left.y.value() - frame.top_left.y.value()
+  @is_apart_from(east, south, area.width, area.height)
+}
