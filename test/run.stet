@@ -14,6 +14,33 @@ fn wait_for(terminal: net.Conn, edit screen: tui.Pane, text: Str) {
   }
 }
 
+// Starts the program, lets `use` type into it, and then quits.
+fn run<E>(
+  program: exec.Command,
+  columns: u16,
+  rows: u16,
+  use: fn(net.Conn, edit tui.Pane) fails E,
+) {
+  options = exec.Start {
+    input: :terminal,
+    output: :terminal,
+    rows,
+    columns,
+    input_permit: exec.any_input(),
+  }
+
+  :started(child) = exec.start(program, options) else panic("it didn't start")
+  terminal = Exec.stream(child, :input) else panic("it has no terminal")
+  var screen = tui.Pane.new(columns, rows, 0)
+  wait_for(terminal, edit screen, "level 0")
+  use(terminal, edit screen)
+  terminal.add("q".bytes)
+
+  // Read to the end, since it can't end while the terminal's buffer is full.
+  while tasks.limit_waits(10s, () => terminal.next()) is not none {}
+  if not exec.wait_for_end(child) is :exited(0) { panic("it didn't end cleanly") }
+}
+
 // Zooms in, frames the whole screen at the smallest scale, goes to a copy of that and saves it.
 fn roam_and_save(
   columns: u16,
@@ -29,34 +56,19 @@ fn roam_and_save(
     program = "{program} ours.txt"
   }
 
-  options = exec.Start {
-    input: :terminal,
-    output: :terminal,
-    rows,
-    columns,
-    input_permit: exec.any_input(),
-  }
+  run(program, columns, rows, (terminal, edit screen) => {
+    terminal.add("[v".bytes)
+    wait_for(terminal, edit screen, "frame {width}×{height}")
+    for level in 100..=depth by 100 {
+      terminal.add("l+".repeat(100).bytes)
+      wait_for(terminal, edit screen, "level {level}")
+    }
 
-  :started(child) = exec.start(program, options) else panic("it didn't start")
-  terminal = Exec.stream(child, :input) else panic("it has no terminal")
-  var screen = tui.Pane.new(columns, rows, 0)
-  wait_for(terminal, edit screen, "level 0")
-  terminal.add("[v".bytes)
-  wait_for(terminal, edit screen, "frame {width}×{height}")
-  for level in 100..=depth by 100 {
-    terminal.add("l+".repeat(100).bytes)
-    wait_for(terminal, edit screen, "level {level}")
-  }
-
-  terminal.add("f".bytes)
-  wait_for(terminal, edit screen, "Copy 1 is")
-  terminal.add("s".bytes)
-  wait_for(terminal, edit screen, "Saved the chart as quilt-1.svg")
-  terminal.add("q".bytes)
-
-  // Read to the end, since it can't end while the terminal's buffer is full.
-  while tasks.limit_waits(10s, () => terminal.next()) is not none {}
-  if not exec.wait_for_end(child) is :exited(0) { panic("it didn't end cleanly") }
+    terminal.add("f".bytes)
+    wait_for(terminal, edit screen, "Copy 1 is")
+    terminal.add("s".bytes)
+    wait_for(terminal, edit screen, "Saved the chart as quilt-1.svg")
+  })
 
   // A square has four corners and a triangle three, so this adds up their areas in halves.
   polygons = io.read_text("quilt-1.svg")
@@ -67,6 +79,32 @@ fn roam_and_save(
   io.remove("quilt-1.svg")
 }
 
+// A command from a variable can't be given options, so the shell starts it.
+fn with_options(options: Str) -> exec.Command {
+  line = `exec "$PROGRAM" ` + options
+  "sh -c {exec.any_argument(line)}"
+}
+
+// Saves a copy of the largest frame, and then saves it again by the options on its chart.
+fn reopen_the_largest_chart() {
+  run(with_options("--frame=500x500"), 80, 24, (terminal, edit screen) => {
+    terminal.add("wtf".bytes)
+    wait_for(terminal, edit screen, "Copy 1 is")
+    terminal.add("s".bytes)
+    wait_for(terminal, edit screen, "Saved the chart as quilt-1.svg")
+  })
+
+  first = io.read_text("quilt-1.svg")
+  (_, some(rest)) = first.cut_text("--frame=500x500 --at=") else panic("the chart has no way back")
+  address = rest.cut('<').0
+  run(with_options("--frame=500x500 --at={address}"), 80, 24, (terminal, edit screen) => {
+    terminal.add("s".bytes)
+    wait_for(terminal, edit screen, "Saved the chart as quilt-2.svg")
+  })
+
+  if io.read_text("quilt-2.svg") != first { panic("the way back led to another chart") }
+}
+
 fn main() {
   roam_and_save(80, 24, depth: 1000, width: 38, height: 19)
   roam_and_save(380, 100, depth: 0, width: 188, height: 95)
@@ -74,4 +112,5 @@ fn main() {
   // Here the frame matches itself at every position that overlaps it.
   plain = "fabric a red Red\nsquare a = a a a a\ntriangle a = a a a"
   roam_and_save(600, 200, depth: 0, width: 298, height: 195, recipe: plain)
+  reopen_the_largest_chart()
 }
