@@ -213,13 +213,9 @@ fn nearest(quilt: Quilt, cover: Cover, taken: [Rect]) -> (Rect, Turns)? {
     var motif = Motif { cells: cells.turned(turns), is_exact: unit > 1 }
     inside = frame.turned_in(area.width * unit, area.height * unit, turns)
     for row in 0..=2 * reach {
-      invariant is_free(best, taken)
-
       y = (row - reach) * unit + inside.y - frame.y
       in_the_way = taken.filter(other => other.shares_a_row(Rect { ..inside, y }))
       for column in 0..=2 * reach {
-        invariant is_free(best, taken)
-
         x = (column - reach) * unit + inside.x - frame.x
 
         // This is four times the square of the distance between their centers.

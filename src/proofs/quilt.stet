@@ -188,6 +188,8 @@ proof fn every_place_stays(quilt: Quilt, fabric: Fabric, level: Int, x: Int, y: 
     (above_x, above_y) = ((x + shift).floor_div(2), (y + shift).floor_div(2))
     quarter = Corner.at((x + shift).floor_mod(2) == 1, (y + shift).floor_mod(2) == 1)
     every_place_stays(quilt, fabric, level - 1, above_x, above_y)
+
+    // This place is a quarter of that one.
     a_quarter_stays(quilt.recipe, quilt.cell_at(level - 1, above_x, above_y), fabric, quarter)
   }
 }
@@ -201,6 +203,8 @@ proof fn the_spine_stays(quilt: Quilt, fabric: Fabric, i: Int) {
     (recipe, above) = (quilt.recipe, quilt.spine[i - 1])
     the_spine_stays(quilt, fabric, i - 1)
     a_quarter_stays(recipe, above, fabric, :top_left)
+
+    // The spine's cells are two levels apart.
     a_quarter_stays(recipe, recipe.divide(above, :top_left), fabric, :bottom_right)
   }
 }
