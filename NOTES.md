@@ -27,7 +27,7 @@ There are none.
 - Each side of the frame is from 1 to 500 squares. `w`, `t` and `v` stop at 500, and `--frame` refuses anything else, even with `--print`.
 - Each recipe remembers its place and frame until the program ends. Nothing but charts is saved, so an invented recipe is kept by its number or by a chart.
 - A number has to keep giving the same invented recipe, so the inventor's random draws, its critic and its palettes mustn't change.
-- An address on a chart has to keep showing the same patches, so the way that `Quilt.new` chooses its spine mustn't change for any quilt that isn't blank.
+- An address on a chart has to keep showing the same patches, so the way that `Quilt.new` chooses its spine mustn't change.
 - `--at` takes levels up to 10^18 either way. You can zoom past that, but a chart from there can't be reopened.
 - Every chart, even one of 8 by 8, gives `--frame` and then `--at`, together. Only the address may go on over several lines, which have to be joined.
 - A chart is one page, however large its frame. A name that's too long for its place is set in smaller type.

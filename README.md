@@ -59,7 +59,7 @@ A quilt is blank when it's one fabric at every place on every level. If a recipe
     square b = b b b b
     triangle b = b b b
 
-The quilt has no edge because it grows outward around one patch, to the top left and to the bottom right by turns. So a motif has to last along a diagonal: in one corner of a cell, then in the opposite corner of that corner, and so on forever. Here a red square has red at its top left, but that smaller square has White at its bottom right, and White only ever divides into White. When every diagonal of every patch ends in such a plain background, the quilt is blank.
+The quilt has no edge because it grows outward around one patch, to the top left and to the bottom right by turns. So a motif has to last along a diagonal: in one corner of a cell, then in the opposite corner of that corner, and so on forever. Here a red square has red at its top left, but that smaller square has White at its bottom right, and White only ever divides into White. When every diagonal of every cell ends in one such plain background, the quilt is blank.
 
 Any one of these changes avoids it:
 
