@@ -10,10 +10,13 @@ There are none.
 4. Two matching triangles in one square are a single piece.
 5. The count for each fabric is what I have to cut.
 6. A copy that's reported is somewhere else, and matches patch for patch, allowing for turns.
-7. Saving a chart never replaces a file that I already have.
+7. Saving a chart or a booklet never replaces a file that I already have.
 8. I'm told that a quilt is blank just when it is and its recipe has several fabrics.
 9. Within the limit on levels, a chart's recipe and options bring back that very chart, with no key but `s`.
 10. Every address shows the patches that it did, and every number invents the recipe that it did.
+11. If I buy, cut and pair as a booklet says, I have everything that its sections need, and no strip could be left out.
+12. Each square of the frame is in exactly one section of a booklet, just as on the chart.
+13. Within the limit on levels, a booklet's recipe and options bring back that very booklet, with no key but `m`.
 
 ## Other rules that a user would notice
 - A copy matches by what would be sewn: the same fabric in the same shape. Which way a plain square faces doesn't count, and two triangles of one fabric match a square of it. So two copies may divide differently when you zoom in.
@@ -25,14 +28,22 @@ There are none.
 - A quilt is blank when it's one fabric at every place on every level. Its notice comes each time that you open or turn to the recipe, and lasts until the next key. The recipe isn't refused, and `--print` says nothing of it.
 - The frame starts at 8 by 8, or as `--frame` says, just as if it had been resized by keys. It follows whole squares, and keeps its number of squares in a zoom. It can grow past the screen's edges.
 - Each side of the frame is from 1 to 500 squares. `w`, `t` and `v` stop at 500, and `--frame` refuses anything else, even with `--print`.
-- Each recipe remembers its place and frame until the program ends. Nothing but charts is saved, so an invented recipe is kept by its number or by a chart.
+- Each recipe remembers its place and frame until the program ends. Nothing but charts and booklets is saved, so an invented recipe is kept by its number or by one of those.
 - A number has to keep giving the same invented recipe, so the inventor's random draws, its critic and its palettes mustn't change.
 - An address on a chart has to keep showing the same patches, so the way that `Quilt.new` chooses its spine mustn't change.
-- `--at` takes levels up to 10^18 either way. You can zoom past that, but a chart from there can't be reopened.
+- `--at` takes levels up to 10^18 either way. You can zoom past that, but a chart or a booklet from there can't be reopened.
 - Every chart, even one of 8 by 8, gives `--frame` and then `--at`, together. Only the address may go on over several lines, which have to be joined.
 - A chart is one page, however large its frame. A name that's too long for its place is set in smaller type.
+- A square finishes at 1 to 12 inches, in steps of ¼, and starts at 3. There's one size for all recipes and levels, and a chart doesn't depend on it. `>` and `<` say the size even when it's at a limit and doesn't change.
+- `--square` takes digits and a decimal point, so 3.50 is 3.5. It refuses anything else, such as a sign or an exponent, even with `--print`.
+- A booklet stops at 144 inches each way. Booklets are numbered apart from charts.
+- A booklet has a cover, a shopping list, the cutting, the units, the sections and the way back, in that order. Fabrics go in the recipe's order, and those that aren't in the frame are only in the recipe.
+- Sections are 12 by 12 squares, numbered row by row, and those at the right and bottom take what's left. Each has one sheet of Letter or A4, and letters of at least 9 points. If its lists wouldn't fit there with the fabrics' names, they give just the letters.
+- Units are paired over the whole quilt and not section by section, so a pair of fabrics has at most one spare.
+- A fabric's strips of both sizes are one purchase, so its 10% and its rounding come once.
+- The seams that join the backing's widths come out of its extra 8 inches.
 - Saving goes ahead on a disk with no exclusive rename, with the risk that README.md warns of.
 - The counts on the screen take one line, and end in an ellipsis if they don't fit. A recipe or a list of keys that's too tall for the screen scrolls with Page Up and Page Down.
 - Fabrics match by their letter, even if a recipe gives two of them one color.
-- A terminal with 256 colors shows each fabric in the nearest that can be told from those of the fabrics before it. One with 16 shows up to eight fabrics in its basic colors. With more fabrics than that, no colors, or NO_COLOR set, they're shades and letters. Charts always have the recipe's colors.
+- A terminal with 256 colors shows each fabric in the nearest that can be told from those of the fabrics before it. One with 16 shows up to eight fabrics in its basic colors. With more fabrics than that, no colors, or NO_COLOR set, they're shades and letters. Charts and booklets always have the recipe's colors.
 - It exits with 2 for a wrong option or recipe, 1 if there's no terminal, and 130 after Ctrl-C.
