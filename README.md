@@ -8,6 +8,7 @@ Build it with `stet build -o quilt`. It looks best in a large terminal with full
     ./quilt --invent 2027          # starts with an invented one, by its number
     ./quilt --at 3,534,30          # starts at an address: level, column and row
     ./quilt --frame 30x36          # starts with a frame 30 squares wide and 36 tall
+    ./quilt --square 2.5           # starts with squares that finish at 2½ inches, in place of 3
     ./quilt --print > ours.txt     # writes a recipe out, for you to change
     ./quilt ours.txt               # opens your own
 
@@ -18,6 +19,7 @@ Build it with `stet build -o quilt`. It looks best in a large terminal with full
 | `]` `[` | Draw the same patches larger or smaller |
 | `o` | Go home |
 | `w` `W`, `t` `T` | Make the frame wider or narrower, taller or shorter, up to 500 squares each way |
+| `>` `<` | Make each square finish ¼ inch larger or smaller, from 1 to 12 inches. The top line gives the quilt's size |
 | `v`, space | Frame the whole view, up to that limit, and hide or show the frame |
 | `f`, `b` | Find another copy of what's framed, and go back |
 | `s` | Save what's framed as a chart |

@@ -2,6 +2,7 @@
 import ./chart
 import ./copies { Sighting }
 import ./invent
+import ./measures { FinishedSize, SquareSize }
 import ./place { Area, Place }
 import ./quilt { Quilt }
 import ./recipe { Recipe }
@@ -23,6 +24,7 @@ pub data App {
   quilt: Quilt,
   finder: Viewfinder,
   scale: ChosenScale = 2,
+  square: SquareSize = SquareSize {},
   // For a moment after a zoom, the coarser of the two levels is shown here at twice the size, so
   // that the user sees the patches grow and then divide, or merge and then shrink.
   glimpse: Place? = none,
@@ -95,6 +97,15 @@ pub fn App.resize_frame(edit self, width: Int, height: Int) {
 
 pub fn App.change_scale(edit self, change: Int) {
   if ChosenScale.of(@scale + change) is some(scale) { @scale = scale }
+}
+
+pub fn App.change_square(edit self, quarters: Int) {
+  @square.change(quarters)
+  @notice = "Each square finishes at {measures.written(@square.side())} in."
+}
+
+pub fn App.finished_size(self) -> FinishedSize {
+  FinishedSize.new(@finder.width, @finder.height, @square)
 }
 
 // Asking again goes on to a copy that the user hasn't seen, instead of back to the first.

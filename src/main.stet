@@ -10,6 +10,7 @@ import extra/term_ui as ui
 import ./app { App }
 import ./book
 import ./invent
+import ./measures { SquareSize }
 import ./notation
 import ./place { Place }
 import ./recipe { Recipe }
@@ -23,13 +24,15 @@ claim never uses files except [io.read_text, io.exists, io.save_new]
 data Options {
   recipe: cli.File?,  // a file with a recipe of your own
   invent: u32?,       // start with the invented recipe that has this number
+  // start with squares that finish at this size, from 1 to 12 in steps of 0.25 (default 3)
+  square: SquareSize?,
   frame: FrameSize?,  // start with a frame W squares wide and H tall, each from 1 to 500
   at: Place?,         // start at this address, which is on each chart
   print: Bool,        // print the recipe, and don't show the quilt
 } where recipe is none or invent is none, "give a recipe or --invent, but not both"
 
 Options is cli.Cli {
-  recipe as "RECIPE", frame as "--frame WxH", at as "--at LEVEL,X,Y"
+  recipe as "RECIPE", square as "--square INCHES", frame as "--frame WxH", at as "--at LEVEL,X,Y"
 }
 
 type Refusal { message: LogLine }
@@ -83,6 +86,7 @@ fn main() -> u8 {
   }
 
   var app = App.new(recipes, options.at)
+  if options.square is some(square) { app.square = square }
   if options.frame is some(size) { app.resize_frame(size.width, size.height) }
   ending = run_on_screen(edit app) catch e {
     return io.report(1, "quilt: can't use the terminal: {e}")

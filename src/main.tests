@@ -143,6 +143,30 @@ test "--print ignores a frame that's right" {
   expect main() == 0 and Stdout.out == notation.write(book.recipes()[0]).bytes
 }
 
+test "--square sets the finished size, and the keys stop at its limits" {
+  run_as_written()
+  (options, keys, heading) = each(
+    ("--square=1.75 --frame=2x12 --at=0,37,10", "", "frame 2×12 (3½×21 in)"),
+    ("--square 1", "<", "frame 8×8 (8×8 in)"),
+    ("--square 12", ">", "frame 8×8 (96×96 in)"),
+  )
+  set_arguments(options)
+  Stdin.after(1s, "{keys}q")
+  expect main() == 0 and Stdout.out.contains(heading)
+}
+
+test "a wrong square is refused with its range and step, even with --print" {
+  size = each("0.75", "12.25", "2.3", "-3", "3in", "nan", "2.251", "+3", "1e1", "3.0.0", ".", "3½")
+  set_arguments("--square{each("=", " ")}{size} {each("", "--print")}")
+  expect main() == 2 and Stdout.out.is_empty()
+  expect Log.lines.any(line => line.contains("from 1 to 12, in steps of 0.25"))
+}
+
+test "--print ignores a square that's right" {
+  set_arguments("--print --square={each("1", "12.00")}")
+  expect main() == 0 and Stdout.out == notation.write(book.recipes()[0]).bytes
+}
+
 // Checks that quilt-1.svg's way back, and no key but s, saves the same bytes again.
 fn expect_a_way_back() {
   first = io.read_text("quilt-1.svg")

@@ -28,6 +28,7 @@ const all_keys = """
 
   w W                 make the frame wider or narrower
   t T                 make the frame taller or shorter
+  > <                 make each square finish larger or smaller
   v                   frame the whole view
   space               hide or show the frame
 
@@ -126,6 +127,8 @@ fn framing_keys(edit app: App) {
   if is_typed('W') { app.resize_frame(width - 1, height) }
   if is_typed('t') { app.resize_frame(width, height + 1) }
   if is_typed('T') { app.resize_frame(width, height - 1) }
+  if is_typed('>') { app.change_square(1) }
+  if is_typed('<') { app.change_square(-1) }
   if is_typed(' ') { app.shows_frame = not app.shows_frame }
 }
 
@@ -145,7 +148,7 @@ fn heading(app: App) {
   center = app.finder.center
   ui.row(gap: 2, padding: (1, 0), () => {
     ui.label(app.quilt.recipe.name, style: Style { bold: true }, width: :fill)
-    ui.label("frame {app.finder.width}×{app.finder.height}")
+    ui.label("frame {app.finder.width}×{app.finder.height} ({app.finished_size()})")
     ui.label("level {center.level} at {shortened(center.x)}, {shortened(center.y)}")
   })
 }

@@ -95,6 +95,30 @@ test "v stops at 500 on a side where more would fit, and still fills the other" 
   expect frame_after("[v", (60, 600)).text().contains("frame 28×500 ")
 }
 
+test "> and < change a square's size by a quarter inch, and say so until the next key" {
+  expect screen_after("").lines()[0].contains("frame 8×8 (24×24 in)")
+  (keys, heading, side) = each(
+    (">", "frame 8×8 (26×26 in)", "3¼"),
+    ("wT<", "frame 9×7 (24¾×19¼ in)", "2¾"),
+    ("<".repeat(9), "frame 8×8 (8×8 in)", "1"),
+    ("<".repeat(9) + ">", "frame 8×8 (10×10 in)", "1¼"),
+    (">".repeat(37), "frame 8×8 (96×96 in)", "12"),
+    (">".repeat(37) + "<", "frame 8×8 (94×94 in)", "11¾"),
+  )
+  shown = screen_after(keys).lines()
+  expect shown[0].contains(heading) and shown[23].trim() == "Each square finishes at {side} in."
+  expect screen_after(keys + "l").lines()[23].trim() == main_keys
+}
+
+test "a square's size holds across zooms, recipes and copies" {
+  expect screen_after(each(">+", ">-", ">n", "n>p", ">o", "f>b")).contains("frame 8×8 (26×26 in)")
+}
+
+test "a chart is the same at any size of square" {
+  _ = screen_after("s>>>s")
+  expect io.read_text("quilt-2.svg") == io.read_text("quilt-1.svg")
+}
+
 test "space hides the frame, until it's resized" {
   expect screen_after("").contains("┏") and not screen_after(" ").contains("┏")
   expect screen_after("  ").contains("┏") and screen_after(" w").contains("┏")
@@ -189,6 +213,7 @@ test "each recipe keeps its own place" {
 
 test "? lists the keys, and r shows the recipe" {
   expect screen_after("?").contains("roam, and go further") and screen_after("?").contains("quit  ")
+  expect screen_after("?").contains("> <                 make each square finish larger or smaller")
   expect screen_after("r").contains("fabric a #1f3a5f Indigo")
   expect picture_after(each("??", "?\x1b", "?l\r", "rr", "rq")) == picture_after("")
 }
@@ -362,7 +387,7 @@ test "following the notice with the arrows leads to a copy that's turned on its 
   var app = App.new(book.recipes(), Place.new(0, 60, 5))
   app.resize_frame(12, 2)
   shown = play(edit app, "f").text().lines()
-  expect shown[0].contains("frame 2×12  level 0 at 37, 10")
+  expect shown[0].contains("frame 2×12 (6×36 in)  level 0 at 37, 10")
   expect shown[23].contains("Copy 1 is 23 west and 5 south, turned left.")
 }
 
