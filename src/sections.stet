@@ -1,0 +1,45 @@
+// Splits a frame into sections that are small enough to sew from one sheet.
+import ./grid { Grid }
+
+// How many squares a whole section has each way.
+pub const side = 12
+
+// `left` and `top` are its first column and row in the frame.
+pub data Section { left: Size, top: Size, grid: Grid }
+
+spec fn Section.holds(self, x: Int, y: Int) -> Bool {
+  @left <= x < @left + @grid.width and @top <= y < @top + @grid.height
+}
+
+// Whether a section is inside the frame, and has the frame's own cells.
+spec fn Section.is_part_of(self, frame: Grid) -> Bool {
+  @left + @grid.width <= frame.width
+    and @top + @grid.height <= frame.height
+    and every y in 0..@grid.height {
+      every x in 0..@grid.width { @grid.rows[y][x] == frame.rows[@top + y][@left + x] }
+    }
+}
+
+// Returns the sections row by row from the top left.
+pub fn split(frame: Grid) -> List<Section> {
+  claim every x in 0..frame.width {
+    every y in 0..frame.height { result.count(section => section.holds(x, y)) == 1 }
+  }
+
+  claim every section in result { section.is_part_of(frame) }
+
+  var sections = List<Section>()
+  for row in 0..frame.height.ceil_div(side) {
+    for column in 0..frame.width.ceil_div(side) {
+      sections.push(section_at(frame, column * side, row * side))
+    }
+  }
+
+  sections
+}
+
+// A section at the right or the bottom takes what's left.
+fn section_at(frame: Grid, left: Size, top: Size) -> Section {
+  (width, height) = (min(side, frame.width - left), min(side, frame.height - top))
+  Section { left, top, grid: Grid.filled_by(width, height, (x, y) => frame.at(left + x, top + y)) }
+}
