@@ -43,6 +43,11 @@ pub spec fn triangles_needed(rows: [List<Cell>], fabric: Fabric) -> Int {
   rows.sum(row => row.count(cell => wedges_of(cell, fabric) == 2))
 }
 
+// It needs a unit of two fabrics for each cell that's half of one and half of the other.
+pub spec fn units_needed(rows: [List<Cell>], first: Fabric, second: Fabric) -> Int {
+  rows.sum(row => row.count(cell => wedges_of(cell, first) == 2 and wedges_of(cell, second) == 2))
+}
+
 spec fn wedges_of(cell: Cell, fabric: Fabric) -> Int {
   Side.all.count(side => cell.fabric_on(side) == fabric)
 }
