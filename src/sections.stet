@@ -20,13 +20,16 @@ spec fn Section.is_part_of(self, frame: Grid) -> Bool {
     }
 }
 
+// Whether each square of the frame is in exactly one section, and the sections have nothing else.
+pub spec fn make_up(sections: [Section], frame: Grid) -> Bool {
+  every x in 0..frame.width {
+    every y in 0..frame.height { sections.count(section => section.holds(x, y)) == 1 }
+  } and every section in sections { section.is_part_of(frame) }
+}
+
 // Returns the sections row by row from the top left.
 pub fn split(frame: Grid) -> List<Section> {
-  claim every x in 0..frame.width {
-    every y in 0..frame.height { result.count(section => section.holds(x, y)) == 1 }
-  }
-
-  claim every section in result { section.is_part_of(frame) }
+  claim make_up(result, frame)
 
   var sections = List<Section>()
   for row in 0..frame.height.ceil_div(side) {

@@ -1,0 +1,120 @@
+// All the sums for sewing a frame at a real size.
+import ./grid { Grid }
+import ./measures { FinishedSize, Eighths, SquareSize, inch }
+import ./needs { FabricCount, Pair }
+import ./patch { Fabric }
+import ./sections { Section }
+import ./yardage { Backing, Binding, Cut }
+
+// How much larger than it finishes a square is cut, if it stays plain or if it goes into units.
+pub const plain_allowance = inch / 2
+const unit_allowance = 7 * inch / 8
+
+// What to buy of one fabric, and what to cut from it. One of the cuts may have no squares.
+pub data Purchase { fabric: Fabric, plain: Cut, for_units: Cut, yards: Eighths }
+
+pub data Plan {
+  size: FinishedSize,
+  sections: List<Section>,
+  pairs: List<Pair>,
+  purchases: List<Purchase>,
+  backing: Backing,
+  binding: Binding,
+}
+
+// Each pair that a fabric is in takes one square of it for two units, or for an odd one.
+spec fn squares_paired(pairs: [Pair], fabric: Fabric) -> Int {
+  pairs.sum(pair => if pair.first == fabric or pair.second == fabric {
+    (pair.units + 1) / 2
+  } else {
+    0
+  })
+}
+
+// Whether this is just what the sections take of its fabric. A quarter is two eighths.
+spec fn Purchase.supplies(self, sections: [Section], pairs: [Pair], square: SquareSize) -> Bool {
+  @plain.side == 2 * square.quarters + 4
+    and @plain.squares == needs.squares_needed(sections, @fabric)
+    and @plain.has_just_enough()
+    and @for_units.side == 2 * square.quarters + 7
+    and @for_units.squares == squares_paired(pairs, @fabric)
+    and @for_units.has_just_enough()
+    and yardage.is_bought_for(
+      @yards,
+      @plain.strips * @plain.side + @for_units.strips * @for_units.side,
+    )
+}
+
+// Whether each fabric that the sections need is bought once, as they need it, and no other is.
+spec fn buys_the_fabrics(
+  purchases: [Purchase],
+  sections: [Section],
+  pairs: [Pair],
+  fabrics: FabricCount,
+  square: SquareSize,
+) -> Bool {
+  every purchase in purchases { purchase.supplies(sections, pairs, square) }
+    and every fabric: Fabric {
+      squares = needs.squares_needed(sections, fabric) + squares_paired(pairs, fabric)
+      purchases.count(purchase => purchase.fabric == fabric)
+        == Int(fabric < fabrics and squares > 0)
+    }
+}
+
+pub fn Plan.new(frame: Grid, fabrics: FabricCount, square: SquareSize) -> Plan {
+  claim result.size.width == 2 * square.quarters * frame.width
+  claim result.size.height == 2 * square.quarters * frame.height
+  claim sections.make_up(result.sections, frame)
+  claim needs.lists_the_units(result.pairs, result.sections, fabrics)
+  claim buys_the_fabrics(result.purchases, result.sections, result.pairs, fabrics, square)
+  claim result.backing.is_least_for(result.size) and result.binding.is_least_for(result.size)
+
+  size = FinishedSize.new(frame.width, frame.height, square)
+  parts = sections.split(frame)
+  pairs = needs.pairs(parts, fabrics)
+  Plan {
+    size,
+    purchases: shopping_list(parts, pairs, fabrics, square),
+    sections: parts,
+    pairs,
+    backing: Backing.new(size),
+    binding: Binding.new(size),
+  }
+}
+
+// Returns the fabrics in the recipe's order.
+fn shopping_list(
+  sections: [Section],
+  pairs: [Pair],
+  fabrics: FabricCount,
+  square: SquareSize,
+) -> List<Purchase> {
+  claim buys_the_fabrics(result, sections, pairs, fabrics, square)
+
+  var purchases = List<Purchase>()
+  for fabric in 0..Fabric(fabrics) {
+    purchase = Purchase.new(fabric, sections, pairs, square)
+    if purchase.plain.squares + purchase.for_units.squares > 0 { purchases.push(purchase) }
+  }
+
+  purchases
+}
+
+fn Purchase.new(
+  fabric: Fabric,
+  sections: [Section],
+  pairs: [Pair],
+  square: SquareSize,
+) -> Purchase {
+  claim result.fabric == fabric and result.supplies(sections, pairs, square)
+
+  plain = Cut.new(square.side() + plain_allowance, needs.plain_squares(sections, fabric))
+  paired = pairs.sum(pair => if pair.has(fabric) { pair.batches() } else { 0 })
+  for_units = Cut.new(square.side() + unit_allowance, paired)
+  Purchase {
+    fabric,
+    plain,
+    for_units,
+    yards: yardage.yards_for(plain.length() + for_units.length()),
+  }
+}

@@ -1,0 +1,73 @@
+import ./book
+import ./notation
+import ./place { Place, Span }
+import ./quilt { Quilt }
+import ./recipe { Recipe }
+import ./viewfinder { Viewfinder }
+
+fn plan_of(recipe: Recipe, inches: Str, width: Span, height: Span, x: Int, y: Int) -> Plan {
+  var finder = Viewfinder.new(Place.new(0, x, y))
+  finder.resize(width, height)
+  square = SquareSize.read(inches) else panic("it's a size")
+  Plan.new(Quilt.new(recipe).cells(finder.frame()), recipe.cloths.size, square)
+}
+
+fn evening_star() -> Recipe { book.recipes()[0] }
+
+fn Plan.cutting(self) -> List<Text> {
+  @purchases.map(
+    purchase => [purchase.plain, purchase.for_units]
+      .map(cut => "{cut.squares} of {measures.written(cut.side)} from {cut.strips}")
+      .join(", ")
+  )
+}
+
+// The backing and the binding come last.
+fn Plan.yards(self) -> Text {
+  lengths = @purchases.map(purchase => purchase.yards) + [@backing.yards, @binding.yards]
+  lengths.map(length => measures.written(length)).join(" ")
+}
+
+fn Plan.units(self) -> List<(Int, Int, Int, Int)> {
+  @pairs.map(pair => (Int(pair.first), Int(pair.second), pair.units, pair.spare()))
+}
+
+test "a bed quilt" {
+  bed = plan_of(evening_star(), "3", 30, 36, 51, 3)
+  expect bed.units() == [(0, 1, 53, 1), (0, 2, 308, 0), (1, 2, 206, 0)]
+  expect bed.cutting() == [
+    "384 of 3½ from 35, 181 of 3⅞ from 19",
+    "0 of 3½ from 0, 130 of 3⅞ from 13",
+    "129 of 3½ from 12, 257 of 3⅞ from 26",
+  ]
+  expect bed.yards() == "6 1⅝ 4⅜ 9 ⅞" and bed.binding.strips == 11
+}
+
+test "a fabric that's in two odd pairs has a square for each spare" {
+  band = plan_of(evening_star(), "1.75", 2, 12, 37, 10)
+  expect band.units() == [(0, 2, 9, 1), (1, 2, 5, 1)]
+  expect band.cutting() == [
+    "8 of 2¼ from 1, 5 of 2⅝ from 1",
+    "0 of 2¼ from 0, 3 of 2⅝ from 1",
+    "2 of 2¼ from 1, 8 of 2⅝ from 1",
+  ]
+  expect band.yards() == "¼ ⅛ ¼ ⅜ ¼"
+}
+
+test "a quilt of one fabric has no units" {
+  red = notation.parse("fabric a red Red\nsquare a = a a a a\ntriangle a = a a a")
+  (exact, over) = (plan_of(red, "2", 16, 18, 0, 0), plan_of(red, "2", 17, 17, 0, 0))
+  expect exact.pairs.is_empty() and exact.cutting() == ["288 of 2½ from 18, 0 of 2⅞ from 0"]
+  expect exact.yards().starts_with("1⅜ 1⅜ ")
+  expect over.purchases[0].plain.strips == 19 and over.yards().starts_with("1½ 2⅝ ")
+}
+
+test "a fabric that isn't in the frame isn't bought" {
+  unit = plan_of(evening_star(), "3", 1, 1, 49, 3)
+  expect unit.units() == [(1, 2, 1, 1)]
+  expect unit.purchases.map(purchase => (purchase.fabric, purchase.yards)) == [(1, 1), (2, 1)]
+}
+
+test "the largest squares" {
+  expect plan_of(evening_star(), "12", 2, 12, 37, 10).yards().starts_with("2 ½ 1⅝ ")
+}
