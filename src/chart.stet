@@ -2,11 +2,13 @@
 import io
 import markup
 import unicode
+import ./diagram { cell_size }
 import ./notation
-import ./patch { Corner, Fabric }
+import ./patch { Fabric }
 import ./pattern { Piece }
 import ./quilt { Quilt }
-import ./recipe { Cloth, Recipe }
+import ./recipe { Recipe }
+import ./saving
 import ./viewfinder { FrameSize, Viewfinder }
 
 const page_width = 800
@@ -19,27 +21,14 @@ const letter_width = 0.65
 // How much of a row of the table is for the fabric's name.
 const name_width = 420
 
-// A cell's side in the diagram's own units. The diagram is then scaled to fit on the page.
-const cell_size = 60
-
 // The parts of a chart so far, and how far down the page they reach.
 type Page { parts: List<Html> = [], bottom: Int = 20 }
 
-// Saves the chart in the working folder under the first name that's free, and returns that name.
+// Saves the chart under the first name that's free, and returns that name.
 pub fn save(quilt: Quilt, finder: Viewfinder) -> Text {
   claim never uses files except [io.save_new, io.exists]
 
-  svg = draw(quilt, finder)
-  var number = 0
-  loop {
-    number += 1
-    name = "quilt-{number}.svg"
-    if io.exists("./{name}") { continue }
-
-    // Another run may have just taken the name.
-    io.save_new("./{name}", svg) catch io.Error { reason: :exists, .. } { continue }
-    return name
-  }
+  saving.save_as_new("svg", draw(quilt, finder))
 }
 
 pub fn draw(quilt: Quilt, finder: Viewfinder) -> Text {
@@ -105,15 +94,7 @@ fn Page.add_options(edit self, options: Str) {
 // The diagram has a cell's worth of room above it and to its left, for the numbers of the columns
 // and rows.
 fn Page.add_diagram(edit self, recipe: Recipe, pieces: [Piece], columns: Size, rows: Size) {
-  var parts = pieces.map(piece => draw_piece(piece, recipe.cloth(piece.fabric)))
-  for column in 0..columns {
-    parts.push(label("{column + 1}", column * cell_size + 30, -16, "gray"))
-  }
-
-  for row in 0..rows {
-    parts.push(label("{row + 1}", -22, row * cell_size + 30, "gray"))
-  }
-
+  parts = diagram.draw(recipe, pieces, columns, rows)
   (width, height) = ((columns + 1) * cell_size, (rows + 1) * cell_size)
   scale = min(F64(text_width) / F64(max(width, height)), 1.25)
   @parts.push("""
@@ -122,32 +103,6 @@ fn Page.add_diagram(edit self, recipe: Recipe, pieces: [Piece], columns: Size, r
 
     """)
   @bottom += ((F64(height) * scale).ceil().to_int() else panic("it was scaled to fit")) + 10
-}
-
-fn draw_piece(piece: Piece, cloth: Cloth) -> Html {
-  corners: List<Corner> = match piece.shape {
-    :square => Corner.all
-    :triangle(corner) => [corner.turned(3), corner, corner.turned(1)]
-  }
-
-  points = corners.map(corner => {
-    ((piece.x + corner.column) * cell_size, (piece.y + corner.row) * cell_size)
-  })
-
-  outline = points.map(((x, y)) => "{x},{y}").join(" ")
-  (x, y) = (points.sum(point => point.0) / points.size, points.sum(point => point.1) / points.size)
-  letter = label("{cloth.letter}", x, y, lettering(cloth))
-  "<polygon points=\"{outline}\" fill=\"{cloth.hex()}\" stroke=\"black\"/>{letter}"
-}
-
-// Returns text that's centered on a point of the diagram.
-fn label(text: Str, x: Int, y: Int, color: Str) -> Html {
-  "<text x=\"{x}\" y=\"{y + 4}\" fill=\"{color}\">{text}</text>\n"
-}
-
-// Returns a color that can be read against a fabric.
-fn lettering(cloth: Cloth) -> Str {
-  if cloth.color.to_oklab().0 > 0.62 { "black" } else { "white" }
 }
 
 fn Page.add_counts(edit self, recipe: Recipe, pieces: [Piece]) {

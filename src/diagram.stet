@@ -1,0 +1,48 @@
+// Draws pieces in SVG, with their letters and the numbers of their columns and rows.
+import markup
+import ./patch { Corner }
+import ./pattern { Piece }
+import ./recipe { Cloth, Recipe }
+
+// A cell's side in the diagram's own units. The diagram is then scaled to fit on the page.
+pub const cell_size = 60
+
+// The numbers are above the pieces and to their left.
+pub fn draw(recipe: Recipe, pieces: [Piece], columns: Size, rows: Size) -> List<Html> {
+  var parts = pieces.map(piece => draw_piece(piece, recipe.cloth(piece.fabric)))
+  for column in 0..columns {
+    parts.push(label("{column + 1}", column * cell_size + 30, -16, "gray"))
+  }
+
+  for row in 0..rows {
+    parts.push(label("{row + 1}", -22, row * cell_size + 30, "gray"))
+  }
+
+  parts
+}
+
+fn draw_piece(piece: Piece, cloth: Cloth) -> Html {
+  corners: List<Corner> = match piece.shape {
+    :square => Corner.all
+    :triangle(corner) => [corner.turned(3), corner, corner.turned(1)]
+  }
+
+  points = corners.map(corner => {
+    ((piece.x + corner.column) * cell_size, (piece.y + corner.row) * cell_size)
+  })
+
+  outline = points.map(((x, y)) => "{x},{y}").join(" ")
+  (x, y) = (points.sum(point => point.0) / points.size, points.sum(point => point.1) / points.size)
+  letter = label("{cloth.letter}", x, y, lettering(cloth))
+  "<polygon points=\"{outline}\" fill=\"{cloth.hex()}\" stroke=\"black\"/>{letter}"
+}
+
+// Returns text that's centered on a point of the diagram.
+fn label(text: Str, x: Int, y: Int, color: Str) -> Html {
+  "<text x=\"{x}\" y=\"{y + 4}\" fill=\"{color}\">{text}</text>\n"
+}
+
+// Returns a color that can be read against a fabric.
+fn lettering(cloth: Cloth) -> Str {
+  if cloth.color.to_oklab().0 > 0.62 { "black" } else { "white" }
+}
