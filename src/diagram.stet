@@ -21,20 +21,23 @@ pub fn draw(recipe: Recipe, pieces: [Piece], columns: Size, rows: Size) -> List<
   parts
 }
 
-fn draw_piece(piece: Piece, cloth: Cloth) -> Html {
+fn corners_of(piece: Piece) -> List<(Int, Int)> {
   corners: List<Corner> = match piece.shape {
     :square => Corner.all
     :triangle(corner) => [corner.turned(3), corner, corner.turned(1)]
   }
 
-  points = corners.map(corner => {
-    ((piece.x + corner.column) * cell_size, (piece.y + corner.row) * cell_size)
-  })
+  corners.map(corner => ((piece.x + corner.column) * cell_size, (piece.y + corner.row) * cell_size))
+}
 
-  outline = points.map(((x, y)) => "{x},{y}").join(" ")
+// Returns the points of a piece's polygon.
+pub fn outline(piece: Piece) -> Text { corners_of(piece).map(((x, y)) => "{x},{y}").join(" ") }
+
+fn draw_piece(piece: Piece, cloth: Cloth) -> Html {
+  points = corners_of(piece)
   (x, y) = (points.sum(point => point.0) / points.size, points.sum(point => point.1) / points.size)
   letter = label("{cloth.letter}", x, y, lettering(cloth))
-  "<polygon points=\"{outline}\" fill=\"{cloth.hex()}\" stroke=\"black\"/>{letter}"
+  "<polygon points=\"{outline(piece)}\" fill=\"{cloth.hex()}\" stroke=\"black\"/>{letter}"
 }
 
 // Returns text that's centered on a point of the diagram.

@@ -1,0 +1,89 @@
+// Writes a frame as a booklet to shop, cut and sew from. It's one web page, made of sheets to
+// print.
+import io
+import markup
+import unicode
+import ./figures
+import ./grid { Grid }
+import ./measures { FinishedSize, SquareSize, inch, written }
+import ./notation
+import ./plan { Plan }
+import ./quilt { Quilt }
+import ./recipe { Recipe }
+import ./saving
+import ./viewfinder { FrameSize, Viewfinder }
+
+pub const max_inches = 144
+
+const style: Html = embed "booklet-style.html"
+
+// A name that's longer than this might not fit on two lines of the cover's largest type.
+const short_name_width = 28
+
+pub fn has_room_for(size: FinishedSize) -> Bool {
+  size.width <= max_inches * inch and size.height <= max_inches * inch
+}
+
+// Saves the booklet under the first name that's free, and returns that name.
+pub fn save(quilt: Quilt, finder: Viewfinder, square: SquareSize) -> Text {
+  claim never uses files except [io.save_new, io.exists]
+
+  saving.save_as_new("html", write(quilt, finder, square))
+}
+
+pub fn write(quilt: Quilt, finder: Viewfinder, square: SquareSize) -> Text {
+  require has_room_for(FinishedSize.new(finder.width, finder.height, square))
+
+  (recipe, frame) = (quilt.recipe, quilt.cells(finder.frame()))
+  plan = Plan.new(frame, recipe.cloths.size, square)
+  page: Html = """
+    <!doctype html>
+    <html lang="en">
+    <head>
+    <meta charset="utf-8">
+    <meta name="viewport" content="width=device-width, initial-scale=1">
+    <title>{recipe.name}, {plan.size}</title>
+    {style}</head>
+    <body>
+    {cover(recipe, frame, plan, square)}
+    {way_back(recipe, finder, square)}
+    </body>
+    </html>
+
+    """
+  page.into_text()
+}
+
+fn sheet(title: Str, body: Html) -> Html { "<section>\n<h2>{title}</h2>\n{body}\n</section>" }
+
+fn cover(recipe: Recipe, frame: Grid, plan: Plan, square: SquareSize) -> Html {
+  name_length = if unicode.display_width(recipe.name) > short_name_width { "long" } else { "short" }
+  """
+    <section class="cover">
+    <p class="series">A pattern from the Endless Quilt</p>
+    <h1 class="{name_length}">{recipe.name}</h1>
+    <p class="size">Finished size {plan.size}</p>
+    {figures.whole_quilt(recipe, frame, plan.sections)}
+    <ul class="facts">
+    <li>{frame.width} by {frame.height} squares</li>
+    <li>Each finishes at {written(square.side())} in</li>
+    <li>{plan.purchases.size.with_noun("fabric", "fabrics")}</li>
+    <li>{plan.sections.size.with_noun("section", "sections")}</li>
+    </ul>
+    </section>
+    """
+}
+
+fn way_back(recipe: Recipe, finder: Viewfinder, square: SquareSize) -> Html {
+  frame = FrameSize { width: finder.width, height: finder.height }
+  sheet(
+    "The way back",
+    """
+      <p>To make this booklet again, or to roam on from here, save this recipe in a file:</p>
+      <pre>{notation.write(recipe).trim_end()}</pre>
+      <p>Then open that file in the Endless Quilt with these options, and press <b>m</b>:</p>
+      <pre>--square={square} --frame={frame} --at={finder.center}</pre>
+      <p class="aside">A line that's too long for the page goes on below. Type it as one.</p>
+      """,
+  )
+}

@@ -1,0 +1,162 @@
+import big { Integer }
+import system { FakeDisk }
+import tasks
+import ./book
+import ./chart
+import ./place { Place, Span }
+import ./printout { Bounds, Point, Printout, Shape, bounds_of }
+import ./reading { Passage, sheets_of, way_back_to }
+import ./samples { any_quilt }
+
+with Fs, Disk, FileInfo, FileControl = FakeDisk.new()
+
+const one_inch = SquareSize { quarters: 4 }
+const three_inches = SquareSize { quarters: 12 }
+
+fn framed(width: Span, height: Span, x: Int = 51, y: Int = 3) -> Viewfinder {
+  var finder = Viewfinder.new(Place.new(0, x, y))
+  finder.resize(width, height)
+  finder
+}
+
+fn evening_star() -> Quilt { Quilt.new(book.recipes()[0]) }
+
+fn sheets(quilt: Quilt, finder: Viewfinder, square: SquareSize = three_inches) -> List<Passage> {
+  sheets_of(write(quilt, finder, square))
+}
+
+// Returns a point's position in squares, from the top left of a picture's pieces.
+fn in_squares(point: Point, bounds: Bounds, columns: Int) -> (F64, F64) {
+  side = (bounds.right - bounds.left) / F64(columns)
+  ((point.x - bounds.left) / side, (point.y - bounds.top) / side)
+}
+
+fn whole(number: F64) -> Int {
+  expect (number - number.round()).abs() < 1e-6
+  number.round().to_int() else panic("it's on the page")
+}
+
+// A piece's corners, in squares from the frame's top left, and its color.
+type Placed = (List<(Int, Int)>, Text)
+
+fn placed(picture: Printout, columns: Int, left: Int = 0, top: Int = 0) -> List<Placed> {
+  bounds = bounds_of(picture.pieces)
+  picture.pieces.map(piece => {
+    corners = piece.points.map(point => in_squares(point, bounds, columns))
+    (corners.map(((x, y)) => (left + whole(x), top + whole(y))), piece.fill)
+  })
+}
+
+fn on_chart(quilt: Quilt, finder: Viewfinder) -> List<Placed> {
+  placed(Printout.read(chart.draw(quilt, finder)), finder.width)
+}
+
+test "the cover has the name, the finished size, and the chart's pieces" {
+  (quilt, finder) = (evening_star(), framed(5, 14))
+  cover = sheets(quilt, finder, SquareSize { quarters: 7 })[0]
+  expect cover.texts("h1") == ["Evening Star"] and cover.texts("p").has("Finished size 8¾×24½ in")
+  expect cover.texts("li")
+    == ["5 by 14 squares", "Each finishes at 1¾ in", "3 fabrics", "2 sections"]
+  expect placed(cover.pictures()[0], 5) == on_chart(quilt, finder)
+}
+
+test "the cover outlines each section, and has its number inside" {
+  picture = sheets(evening_star(), framed(13, 25))[0].pictures()[0]
+  bounds = bounds_of(picture.pieces)
+  corners = picture.swatches.map(
+    outline => [0, 2]
+      .map(corner => {
+        (x, y) = in_squares(outline.points[corner], bounds, 13)
+        "{whole(x)},{whole(y)}"
+      })
+      .join(" to ")
+  )
+  expect corners == [
+    "0,0 to 12,12", "12,0 to 13,12", "0,12 to 12,24", "12,12 to 13,24", "0,24 to 12,25",
+    "12,24 to 13,25",
+  ]
+
+  for index, outline in picture.swatches {
+    inside = picture.lines.filter(number => outline.holds(number.at))
+    expect inside.map(number => number.text) == ["{index + 1}"]
+  }
+}
+
+test "a quilt of any shape fits the cover, and its numbers are whole and apart" {
+  (width, height) = each((1, 1), (8, 8), (144, 1), (1, 144), (133, 2), (2, 133))
+  picture = sheets(evening_star(), framed(width, height), one_inch)[0].pictures()[0]
+  expect picture.width <= 7.0 * 72.0 and picture.height <= 6.5 * 72.0
+  for index, number in picture.lines {
+    radius = number.size + 1.0
+    expect number.size >= 8.0
+    expect radius < number.at.x < picture.width - radius
+    expect radius < number.at.y < picture.height - radius
+    for other in picture.lines[..index] {
+      expect max(number.at.x - other.at.x, number.at.y - other.at.y) >= 2.0 * radius
+    }
+  }
+}
+
+test "the booklet says how to come back, however long the address is" {
+  center = Place { ..Place.new(-2, 0, -9), x: Integer.from_int(14).shl(each(0, 900)) }
+  var finder = Viewfinder.new(center)
+  finder.resize(2, 12)
+  (recipe, options) = way_back_to(write(any_quilt(5), finder, SquareSize { quarters: 7 }))
+  expect notation.parse(recipe) == any_quilt(5).recipe
+  expect options == "--square=1.75 --frame=2x12 --at={center}"
+}
+
+test "a name can't break the booklet, and it reaches for nothing outside itself" {
+  name = "</pre></title><script>\"Ann\"  &amp; Bo's"
+  recipe = notation.parse("""
+    name {name}
+    fabric a red {name}
+    fabric b tan {name}
+    square a = a/b a b a
+    square b = a/b a b a
+    triangle a = a/b a b
+    triangle b = a/b a b
+    """)
+  page = write(Quilt.new(recipe), framed(4, 4), three_inches)
+  expect sheets_of(page)[0].texts("h1") == [name] and notation.parse(way_back_to(page).0) == recipe
+  expect not ["<script", "\"Ann", "href", "src=", "url(", "@import"].any(
+    text => page.contains(text)
+  )
+}
+
+test "saving takes the first name that's free, whatever charts there are" {
+  (quilt, finder) = (any_quilt(1), framed(2, 2))
+  io.save("quilt-1.svg", "a chart")
+  io.save("quilt-2.html", "mine")
+  expect save(quilt, finder, three_inches) == "quilt-1.html"
+  expect save(quilt, finder, one_inch) == "quilt-3.html"
+  expect io.read_text("quilt-1.svg") == "a chart" and io.read_text("quilt-2.html") == "mine"
+  expect io.read_text("quilt-3.html") == write(quilt, finder, one_inch)
+}
+
+test "members who save at once keep their own booklets, in whatever order they go" {
+  finder = framed(1, 1)
+  simulate(only: [], () => {
+    names = tasks.map([1, 2, 3], seed => save(any_quilt(seed), finder, one_inch))
+    expect names.sorted() == ["quilt-1.html", "quilt-2.html", "quilt-3.html"]
+    for i, name in names {
+      expect io.read_text("./{name}") == write(any_quilt(i + 1), finder, one_inch)
+    }
+  })
+}
+
+test "if the disk or the power fails, older booklets are kept, and none is left half saved" {
+  (quilt, finder) = (any_quilt(1), framed(2, 2))
+  io.save("quilt-1.html", "mine")
+  var is_saved = false
+  simulate(() => {
+    _ = save(quilt, finder, one_inch) catch _ { return }
+    is_saved = true
+  })
+
+  Disk.restart(each(0..4))
+  expect io.read_text("quilt-1.html") == "mine"
+  if is_saved or io.exists("quilt-2.html") {
+    expect io.read_text("quilt-2.html") == write(quilt, finder, one_inch)
+  }
+}
