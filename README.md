@@ -23,6 +23,7 @@ Build it with `stet build -o quilt`. It looks best in a large terminal with full
 | `v`, space | Frame the whole view, up to that limit, and hide or show the frame |
 | `f`, `b` | Find another copy of what's framed, and go back |
 | `s` | Save what's framed as a chart |
+| `m` | Make what's framed into a booklet to shop, cut and sew from |
 | `n` `p`, `i`, `r` | Turn to the next or previous recipe, invent one, and read this one |
 | `?`, `q` | List the keys, and quit |
 

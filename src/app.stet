@@ -1,4 +1,5 @@
 // The state of the interface, and what the user can do to it.
+import ./booklet
 import ./chart
 import ./copies { Sighting }
 import ./invent
@@ -162,6 +163,21 @@ pub fn App.save_chart(edit self) {
   }
 
   @notice = "Saved the chart as {name}."
+}
+
+pub fn App.save_booklet(edit self) {
+  size = @finished_size()
+  if not booklet.has_room_for(size) {
+    @notice = "That's {size}, and a booklet stops at {booklet.max_inches} each way."
+    return
+  }
+
+  name = booklet.save(@quilt, @finder, @square) catch e {
+    @notice = "The booklet wasn't saved: {e}"
+    return
+  }
+
+  @notice = "Saved the booklet as {name}."
 }
 
 test "directions name each way that the copy lies" {

@@ -20,14 +20,15 @@ import ./viewfinder { FrameSize }
 // No part of the program can replace, change or remove a file.
 claim never uses files except [io.read_text, io.exists, io.save_new]
 
-// Roams a quilt that has no edge and no smallest piece.
+// Roams a quilt that has no edge and no smallest piece. Press s to save what's framed as a chart,
+// or m to make it into a booklet to shop, cut and sew from.
 data Options {
   recipe: cli.File?,  // a file with a recipe of your own
   invent: u32?,       // start with the invented recipe that has this number
-  // start with squares that finish at this size, from 1 to 12 in steps of 0.25 (default 3)
+  // a square's finished side, from 1 to 12 in steps of 0.25 (default 3)
   square: SquareSize?,
   frame: FrameSize?,  // start with a frame W squares wide and H tall, each from 1 to 500
-  at: Place?,         // start at this address, which is on each chart
+  at: Place?,         // start at this address, which is on each chart and booklet
   print: Bool,        // print the recipe, and don't show the quilt
 } where recipe is none or invent is none, "give a recipe or --invent, but not both"
 

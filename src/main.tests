@@ -3,6 +3,7 @@ import sockets { FakeSignals }
 import system { FakeDisk, FakeEnv, FakeLog, FakeStdin, FakeStdout }
 import unix { FakeTerminal }
 import ./printout { Printout }
+import ./reading { way_back_to }
 
 with Env = FakeEnv.new(),
   Fs, Disk, FileInfo, FileControl = FakeDisk.new(),
@@ -237,6 +238,30 @@ test "an address alone makes the same chart once its frame is resized" {
   Stdin.after(1s, "swTTTsq")
   expect main() == 0 and io.read_text("quilt-2.svg").contains("8 by 8 squares")
   expect io.read_text("quilt-3.svg") == first
+}
+
+test "a booklet's recipe and options lead back to the same booklet" {
+  run_as_written()
+  set_time_limit(120s)
+  (start, route) = each(
+    ("--square=1.75 --frame=2x12 --at=0,37,10", ""),
+    ("--square=12 --frame=2x12 --at=0,37,10", ""),
+    ("--square=12 --frame=12x2 --at=0,60,5", "f"),
+    ("", "n>Lj--k>wT"),
+    ("", "i<<h+f"),
+  )
+  set_arguments(start)
+  Stdin.after(1s, "{route}mq")
+  expect main() == 0
+  first = io.read_text("quilt-1.html")
+  (recipe, options) = way_back_to(first)
+  expect options == start or not route.is_empty()
+
+  io.save("ours.txt", recipe)
+  set_arguments("ours.txt {options}")
+  Stdin.after(1s, "mq")
+  expect main() == 0
+  expect io.read_text("quilt-2.html") == first and io.read_text("quilt-1.html") == first
 }
 
 test "NO_COLOR leaves the screen without colors, but not the chart" {

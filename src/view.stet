@@ -35,6 +35,7 @@ const all_keys = """
   f                   find another copy of what's framed
   b                   go back to the copy before
   s                   save what's framed as a chart
+  m                   make it into a booklet to sew from
 
   n p                 turn to the next or previous recipe
   i                   invent a recipe
@@ -73,6 +74,7 @@ pub fn show(edit app: App, support: ColorSupport) {
   if is_typed('f') { app.find_copy() }
   if is_typed('b') { app.go_back() }
   if is_typed('s') { app.save_chart() }
+  if is_typed('m') { app.save_booklet() }
   if is_typed('i') { app.invent(u32(Random.below(seed_count))) }
   if is_typed('n') { app.turn_page(1) }
   if is_typed('p') { app.turn_page(-1) }

@@ -4,6 +4,7 @@ import system { FakeDisk }
 import ./book
 import ./chart
 import ./invent
+import ./measures { SquareSize }
 import ./patch { Corner, Side }
 import ./place { Area, Place }
 import ./printout { Point, Printout, bounds_of }
@@ -149,6 +150,33 @@ test "a chart that can't be saved is reported" {
   expect screen_after("s").contains("The chart wasn't saved") and not io.exists("quilt-1.svg")
 }
 
+test "m saves a booklet of the frame, and says so until the next key" {
+  expect screen_after("ww>m").lines()[23].trim() == "Saved the booklet as quilt-1.html."
+  expect io.read_text("quilt-1.html").contains("--square=3.25 --frame=10x8 --at=0,3,3")
+  expect not screen_after("ml").contains("Saved") and not io.exists("quilt-1.svg")
+}
+
+test "a booklet that can't be saved is reported" {
+  Fs.free_bytes = 0
+  expect screen_after("m").contains("The booklet wasn't saved: ") and not io.exists("quilt-1.html")
+}
+
+test "a booklet stops at 144 inches each way, and a chart doesn't" {
+  (width, height, quarters, size) = each(
+    (2, 13, 48, "24×156"),
+    (13, 2, 48, "156×24"),
+    (30, 36, 20, "150×180"),
+    (1, 17, 34, "8½×144½"),
+    (145, 1, 4, "145×1"),
+  )
+  var app = App { ..App.new(book.recipes()), square: SquareSize { quarters } }
+  app.resize_frame(width, height)
+  expect play(edit app, "m").text().lines()[23].trim()
+    == "That's {size} in, and a booklet stops at 144 each way."
+  expect not io.exists("quilt-1.html")
+  expect play(edit app, "s").text().contains("Saved the chart as quilt-1.svg.")
+}
+
 test "f goes to a copy, which takes the same pieces, and b comes back" {
   start = each("", "Ljw", "+++TT")
   (before, after) = (screen_after(start).lines(), screen_after(start + "f").lines())
@@ -214,6 +242,7 @@ test "each recipe keeps its own place" {
 test "? lists the keys, and r shows the recipe" {
   expect screen_after("?").contains("roam, and go further") and screen_after("?").contains("quit  ")
   expect screen_after("?").contains("> <                 make each square finish larger or smaller")
+  expect screen_after("?").contains("m                   make it into a booklet")
   expect screen_after("r").contains("fabric a #1f3a5f Indigo")
   expect picture_after(each("??", "?\x1b", "?l\r", "rr", "rq")) == picture_after("")
 }
