@@ -2,7 +2,7 @@
 /* A sheet is 7 inches wide and has 10 inches of height, which both Letter and A4 have room for. */
 @page { margin: 0.5in; }
 html { -webkit-text-size-adjust: 100%; text-size-adjust: 100%; }
-body { margin: 0; color: #2b2622; font: 11pt/15pt Georgia, "Times New Roman", serif; }
+body { margin: 0; color: #2b2622; font: 11pt/15pt Charter, Cambria, "Times New Roman", serif; }
 section { width: 7in; margin: 0 auto; overflow-wrap: anywhere; }
 section + section { break-before: page; page-break-before: always; }
 svg { display: block; flex: none; }
@@ -12,11 +12,29 @@ h2 {
   margin: 0 0 8pt; padding-bottom: 3pt; border-bottom: 3pt double #9a4426;
   font-size: 22pt; line-height: 26pt; font-weight: normal;
 }
+h3 {
+  margin: 0; padding-top: 6pt; color: #9a4426; font-size: 12pt; line-height: 16pt;
+  break-after: avoid;
+}
 pre {
   margin: 0 0 14pt; padding: 6pt 12pt; border-left: 3pt solid #ddd3c4; white-space: pre-wrap;
   font: 10pt/14pt Menlo, Consolas, monospace; font-variant-ligatures: none;
 }
 .aside { color: #655b52; font-size: 10pt; font-style: italic; }
+
+/* A row has a swatch, a name that takes the spare width and may wrap, and then numbers. */
+table { width: 100%; margin: 0 0 14pt; border-collapse: collapse; }
+tr { break-inside: avoid; page-break-inside: avoid; }
+th, td { padding: 3pt 0 3pt 18pt; text-align: right; white-space: nowrap; }
+th { border-bottom: 1pt solid #2b2622; color: #9a4426; font-size: 10pt; }
+td { height: 26pt; border-bottom: 0.5pt solid #ddd3c4; }
+th:first-child, td:first-child { padding-left: 0; text-align: left; }
+td:nth-child(2) { width: 100%; padding-left: 9pt; text-align: left; white-space: normal; }
+.shopping td { font-size: 13pt; line-height: 17pt; }
+.shopping td:last-child::after {
+  content: ""; display: inline-block; width: 9pt; height: 9pt; margin-left: 12pt;
+  border: 0.75pt solid #655b52;
+}
 
 .cover { text-align: center; }
 .cover svg { margin: 6pt auto 12pt; }

@@ -5,13 +5,15 @@ import markup
 import unicode
 import ./figures
 import ./grid { Grid }
-import ./measures { FinishedSize, SquareSize, inch, written }
+import ./measures { FinishedSize, SquareSize, inch, written, written_yards }
 import ./notation
+import ./patch { Fabric }
 import ./plan { Plan }
 import ./quilt { Quilt }
 import ./recipe { Recipe }
 import ./saving
 import ./viewfinder { FrameSize, Viewfinder }
+import ./yardage { Cut }
 
 pub const max_inches = 144
 
@@ -46,6 +48,8 @@ pub fn write(quilt: Quilt, finder: Viewfinder, square: SquareSize) -> Text {
     {style}</head>
     <body>
     {cover(recipe, frame, plan, square)}
+    {shopping_list(recipe, plan)}
+    {cutting(recipe, plan)}
     {way_back(recipe, finder, square)}
     </body>
     </html>
@@ -72,6 +76,65 @@ fn cover(recipe: Recipe, frame: Grid, plan: Plan, square: SquareSize) -> Html {
     </ul>
     </section>
     """
+}
+
+// The first two cells of a fabric's row in a table.
+fn fabric_cells(recipe: Recipe, fabric: Fabric) -> Html {
+  "<td>{figures.swatch(recipe, fabric)}</td><td>{recipe.cloth(fabric).name}</td>"
+}
+
+fn shopping_list(recipe: Recipe, plan: Plan) -> Html {
+  var rows = List<Html>()
+  for purchase in plan.purchases {
+    rows.push(
+      "<tr>{fabric_cells(recipe, purchase.fabric)}<td>{written_yards(purchase.yards)}</td></tr>\n"
+    )
+  }
+
+  body: Html = """
+    <p>This pattern is for fabric that's {written(yardage.fabric_width)} inches wide, and for ¼ inch seams.
+    Each length has 10% added, and is rounded up to ⅛ yard.</p>
+    <table class="shopping">
+    <thead><tr><th colspan="2">Fabric</th><th>Buy</th></tr></thead>
+    <tbody>
+    {rows}<tr><td></td><td>Backing</td><td>{written_yards(plan.backing.yards)}</td></tr>
+    <tr><td></td><td>Binding, for {plan.binding.strips.with_noun("strip", "strips")}</td><td>{written_yards(plan.binding.yards)}</td></tr>
+    </tbody>
+    </table>
+    <p class="aside">The backing and the binding can be any fabric that you like. You'll also want thread,
+    and batting that's a little larger than {plan.size}.</p>
+    """
+  sheet("Shopping list", body)
+}
+
+fn cutting(recipe: Recipe, plan: Plan) -> Html {
+  var rows = List<Html>()
+  for purchase in plan.purchases {
+    fabric = fabric_cells(recipe, purchase.fabric)
+    if purchase.plain.squares > 0 { rows.push(cut_row(fabric, "Plain squares", purchase.plain)) }
+    if purchase.for_units.squares > 0 { rows.push(cut_row(fabric, "Units", purchase.for_units)) }
+  }
+
+  (backing, binding) = (plan.backing, plan.binding)
+  seams = if backing.widths > 1 { ", and sew them side by side" } else { "" }
+  body: Html = """
+    <p>Cut each strip across the fabric, {written(yardage.fabric_width)} inches long and as wide as its cut size.
+    Then cut it into squares. The sizes include the seams. Keep the squares for units apart from the plain ones.</p>
+    <table>
+    <thead><tr><th colspan="2">Fabric</th><th>For</th><th>Cut size</th><th>Strips</th><th>Squares</th></tr></thead>
+    <tbody>
+    {rows}</tbody>
+    </table>
+    <h3>Backing</h3>
+    <p>Cut {backing.widths.with_noun("whole width", "whole widths")}, {written(backing.length)} inches long{seams}.</p>
+    <h3>Binding</h3>
+    <p>Cut {binding.strips.with_noun("strip", "strips")} across the fabric, {written(yardage.binding_width)} inches wide.</p>
+    """
+  sheet("Cutting", body)
+}
+
+fn cut_row(fabric: Html, purpose: Str, cut: Cut) -> Html {
+  "<tr>{fabric}<td>{purpose}</td><td>{written(cut.side)} in</td><td>{cut.strips}</td><td>{cut.squares}</td></tr>\n"
 }
 
 fn way_back(recipe: Recipe, finder: Viewfinder, square: SquareSize) -> Html {

@@ -97,6 +97,42 @@ test "a quilt of any shape fits the cover, and its numbers are whole and apart" 
   }
 }
 
+test "the shopping list has each fabric with its letter and swatch, then backing and binding" {
+  shopping = sheets(evening_star(), framed(30, 36))[1]
+  expect shopping.texts("h2") == ["Shopping list"]
+  expect shopping.words().contains("40 inches wide") and shopping.words().contains("¼ inch seams")
+  expect shopping.rows() == [
+    ["", "Indigo", "6 yards"],
+    ["", "Muslin", "1⅝ yards"],
+    ["", "Cheddar", "4⅜ yards"],
+    ["", "Backing", "9 yards"],
+    ["", "Binding, for 11 strips", "⅞ yard"],
+  ]
+  expect shopping.swatches() == ["a #1f3a5f", "b #f3ead7", "c #e8a93a"]
+}
+
+test "the cutting has just the sizes that are needed" {
+  cuts = sheets(evening_star(), framed(30, 36))[2]
+  expect cuts.texts("th") == ["Fabric", "For", "Cut size", "Strips", "Squares"]
+  expect cuts.rows() == [
+    ["", "Indigo", "Plain squares", "3½ in", "35", "384"],
+    ["", "Indigo", "Units", "3⅞ in", "19", "181"],
+    ["", "Muslin", "Units", "3⅞ in", "13", "130"],
+    ["", "Cheddar", "Plain squares", "3½ in", "12", "129"],
+    ["", "Cheddar", "Units", "3⅞ in", "26", "257"],
+  ]
+  expect cuts.texts("p")[1..] == [
+    "Cut 3 whole widths, 98 inches long, and sew them side by side.",
+    "Cut 11 strips across the fabric, 2½ inches wide.",
+  ]
+}
+
+test "a fabric that isn't in the frame is in neither the shopping list nor the cutting" {
+  pages = sheets(evening_star(), framed(1, 1, 49))
+  expect pages[1].rows()[..2] == [["", "Muslin", "⅛ yard"], ["", "Cheddar", "⅛ yard"]]
+  expect not pages[1].words().contains("Indigo") and not pages[2].words().contains("Indigo")
+}
+
 test "the booklet says how to come back, however long the address is" {
   center = Place { ..Place.new(-2, 0, -9), x: Integer.from_int(14).shl(each(0, 900)) }
   var finder = Viewfinder.new(center)

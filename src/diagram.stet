@@ -33,7 +33,7 @@ fn corners_of(piece: Piece) -> List<(Int, Int)> {
 // Returns the points of a piece's polygon.
 pub fn outline(piece: Piece) -> Text { corners_of(piece).map(((x, y)) => "{x},{y}").join(" ") }
 
-fn draw_piece(piece: Piece, cloth: Cloth) -> Html {
+pub fn draw_piece(piece: Piece, cloth: Cloth) -> Html {
   points = corners_of(piece)
   (x, y) = (points.sum(point => point.0) / points.size, points.sum(point => point.1) / points.size)
   letter = label("{cloth.letter}", x, y, lettering(cloth))

@@ -2,7 +2,8 @@
 import markup
 import ./diagram { cell_size }
 import ./grid { Grid }
-import ./pattern
+import ./patch { Fabric }
+import ./pattern { Piece }
 import ./recipe { Recipe }
 import ./sections { Section }
 
@@ -12,6 +13,8 @@ const cover_height = 440
 
 // The number of a narrow section reaches past the quilt's edge.
 const largest_badge = 13
+
+const sample_side = 26
 
 fn svg(width: Int, height: Int, description: Str, parts: Html) -> Html {
   """
@@ -24,7 +27,7 @@ fn svg(width: Int, height: Int, description: Str, parts: Html) -> Html {
 pub fn whole_quilt(recipe: Recipe, frame: Grid, sections: [Section]) -> Html {
   // A square is a whole number of points, which keeps its edges crisp.
   side = min(cover_width / frame.width, cover_height / frame.height)
-  patches = pattern.cut(frame).map(piece => patch(piece, recipe))
+  patches = pattern.cut(frame).map(piece => unlettered(piece, recipe))
   edge = largest_badge + 1
   var backdrops = List<Html>(), outlines = List<Html>(), badges = List<Html>()
   for index, section in sections {
@@ -47,7 +50,7 @@ pub fn whole_quilt(recipe: Recipe, frame: Grid, sections: [Section]) -> Html {
   svg(side * frame.width + 2 * edge, side * frame.height + 2 * edge, "The whole quilt", parts)
 }
 
-fn patch(piece: pattern.Piece, recipe: Recipe) -> Html {
+fn unlettered(piece: Piece, recipe: Recipe) -> Html {
   "<polygon points=\"{diagram.outline(piece)}\" fill=\"{recipe.cloth(piece.fabric).hex()}\"/>\n"
 }
 
@@ -57,4 +60,17 @@ fn badge(number: Int, x: F64, y: F64, radius: Int) -> Html {
     <text x="{x}" y="{y}" dy="0.35em" font-size="{radius - 1}" font-weight="bold">{number}</text>
 
     """
+}
+
+// A sample of a fabric, with its letter.
+pub fn swatch(recipe: Recipe, fabric: Fabric) -> Html {
+  sample(recipe, [Piece { x: 0, y: 0, shape: :square, fabric }])
+}
+
+fn sample(recipe: Recipe, pieces: [Piece]) -> Html {
+  parts = pieces.map(piece => diagram.draw_piece(piece, recipe.cloth(piece.fabric)))
+  letters = pieces.map(piece => "{recipe.cloth(piece.fabric).letter}").join(" and ")
+  svg(sample_side, sample_side, letters, """
+    <g transform="translate(1 1) scale({F64(sample_side - 2) / F64(cell_size)})" font-size="23">{parts}</g>
+    """)
 }

@@ -12,6 +12,10 @@ pub fn written(length: Eighths) -> Text {
   if 0 < length < 8 { fractions[length] } else { "{length / 8}{fractions[length % 8]}" }
 }
 
+pub fn written_yards(yards: Eighths) -> Text {
+  "{written(yards)} {if yards <= 8 { "yard" } else { "yards" }}"
+}
+
 type Quarters = Int where 4 <= it <= 48
 type Hundredths = Decimal(2)
 
@@ -57,6 +61,10 @@ pub FinishedSize is Shown {
 test "lengths are written as quilters write them" {
   expect List.filled_by(10, written) == ["0", "⅛", "¼", "⅜", "½", "⅝", "¾", "⅞", "1", "1⅛"]
   expect [48, 28, 80, 1152].map(length => written(length)) == ["6", "3½", "10", "144"]
+}
+
+test "only more than one yard is plural" {
+  expect [7, 8, 9].map(yards => written_yards(yards)) == ["⅞ yard", "1 yard", "1⅛ yards"]
 }
 
 test "every size of square is a short decimal that reads back" {

@@ -1,6 +1,6 @@
 // Reads a booklet back, so that tests can ask what it tells a quilter.
 import html
-import ./printout { Printout }
+import ./printout { Printout, Shape }
 
 // Returns each element with this tag, from just after the tag's name. None may hold another.
 fn elements(source: Str, tag: Str) -> List<Text> {
@@ -35,6 +35,25 @@ pub fn Passage.all(self, tag: Str) -> List<Passage> {
 pub fn Passage.words(self) -> Text { words_of(@source) }
 
 pub fn Passage.texts(self, tag: Str) -> List<Text> { @all(tag).map(part => part.words()) }
+
+// Returns the cells of each row of a table, below its headings.
+pub fn Passage.rows(self) -> List<List<Text>> {
+  @all("tr").map(row => row.texts("td")).filter(cells => not cells.is_empty())
+}
+
+// Returns the letters and colors in each picture, as in "a #1f3a5f b #f3ead7".
+pub fn Passage.swatches(self) -> List<Text> {
+  @pictures().map(
+    picture => picture.pieces.map(piece => "{letter_on(piece, picture)} {piece.fill}").join(" ")
+  )
+}
+
+pub fn letter_on(piece: Shape, picture: Printout) -> Text {
+  [letter] =
+    picture.labels.filter(label => piece.holds(label.at)) else panic("a piece has one letter")
+  expect letter.size >= 9.0
+  letter.text
+}
 
 // Positions and sizes in these are in points.
 pub fn Passage.pictures(self) -> List<Printout> {
