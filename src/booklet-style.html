@@ -36,6 +36,9 @@ td:nth-child(2) { width: 100%; padding-left: 9pt; text-align: left; white-space:
   border: 0.75pt solid #655b52;
 }
 
+.steps { display: flex; justify-content: space-between; margin: 6pt 0 9pt; break-inside: avoid; }
+.steps li { width: 150pt; font-size: 10pt; line-height: 13pt; }
+
 .cover { text-align: center; }
 .cover svg { margin: 6pt auto 12pt; }
 .series { margin: 12pt 0; color: #9a4426; letter-spacing: 2pt; text-transform: uppercase; }

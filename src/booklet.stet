@@ -6,9 +6,10 @@ import unicode
 import ./figures
 import ./grid { Grid }
 import ./measures { FinishedSize, SquareSize, inch, written, written_yards }
+import ./needs { Pair }
 import ./notation
 import ./patch { Fabric }
-import ./plan { Plan }
+import ./plan { Plan, plain_cut_size, unit_cut_size }
 import ./quilt { Quilt }
 import ./recipe { Recipe }
 import ./saving
@@ -50,6 +51,7 @@ pub fn write(quilt: Quilt, finder: Viewfinder, square: SquareSize) -> Text {
     {cover(recipe, frame, plan, square)}
     {shopping_list(recipe, plan)}
     {cutting(recipe, plan)}
+    {units(recipe, plan.pairs, square)}
     {way_back(recipe, finder, square)}
     </body>
     </html>
@@ -135,6 +137,60 @@ fn cutting(recipe: Recipe, plan: Plan) -> Html {
 
 fn cut_row(fabric: Html, purpose: Str, cut: Cut) -> Html {
   "<tr>{fabric}<td>{purpose}</td><td>{written(cut.side)} in</td><td>{cut.strips}</td><td>{cut.squares}</td></tr>\n"
+}
+
+fn names_of(recipe: Recipe, pair: Pair) -> Text {
+  "{recipe.cloth(pair.first).name} and {recipe.cloth(pair.second).name}"
+}
+
+fn units(recipe: Recipe, pairs: [Pair], square: SquareSize) -> Html {
+  sewing: Html = if pairs.is_empty() {
+    "<p>This quilt has no units, since every square is plain.</p>"
+  } else {
+    "{unit_counts(recipe, pairs, square)}\n{unit_steps(recipe, pairs[0], square)}"
+  }
+
+  body: Html = """
+    {sewing}
+    <h3>Putting it together</h3>
+    <p>Lay out each section as its sheet shows. With ¼ inch seams, sew its squares into rows, and press
+    alternate rows in opposite directions. Join the rows, and then join the sections as on the cover.</p>
+    <p>Layer the top with the batting and the backing, and quilt it. Join the binding strips end to end
+    with diagonal seams, and bind the edge.</p>
+    """
+  sheet("Units", body)
+}
+
+fn unit_counts(recipe: Recipe, pairs: [Pair], square: SquareSize) -> Html {
+  var rows = List<Html>()
+  for pair in pairs {
+    rows.push("""
+      <tr><td>{figures.unit(recipe, pair)}</td><td>{names_of(recipe, pair)}</td>
+      <td>{pair.units}</td><td>{pair.batches()}</td><td>{pair.spare()}</td></tr>
+
+      """)
+  }
+
+  """
+    <p>A unit is a square with triangles of two fabrics, which you turn to face as its section shows.
+    One {written(unit_cut_size(square))} inch square of each fabric makes two. Sew them all before you begin the sections.</p>
+    <table>
+    <thead><tr><th colspan="2">Fabrics</th><th>Units needed</th><th>Squares of each</th><th>Spare units</th></tr></thead>
+    <tbody>
+    {rows}</tbody>
+    </table>
+    """
+}
+
+fn unit_steps(recipe: Recipe, example: Pair, square: SquareSize) -> Html {
+  """
+    <h3>Sewing two units at once</h3>
+    <ol class="steps">
+    <li>{figures.stacked_squares(recipe, example, is_sewn: false)}<b>1.</b> Lay one square of each fabric right sides together. Draw a diagonal on the back of the lighter one.</li>
+    <li>{figures.stacked_squares(recipe, example, is_sewn: true)}<b>2.</b> Sew ¼ inch from the line, on both sides of it. Then cut along the line.</li>
+    <li>{figures.opened_units(recipe, example)}<b>3.</b> Open both units, and press toward the darker fabric. Each should measure {written(plain_cut_size(square))} inches square.</li>
+    </ol>
+    """
 }
 
 fn way_back(recipe: Recipe, finder: Viewfinder, square: SquareSize) -> Html {

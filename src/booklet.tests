@@ -133,6 +133,28 @@ test "a fabric that isn't in the frame is in neither the shopping list nor the c
   expect not pages[1].words().contains("Indigo") and not pages[2].words().contains("Indigo")
 }
 
+test "the units are counted by pair, with the squares to pair and any spare" {
+  page = sheets(evening_star(), framed(30, 36))[3]
+  expect page.texts("th") == ["Fabrics", "Units needed", "Squares of each", "Spare units"]
+  expect page.rows() == [
+    ["", "Indigo and Muslin", "53", "27", "1"],
+    ["", "Indigo and Cheddar", "308", "154", "0"],
+    ["", "Muslin and Cheddar", "206", "103", "0"],
+  ]
+  expect page.all("table")[0].swatches()
+    == ["a #1f3a5f b #f3ead7", "a #1f3a5f c #e8a93a", "b #f3ead7 c #e8a93a"]
+  expect page.words().contains("One 3⅞ inch square of each fabric makes two.")
+  expect page.texts("li")[2].ends_with("Each should measure 3½ inches square.")
+}
+
+test "a quilt of plain squares says that it has no units" {
+  red = notation.parse("fabric a red Red\nsquare a = a a a a\ntriangle a = a a a")
+  pages = sheets(Quilt.new(red), framed(16, 18), SquareSize { quarters: 8 })
+  expect pages[2].rows() == [["", "Red", "Plain squares", "2½ in", "18", "288"]]
+  expect pages[2].texts("p").has("Cut 1 whole width, 44 inches long.")
+  expect pages[3].rows().is_empty() and pages[3].words().contains("This quilt has no units")
+}
+
 test "the booklet says how to come back, however long the address is" {
   center = Place { ..Place.new(-2, 0, -9), x: Integer.from_int(14).shl(each(0, 900)) }
   var finder = Viewfinder.new(center)

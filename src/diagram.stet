@@ -46,6 +46,6 @@ fn label(text: Str, x: Int, y: Int, color: Str) -> Html {
 }
 
 // Returns a color that can be read against a fabric.
-fn lettering(cloth: Cloth) -> Str {
+pub fn lettering(cloth: Cloth) -> Str {
   if cloth.color.to_oklab().0 > 0.62 { "black" } else { "white" }
 }

@@ -2,7 +2,8 @@
 import markup
 import ./diagram { cell_size }
 import ./grid { Grid }
-import ./patch { Fabric }
+import ./needs { Pair }
+import ./patch { Corner, Fabric }
 import ./pattern { Piece }
 import ./recipe { Recipe }
 import ./sections { Section }
@@ -15,6 +16,9 @@ const cover_height = 440
 const largest_badge = 13
 
 const sample_side = 26
+
+const step_width = 150
+const step_height = 88
 
 fn svg(width: Int, height: Int, description: Str, parts: Html) -> Html {
   """
@@ -67,10 +71,58 @@ pub fn swatch(recipe: Recipe, fabric: Fabric) -> Html {
   sample(recipe, [Piece { x: 0, y: 0, shape: :square, fabric }])
 }
 
+// A unit of a pair's fabrics, with their letters.
+pub fn unit(recipe: Recipe, pair: Pair) -> Html { sample(recipe, triangles(pair, :top_left)) }
+
+fn triangles(pair: Pair, corner: Corner) -> List<Piece> {
+  [
+    Piece { x: 0, y: 0, shape: :triangle(corner), fabric: pair.first },
+    Piece { x: 0, y: 0, shape: :triangle(corner.turned(2)), fabric: pair.second },
+  ]
+}
+
 fn sample(recipe: Recipe, pieces: [Piece]) -> Html {
   parts = pieces.map(piece => diagram.draw_piece(piece, recipe.cloth(piece.fabric)))
   letters = pieces.map(piece => "{recipe.cloth(piece.fabric).letter}").join(" and ")
   svg(sample_side, sample_side, letters, """
     <g transform="translate(1 1) scale({F64(sample_side - 2) / F64(cell_size)})" font-size="23">{parts}</g>
     """)
+}
+
+// A pair's squares, with the lighter on top and a diagonal drawn on it.
+pub fn stacked_squares(recipe: Recipe, pair: Pair, is_sewn: Bool) -> Html {
+  (first, second) = (recipe.cloth(pair.first), recipe.cloth(pair.second))
+  (lighter, darker) = if first.color.to_oklab().0 > second.color.to_oklab().0 {
+    (first, second)
+  } else {
+    (second, first)
+  }
+
+  seams: Html = if is_sewn {
+    "<path d=\"M 1 70 L 70 1 M 10 79 L 79 10\" stroke-dasharray=\"3 2\"/>"
+  } else {
+    ""
+  }
+
+  parts: Html = """
+    <g stroke="black" stroke-width="0.5">
+    <rect x="6" y="6" width="78" height="78" fill="{darker.hex()}"/>
+    <rect x="1" y="1" width="78" height="78" fill="{lighter.hex()}"/>
+    </g>
+    <g fill="none" stroke="{diagram.lettering(lighter)}"><path d="M 1 79 L 79 1"/>{seams}</g>
+    """
+  svg(step_width, step_height, if is_sewn { "Two seams" } else { "A diagonal line" }, parts)
+}
+
+// The two units that a pair's squares open out into.
+pub fn opened_units(recipe: Recipe, pair: Pair) -> Html {
+  left = triangles(pair, :top_left).map(piece => unlettered(piece, recipe))
+  right = triangles(pair, :bottom_right).map(piece => unlettered(piece, recipe))
+  parts: Html = """
+    <g stroke="black" stroke-width="0.5">
+    <g transform="translate(1 7) scale(1.1)">{left}</g>
+    <g transform="translate(77 7) scale(1.1)">{right}</g>
+    </g>
+    """
+  svg(step_width, step_height, "Two units", parts)
 }

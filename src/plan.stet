@@ -7,8 +7,13 @@ import ./sections { Section }
 import ./yardage { Backing, Binding, Cut }
 
 // How much larger than it finishes a square is cut, if it stays plain or if it goes into units.
-pub const plain_allowance = inch / 2
+const plain_allowance = inch / 2
 const unit_allowance = 7 * inch / 8
+
+// A unit is this size too, once it's sewn.
+pub fn plain_cut_size(square: SquareSize) -> Eighths { square.side() + plain_allowance }
+
+pub fn unit_cut_size(square: SquareSize) -> Eighths { square.side() + unit_allowance }
 
 // What to buy of one fabric, and what to cut from it. One of the cuts may have no squares.
 pub data Purchase { fabric: Fabric, plain: Cut, for_units: Cut, yards: Eighths }
@@ -108,9 +113,9 @@ fn Purchase.new(
 ) -> Purchase {
   claim result.fabric == fabric and result.supplies(sections, pairs, square)
 
-  plain = Cut.new(square.side() + plain_allowance, needs.plain_squares(sections, fabric))
+  plain = Cut.new(plain_cut_size(square), needs.plain_squares(sections, fabric))
   paired = pairs.sum(pair => if pair.has(fabric) { pair.batches() } else { 0 })
-  for_units = Cut.new(square.side() + unit_allowance, paired)
+  for_units = Cut.new(unit_cut_size(square), paired)
   Purchase {
     fabric,
     plain,
