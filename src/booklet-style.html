@@ -39,6 +39,19 @@ td:nth-child(2) { width: 100%; padding-left: 9pt; text-align: left; white-space:
 .steps { display: flex; justify-content: space-between; margin: 6pt 0 9pt; break-inside: avoid; }
 .steps li { width: 150pt; font-size: 10pt; line-height: 13pt; }
 
+/* A section has 720pt: 40 for its title, 401 for its pieces, 44 for two headings, and 200 for its
+   lists. section_sheet.stet relies on the lists' columns and heights. */
+h2 small { float: right; font-size: 12pt; font-style: italic; }
+.layout { display: flex; justify-content: space-between; align-items: flex-start; }
+.layout svg + svg { margin-top: 23pt; }
+.names { display: grid; grid-template-columns: repeat(3, 1fr); font-size: 10pt; line-height: 13pt; }
+.names li { display: flex; align-items: center; min-height: 28pt; }
+.names span { padding: 0 6pt; }
+.letters {
+  display: grid; grid-template-columns: repeat(10, 1fr); font-size: 9pt; line-height: 12pt;
+  white-space: nowrap;
+}
+
 .cover { text-align: center; }
 .cover svg { margin: 6pt auto 12pt; }
 .series { margin: 12pt 0; color: #9a4426; letter-spacing: 2pt; text-transform: uppercase; }

@@ -13,6 +13,7 @@ import ./plan { Plan, plain_cut_size, unit_cut_size }
 import ./quilt { Quilt }
 import ./recipe { Recipe }
 import ./saving
+import ./section_sheet
 import ./viewfinder { FrameSize, Viewfinder }
 import ./yardage { Cut }
 
@@ -39,6 +40,7 @@ pub fn write(quilt: Quilt, finder: Viewfinder, square: SquareSize) -> Text {
 
   (recipe, frame) = (quilt.recipe, quilt.cells(finder.frame()))
   plan = Plan.new(frame, recipe.cloths.size, square)
+  sections = List.filled_by(plan.sections.size, index => section_sheet.write(recipe, plan, index))
   page: Html = """
     <!doctype html>
     <html lang="en">
@@ -52,7 +54,7 @@ pub fn write(quilt: Quilt, finder: Viewfinder, square: SquareSize) -> Text {
     {shopping_list(recipe, plan)}
     {cutting(recipe, plan)}
     {units(recipe, plan.pairs, square)}
-    {way_back(recipe, finder, square)}
+    {sections}{way_back(recipe, finder, square)}
     </body>
     </html>
 
@@ -139,10 +141,6 @@ fn cut_row(fabric: Html, purpose: Str, cut: Cut) -> Html {
   "<tr>{fabric}<td>{purpose}</td><td>{written(cut.side)} in</td><td>{cut.strips}</td><td>{cut.squares}</td></tr>\n"
 }
 
-fn names_of(recipe: Recipe, pair: Pair) -> Text {
-  "{recipe.cloth(pair.first).name} and {recipe.cloth(pair.second).name}"
-}
-
 fn units(recipe: Recipe, pairs: [Pair], square: SquareSize) -> Html {
   sewing: Html = if pairs.is_empty() {
     "<p>This quilt has no units, since every square is plain.</p>"
@@ -165,7 +163,7 @@ fn unit_counts(recipe: Recipe, pairs: [Pair], square: SquareSize) -> Html {
   var rows = List<Html>()
   for pair in pairs {
     rows.push("""
-      <tr><td>{figures.unit(recipe, pair)}</td><td>{names_of(recipe, pair)}</td>
+      <tr><td>{figures.unit(recipe, pair)}</td><td>{pair.names(recipe)}</td>
       <td>{pair.units}</td><td>{pair.batches()}</td><td>{pair.spare()}</td></tr>
 
       """)

@@ -5,8 +5,8 @@ import ./book
 import ./chart
 import ./place { Place, Span }
 import ./printout { Bounds, Point, Printout, Shape, bounds_of }
-import ./reading { Passage, sheets_of, way_back_to }
-import ./samples { any_quilt }
+import ./reading { Passage, letter_on, sheets_of, way_back_to }
+import ./samples { any_quilt, scrappy_recipe }
 
 with Fs, Disk, FileInfo, FileControl = FakeDisk.new()
 
@@ -153,6 +153,95 @@ test "a quilt of plain squares says that it has no units" {
   expect pages[2].rows() == [["", "Red", "Plain squares", "2½ in", "18", "288"]]
   expect pages[2].texts("p").has("Cut 1 whole width, 44 inches long.")
   expect pages[3].rows().is_empty() and pages[3].words().contains("This quilt has no units")
+}
+
+test "each section has a sheet, between the units and the way back" {
+  pages = sheets(evening_star(), framed(30, 36))
+  titles = pages[1..].map(page => page.texts("h2")[0])
+  expect titles.size == 13 and titles[..3] == ["Shopping list", "Cutting", "Units"]
+  expect titles[5] == "Section 3 of 9 Columns 25 to 30, rows 1 to 12"
+    and titles[12] == "The way back"
+  expect pages[6].texts("h3") == ["Plain squares", "Units"]
+  expect pages[6].all("ul").map(list => list.texts("li")) == [
+    ["5 Indigo", "10 Cheddar"],
+    ["14 Indigo and Muslin", "8 Indigo and Cheddar", "35 Muslin and Cheddar"],
+  ]
+  expect pages[6].all("ul").map(list => list.swatches()) == [
+    ["a #1f3a5f", "c #e8a93a"],
+    ["a #1f3a5f b #f3ead7", "a #1f3a5f c #e8a93a", "b #f3ead7 c #e8a93a"],
+  ]
+}
+
+test "the last section may be one square" {
+  pages = sheets(evening_star(), framed(13, 25))
+  expect pages.size == 11 and pages[9].texts("h2") == ["Section 6 of 6 Column 13, row 25"]
+  expect pages[9].texts("li").count(item => item == "None") == 1
+}
+
+// Returns a section's pieces, placed by the column and row numbers that are printed beside them.
+fn in_frame(picture: Printout) -> List<Placed> {
+  bounds = bounds_of(picture.pieces)
+  above = picture.labels.filter(label => label.at.y < bounds.top)
+  beside = picture.labels.filter(label => label.at.x < bounds.left)
+  left = (above[0].text.to_int() else panic("it's a number")) - 1
+  top = (beside[0].text.to_int() else panic("it's a number")) - 1
+  expect above.map(label => (label.text, in_squares(label.at, bounds, above.size).0.floor()))
+    == List.filled_by(above.size, x => ("{left + x + 1}", F64(x)))
+  expect beside.map(label => (label.text, in_squares(label.at, bounds, above.size).1.floor()))
+    == List.filled_by(beside.size, y => ("{top + y + 1}", F64(y)))
+  placed(picture, above.size, left, top)
+}
+
+test "the sections have the chart's pieces, each just once, with letters of 9 points or more" {
+  set_time_limit(120s)
+  (seed, width, height) = each((1, 1, 1), (2, 12, 12), (3, 13, 14), (4, 25, 2), (5, 3, 37))
+  (quilt, finder) = (Quilt.new(scrappy_recipe(seed, 4)), framed(width, height))
+  pages = sheets(quilt, finder)
+  pictures = pages[4..pages.size - 1].map(page => page.pictures()[0])
+  expect pictures.flat_map(picture => in_frame(picture)).sorted()
+    == on_chart(quilt, finder).sorted()
+  for picture in pictures {
+    bounds = bounds_of(picture.pieces)
+    expect bounds.right < picture.width and bounds.bottom < picture.height
+    expect picture.labels.all(label => label.at.x > label.size and label.at.y > label.size)
+    for piece in picture.pieces {
+      expect quilt.recipe.cloths.any(cloth => {
+        cloth.hex() == piece.fill and "{cloth.letter}" == letter_on(piece, picture)
+      })
+    }
+  }
+}
+
+// Adds up a list's rows as the style sheet lays them out, if a letter is 0.8 of its size wide.
+fn height_of(list: Passage) -> Int {
+  if list.source.starts_with(" class=\"letters\"") {
+    expect list.texts("li").all(item => item.size <= 7)
+    return 12 * list.texts("li").size.ceil_div(10)
+  }
+
+  list.texts("li").chunks(3).list().sum(row => {
+    row.map(item => max(28, 13 * (8 * item.char_count()).ceil_div(130))).max() else 0
+  })
+}
+
+test "a section fits on Letter and A4, with any number of fabrics and names of any length" {
+  set_time_limit(120s)
+  (fabrics, name_size, has_names) = each(
+    (4, 12, true),
+    (6, 4, true),
+    (2, 60, false),
+    (2, 30, true),
+    (4, 500, false),
+    (8, 4, false),
+    (26, 4, false),
+  )
+  quilt = Quilt.new(scrappy_recipe(1, fabrics, name_size))
+  page = sheets(quilt, framed(12, 12))[4]
+  (pieces, locator) = (page.pictures()[0], page.pictures()[1])
+  expect pieces.width + locator.width <= 7.0 * 72.0
+  expect pieces.height + F64(40 + 2 * 22 + page.all("ul").sum(list => height_of(list)))
+    <= 10.0 * 72.0
+  expect quilt.recipe.cloths.any(cloth => page.words().contains(cloth.name)) == has_names
 }
 
 test "the booklet says how to come back, however long the address is" {

@@ -7,15 +7,22 @@ import ./recipe { Cloth, Recipe }
 // A cell's side in the diagram's own units. The diagram is then scaled to fit on the page.
 pub const cell_size = 60
 
-// The numbers are above the pieces and to their left.
-pub fn draw(recipe: Recipe, pieces: [Piece], columns: Size, rows: Size) -> List<Html> {
+// The numbers are above the pieces and to their left. They go on from `left` and `top`.
+pub fn draw(
+  recipe: Recipe,
+  pieces: [Piece],
+  columns: Size,
+  rows: Size,
+  left: Size = 0,
+  top: Size = 0,
+) -> List<Html> {
   var parts = pieces.map(piece => draw_piece(piece, recipe.cloth(piece.fabric)))
   for column in 0..columns {
-    parts.push(label("{column + 1}", column * cell_size + 30, -16, "gray"))
+    parts.push(label("{left + column + 1}", column * cell_size + 30, -16, "gray"))
   }
 
   for row in 0..rows {
-    parts.push(label("{row + 1}", -22, row * cell_size + 30, "gray"))
+    parts.push(label("{top + row + 1}", -22, row * cell_size + 30, "gray"))
   }
 
   parts

@@ -15,6 +15,11 @@ const cover_height = 440
 // The number of a narrow section reaches past the quilt's edge.
 const largest_badge = 13
 
+// A section is drawn at this scale, which makes its letters just under 10 points.
+const section_scale = 0.52
+const section_margin = 24
+
+const locator_side = 84
 const sample_side = 26
 
 const step_width = 150
@@ -34,9 +39,9 @@ pub fn whole_quilt(recipe: Recipe, frame: Grid, sections: [Section]) -> Html {
   patches = pattern.cut(frame).map(piece => unlettered(piece, recipe))
   edge = largest_badge + 1
   var backdrops = List<Html>(), outlines = List<Html>(), badges = List<Html>()
-  for index, section in sections {
-    (x, y) = (edge + side * section.left, edge + side * section.top)
-    (width, height) = (side * section.grid.width, side * section.grid.height)
+  for index, part in sections {
+    (x, y) = (edge + side * part.left, edge + side * part.top)
+    (width, height) = (side * part.grid.width, side * part.grid.height)
     backdrops.push("<path d=\"M {x} {y} h {width} v {height} H {x} Z\"/>\n")
     outlines.push("<rect x=\"{x}\" y=\"{y}\" width=\"{width}\" height=\"{height}\"/>\n")
     (center_x, center_y) = (F64(x) + F64(width) / 2.0, F64(y) + F64(height) / 2.0)
@@ -64,6 +69,42 @@ fn badge(number: Int, x: F64, y: F64, radius: Int) -> Html {
     <text x="{x}" y="{y}" dy="0.35em" font-size="{radius - 1}" font-weight="bold">{number}</text>
 
     """
+}
+
+// A section's pieces and their letters, with the whole frame's row and column numbers.
+pub fn section(recipe: Recipe, shown: Section) -> Html {
+  grid = shown.grid
+  parts = diagram.draw(recipe, pattern.cut(grid), grid.width, grid.height, shown.left, shown.top)
+  drawing: Html = """
+    <g transform="translate({section_margin} {section_margin}) scale({section_scale})" font-size="19">
+    {parts}</g>
+    """
+  svg(room_for(grid.width), room_for(grid.height), "The section's pieces", drawing)
+}
+
+fn room_for(squares: Size) -> Int {
+  points =
+    (F64(squares * cell_size) * section_scale).ceil().to_int() else panic("a section is small")
+  section_margin + points + 2
+}
+
+// A small map of all the sections, with one filled in.
+pub fn locator(sections: [Section], shown: Section) -> Html {
+  last = sections[sections.size - 1]
+  (columns, rows) = (last.left + last.grid.width, last.top + last.grid.height)
+  scale = F64(locator_side - 2) / F64(max(columns, rows))
+  lines = sections.map(part => outline_of(part)).join(" ")
+  drawing: Html = """
+    <g transform="translate(1 1) scale({scale})">
+    <path d="{outline_of(shown)}" fill="#9a4426"/>
+    <path d="{lines}" fill="none" stroke="#655b52" stroke-width="{0.5 / scale}"/></g>
+    """
+  svg(locator_side, locator_side, "Where the section goes", drawing)
+}
+
+// Returns a path whose unit is a square.
+fn outline_of(part: Section) -> Text {
+  "M{part.left} {part.top}h{part.grid.width}v{part.grid.height}H{part.left}Z"
 }
 
 // A sample of a fabric, with its letter.

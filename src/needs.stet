@@ -2,6 +2,7 @@
 // triangles of two fabrics, whichever way it faces.
 import ./patch { Cell, Fabric }
 import ./pattern
+import ./recipe { Recipe }
 import ./sections { Section }
 
 // How many fabrics a recipe has.
@@ -11,6 +12,10 @@ pub type FabricCount = Size where it <= 26
 pub data Pair { first: Fabric, second: Fabric, units: Size }
 
 pub fn Pair.has(self, fabric: Fabric) -> Bool { @first == fabric or @second == fabric }
+
+pub fn Pair.names(self, recipe: Recipe) -> Text {
+  "{recipe.cloth(@first).name} and {recipe.cloth(@second).name}"
+}
 
 // A batch takes one square of each fabric, and makes two units.
 pub fn Pair.batches(self) -> Size {

@@ -21,19 +21,35 @@ pub fn any_quilt(seed: Int) -> Quilt {
   for fabric in 0..count {
     (letter, color) = dyes[fabric]
     cloths.push(Cloth { letter, name: "Shade {fabric}", color })
-
-    var square = [Cell.square(Patch { fabric: 0 }, 0); 4]
-    for edit cell in square { cell = any_cell(edit rng, count) }
-    triangle = TriangleRule {
-      corner: any_cell(edit rng, count),
-      top_right: any_patch(edit rng, count),
-      bottom_left: any_patch(edit rng, count),
-    }
-
-    rules.push(Rule { square, triangle })
+    rules.push(any_rule(edit rng, count))
   }
 
   Quilt.new(Recipe { name: "Sample", cloths, rules })
+}
+
+// Returns a recipe with up to 26 fabrics, which it mixes freely. Their letters run back from z.
+pub fn scrappy_recipe(seed: Int, count: Size, name_size: Size = 4) -> Recipe {
+  var rng = random.new(seed), cloths = List<Cloth>(), rules = List<Rule>()
+  for fabric in 0..count {
+    letter = Char(u8(Int('z') - fabric))
+    color = colors.rgb(u8(9 * fabric), 90, u8(rng.below(256)))
+    cloths.push(Cloth { letter, name: "N{"{letter}".repeat(name_size - 1)}", color })
+    rules.push(any_rule(edit rng, count))
+  }
+
+  Recipe { name: "Scraps", cloths, rules }
+}
+
+fn any_rule(edit rng: random.Rng, count: Int) -> Rule {
+  var square = [Cell.square(Patch { fabric: 0 }, 0); 4]
+  for edit cell in square { cell = any_cell(edit rng, count) }
+  triangle = TriangleRule {
+    corner: any_cell(edit rng, count),
+    top_right: any_patch(edit rng, count),
+    bottom_left: any_patch(edit rng, count),
+  }
+
+  Rule { square, triangle }
 }
 
 fn any_patch(edit rng: random.Rng, count: Int) -> Patch {
