@@ -1,4 +1,5 @@
 import big { Integer }
+import random
 import system { FakeDisk }
 import tasks
 import ./book
@@ -242,6 +243,120 @@ test "a section fits on Letter and A4, with any number of fabrics and names of a
   expect pieces.height + F64(40 + 2 * 22 + page.all("ul").sum(list => height_of(list)))
     <= 10.0 * 72.0
   expect quilt.recipe.cloths.any(cloth => page.words().contains(cloth.name)) == has_names
+}
+
+// Reads a length such as "3⅞ in" or "¼ yard". Eighths are exact as floats.
+fn length_of(text: Str) -> F64 {
+  number = text.cut(' ').0
+  for index, fraction in ["⅛", "¼", "⅜", "½", "⅝", "¾", "⅞"] {
+    if number.strip_suffix(fraction) is some(digits) {
+      return length_of("0{digits}") + F64(index + 1) / 8.0
+    }
+  }
+
+  number.to_float() else panic("{text} isn't a length")
+}
+
+fn number_of(text: Str) -> Int { whole(length_of(text)) }
+
+// Returns the least yards, in eighths, that are 10% longer than this many inches.
+fn least_yards(inches: F64) -> F64 {
+  var yards = 0.0
+  while 100.0 * 36.0 * yards < 110.0 * inches { yards += 0.125 }
+  yards
+}
+
+fn fewest(each_gives: F64, wanted: F64) -> Int {
+  var count = 0
+  while F64(count) * each_gives < wanted { count += 1 }
+  count
+}
+
+// Returns a name for each square that's drawn: its fabric's, or else its two fabrics' in order.
+fn squares_drawn(picture: Printout, recipe: Recipe) -> List<Text> {
+  var colors = Map<(Int, Int), List<Text>>()
+  for (corners, color) in in_frame(picture) {
+    top_left = (corners.map(at => at.0).sorted()[0], corners.map(at => at.1).sorted()[0])
+    colors.get_or_insert(top_left, []).push(color)
+  }
+
+  colors.values().map(own => {
+    recipe.cloths.filter(cloth => own.has(cloth.hex())).map(cloth => cloth.name).join(" and ")
+  })
+}
+
+// Does what a booklet says, knowing only the rules of quilting and what's printed in it.
+fn follow(pages: [Passage], recipe: Recipe, side: F64, columns: Int, rows: Int) {
+  // Cut the strips, and the squares from them.
+  var plain = Map<Text, Int>(), to_pair = Map<Text, Int>(), inches = Map<Text, F64>()
+  for row in pages[2].rows() {
+    (name, size, strips, squares) =
+      (row[1], length_of(row[3]), number_of(row[4]), number_of(row[5]))
+    expect squares > 0 and strips == fewest((40.0 / size).floor(), F64(squares))
+    expect size == side + if row[2] == "Units" { 0.875 } else { 0.5 }
+    if row[2] == "Units" {
+      to_pair.get_or_insert(name, 0) += squares
+    } else {
+      plain.get_or_insert(name, 0) += squares
+    }
+
+    inches.get_or_insert(name, 0.0) += F64(strips) * size
+  }
+
+  // Pair the squares for units, which uses them all.
+  var made = plain, spare = Map<Text, Int>()
+  for row in pages[3].rows() {
+    (needed, batches, extra) = (number_of(row[2]), number_of(row[3]), number_of(row[4]))
+    expect needed > 0 and extra <= 1 and needed + extra == 2 * batches
+    for name in row[1].split_text(" and ") { to_pair.get_or_insert(name, 0) -= batches }
+    (made[row[1]], spare[row[1]]) = (2 * batches, extra)
+  }
+
+  expect to_pair.all((_, left) => left == 0)
+
+  // Lay out the sections, which leaves only the spares.
+  for page in pages[4..pages.size - 1] {
+    drawn = squares_drawn(page.pictures()[0], recipe)
+    for name in drawn { made.get_or_insert(name, 0) -= 1 }
+    listed = page.texts("li").filter(item => item != "None")
+    expect listed.sorted()
+      == Set.of(drawn).keys().map(name => "{drawn.count(other => other == name)} {name}").sorted()
+  }
+
+  expect made.all((name, left) => left == (spare.get(name) else 0))
+
+  (width, height) = (side * F64(columns), side * F64(rows))
+  backing = min(
+    F64(fewest(40.0, width + 8.0)) * (height + 8.0),
+    F64(fewest(40.0, height + 8.0)) * (width + 8.0),
+  )
+  strips = fewest(37.5, 2.0 * (width + height) + 10.0)
+  used = recipe.cloths.filter(cloth => inches.has(cloth.name))
+  expect pages[1].rows().map(row => (row[1], length_of(row[2])))
+    == used.map(cloth => (cloth.name, least_yards(inches[cloth.name]))) + [
+      ("Backing", least_yards(backing)),
+      ("Binding, for {strips.with_noun("strip", "strips")}", least_yards(2.5 * F64(strips))),
+    ]
+}
+
+test "whoever buys, cuts and pairs as a booklet says has just what its sections need" {
+  set_time_limit(120s)
+  quarters = each(4..=48)
+  var rng = random.new(quarters)
+  longest = min(26, 4 * 144 / quarters)
+  (columns, rows) = (rng.between(1, longest), rng.between(1, longest))
+  recipe = scrappy_recipe(quarters, rng.between(1, 5))
+  pages = sheets(Quilt.new(recipe), framed(columns, rows), SquareSize { quarters })
+  follow(pages, recipe, F64(quarters) / 4.0, columns, rows)
+}
+
+test "a section with too many kinds of square for their names lists them by letter" {
+  recipe = scrappy_recipe(1, 26)
+  page = sheets(Quilt.new(recipe), framed(12, 12))[4]
+  drawn = squares_drawn(page.pictures()[0], recipe)
+    .map(names => names.split_text(" and ").map(name => Text(name[1..2])).join("+"))
+  expect page.texts("li").sorted()
+    == Set.of(drawn).keys().map(kind => "{drawn.count(other => other == kind)} {kind}").sorted()
 }
 
 test "the booklet says how to come back, however long the address is" {

@@ -1,5 +1,6 @@
 // Types into the built program, PROGRAM, on a terminal of its own, and checks what it draws.
 import exec
+import html
 import io
 import net
 import settings
@@ -105,6 +106,27 @@ fn reopen_the_largest_chart() {
   if io.read_text("quilt-2.svg") != first { panic("the way back led to another chart") }
 }
 
+// Saves the largest booklet, and then saves it again by its own recipe and options.
+fn reopen_the_largest_booklet() {
+  run(with_options("--invent=7 --square=1 --frame=144x144"), 80, 24, (terminal, edit screen) => {
+    terminal.add("wm".bytes)
+    wait_for(terminal, edit screen, "That's 145×144 in, and a booklet stops at 144 each way.")
+    terminal.add("Wm".bytes)
+    wait_for(terminal, edit screen, "Saved the booklet as quilt-1.html")
+  })
+
+  first = io.read_text("quilt-1.html")
+  if not first.contains("Section 144 of 144") { panic("the booklet lacks its last section") }
+  way_back = first.split_text("<pre>").list()[1..].map(rest => html.unescape(rest.cut('<').0))
+  io.save("again.txt", way_back[0])
+  run(with_options("again.txt {way_back[1]}"), 80, 24, (terminal, edit screen) => {
+    terminal.add("m".bytes)
+    wait_for(terminal, edit screen, "Saved the booklet as quilt-2.html")
+  })
+
+  if io.read_text("quilt-2.html") != first { panic("the way back led to another booklet") }
+}
+
 fn main() {
   roam_and_save(80, 24, depth: 1000, width: 38, height: 19)
   roam_and_save(380, 100, depth: 0, width: 188, height: 95)
@@ -113,4 +135,5 @@ fn main() {
   plain = "fabric a red Red\nsquare a = a a a a\ntriangle a = a a a"
   roam_and_save(600, 200, depth: 0, width: 298, height: 195, recipe: plain)
   reopen_the_largest_chart()
+  reopen_the_largest_booklet()
 }
