@@ -46,7 +46,6 @@ pub fn write(quilt: Quilt, finder: Viewfinder, square: SquareSize) -> Text {
     <html lang="en">
     <head>
     <meta charset="utf-8">
-    <meta name="viewport" content="width=device-width, initial-scale=1">
     <title>{recipe.name}, {plan.size}</title>
     {style}</head>
     <body>
@@ -171,7 +170,7 @@ fn unit_counts(recipe: Recipe, pairs: [Pair], square: SquareSize) -> Html {
 
   """
     <p>A unit is a square with triangles of two fabrics, which you turn to face as its section shows.
-    One {written(unit_cut_size(square))} inch square of each fabric makes two. Sew them all before you begin the sections.</p>
+    One {written(unit_cut_size(square))} inch square of each fabric makes two. Sew all the units before you begin the sections.</p>
     <table>
     <thead><tr><th colspan="2">Fabrics</th><th>Units needed</th><th>Squares of each</th><th>Spare units</th></tr></thead>
     <tbody>

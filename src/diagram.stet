@@ -28,7 +28,7 @@ pub fn draw(
   parts
 }
 
-fn corners_of(piece: Piece) -> List<(Int, Int)> {
+pub fn corners_of(piece: Piece) -> List<(Int, Int)> {
   corners: List<Corner> = match piece.shape {
     :square => Corner.all
     :triangle(corner) => [corner.turned(3), corner, corner.turned(1)]
@@ -37,14 +37,14 @@ fn corners_of(piece: Piece) -> List<(Int, Int)> {
   corners.map(corner => ((piece.x + corner.column) * cell_size, (piece.y + corner.row) * cell_size))
 }
 
-// Returns the points of a piece's polygon.
-pub fn outline(piece: Piece) -> Text { corners_of(piece).map(((x, y)) => "{x},{y}").join(" ") }
+// Writes the points of a polygon.
+pub fn outline(points: [(Int, Int)]) -> Text { points.map(((x, y)) => "{x},{y}").join(" ") }
 
 pub fn draw_piece(piece: Piece, cloth: Cloth) -> Html {
   points = corners_of(piece)
   (x, y) = (points.sum(point => point.0) / points.size, points.sum(point => point.1) / points.size)
   letter = label("{cloth.letter}", x, y, lettering(cloth))
-  "<polygon points=\"{outline(piece)}\" fill=\"{cloth.hex()}\" stroke=\"black\"/>{letter}"
+  "<polygon points=\"{outline(points)}\" fill=\"{cloth.hex()}\" stroke=\"black\"/>{letter}"
 }
 
 // Returns text that's centered on a point of the diagram.

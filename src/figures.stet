@@ -60,13 +60,14 @@ pub fn whole_quilt(recipe: Recipe, frame: Grid, sections: [Section]) -> Html {
 }
 
 fn unlettered(piece: Piece, recipe: Recipe) -> Html {
-  "<polygon points=\"{diagram.outline(piece)}\" fill=\"{recipe.cloth(piece.fabric).hex()}\"/>\n"
+  points = diagram.outline(diagram.corners_of(piece))
+  "<polygon points=\"{points}\" fill=\"{recipe.cloth(piece.fabric).hex()}\"/>\n"
 }
 
 fn badge(number: Int, x: F64, y: F64, radius: Int) -> Html {
   """
     <circle cx="{x}" cy="{y}" r="{radius}" fill="white" stroke="#2b2622" stroke-width="0.75"/>
-    <text x="{x}" y="{y}" dy="0.35em" font-size="{radius - 1}" font-weight="bold">{number}</text>
+    <text x="{x}" y="{y}" dy="0.35em" font-size="{radius - 1}">{number}</text>
 
     """
 }
