@@ -66,13 +66,38 @@ pub fn pairs(sections: [Section], fabrics: FabricCount) -> List<Pair> {
 
   var found = List<Pair>()
   for first in 0..Fabric(fabrics) {
+    invariant is_listed_up_to(found, sections, fabrics, first, 0)
+
     for second in first + 1..Fabric(fabrics) {
+      invariant is_listed_up_to(found, sections, fabrics, first, second)
+
       count = units(sections, first, second)
       if count > 0 { found.push(Pair { first, second, units: count }) }
     }
   }
 
   found
+}
+
+spec fn is_listed_up_to(
+  pairs: [Pair],
+  sections: [Section],
+  fabrics: FabricCount,
+  next_first: Int,
+  next_second: Int,
+) -> Bool {
+  every pair in pairs {
+    pair.first < pair.second < fabrics
+      and pair.units == units_needed(sections, pair.first, pair.second)
+  }
+    and every first: Fabric {
+      every second: Fabric {
+        is_done = first < next_first or (first == next_first and second < next_second)
+        is_needed = first < second < fabrics and units_needed(sections, first, second) > 0
+        pairs.count(pair => pair.first == first and pair.second == second)
+          == Int(is_done and is_needed)
+      }
+    }
 }
 
 fn units(sections: [Section], first: Fabric, second: Fabric) -> Size {

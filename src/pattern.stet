@@ -52,6 +52,14 @@ spec fn wedges_of(cell: Cell, fabric: Fabric) -> Int {
   Side.all.count(side => cell.fabric_on(side) == fabric)
 }
 
+// No cell falls between the two counts: it's a plain square, or else a unit.
+pub proof fn every_cell_is_plain_or_a_unit(cell: Cell) {
+  spec upper = cell.fabric_on(:top)
+  spec lower = cell.fabric_on(:bottom)
+  claim wedges_of(cell, upper) == 4
+    or (upper != lower and wedges_of(cell, upper) == 2 and wedges_of(cell, lower) == 2)
+}
+
 pub spec fn squares_among(pieces: [Piece], fabric: Fabric) -> Int {
   pieces.count(piece => piece.fabric == fabric and piece.shape is :square)
 }

@@ -33,12 +33,25 @@ pub fn split(frame: Grid) -> List<Section> {
 
   var sections = List<Section>()
   for row in 0..frame.height.ceil_div(side) {
+    invariant is_split_up_to(sections, frame, 0, row * side)
+
     for column in 0..frame.width.ceil_div(side) {
+      invariant is_split_up_to(sections, frame, column * side, row * side)
+
       sections.push(section_at(frame, column * side, row * side))
     }
   }
 
   sections
+}
+
+spec fn is_split_up_to(sections: [Section], frame: Grid, left: Int, top: Int) -> Bool {
+  every x in 0..frame.width {
+    every y in 0..frame.height {
+      is_done = y < top or (y < top + side and x < left)
+      sections.count(section => section.holds(x, y)) == Int(is_done)
+    }
+  }
 }
 
 // A section at the right or the bottom takes what's left.
