@@ -66,8 +66,6 @@ pub fn pairs(sections: [Section], fabrics: FabricCount) -> List<Pair> {
 
   var found = List<Pair>()
   for first in 0..Fabric(fabrics) {
-    invariant is_listed_up_to(found, sections, fabrics, first, 0)
-
     for second in first + 1..Fabric(fabrics) {
       invariant is_listed_up_to(found, sections, fabrics, first, second)
 

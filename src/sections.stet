@@ -33,8 +33,6 @@ pub fn split(frame: Grid) -> List<Section> {
 
   var sections = List<Section>()
   for row in 0..frame.height.ceil_div(side) {
-    invariant is_split_up_to(sections, frame, 0, row * side)
-
     for column in 0..frame.width.ceil_div(side) {
       invariant is_split_up_to(sections, frame, column * side, row * side)
 
