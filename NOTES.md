@@ -34,11 +34,12 @@ There are none.
 - `--at` takes levels up to 10^18 either way. You can zoom past that, but a chart or a booklet from there can't be reopened.
 - Every chart, even one of 8 by 8, gives `--frame` and then `--at`, together. Only the address may go on over several lines, which have to be joined.
 - A chart is one page, however large its frame. A name that's too long for its place is set in smaller type.
-- A square finishes at 1 to 12 inches, in steps of ¼, and starts at 3. There's one size for all recipes and levels, and a chart doesn't depend on it. `>` and `<` say the size even when it's at a limit and doesn't change.
+- There's one size of square for all recipes and levels, and a chart doesn't depend on it. `>` and `<` say the size even when it's at a limit and doesn't change.
 - `--square` takes digits and a decimal point, so 3.50 is 3.5. It refuses anything else, such as a sign or an exponent, even with `--print`.
-- A booklet stops at 144 inches each way. Booklets are numbered apart from charts.
-- A booklet has a cover, a shopping list, the cutting, the units, the sections and the way back, in that order. Fabrics go in the recipe's order, and those that aren't in the frame are only in the recipe.
-- Sections are 12 by 12 squares, numbered row by row, and those at the right and bottom take what's left. Each has one sheet of Letter or A4, and letters of at least 9 points. If its lists wouldn't fit there with the fabrics' names, they give just the letters.
+- Booklets are numbered apart from charts.
+- In a booklet, fabrics go in the recipe's order, and those that aren't in the frame are only in the recipe.
+- Sections are numbered row by row from the top left. Each fits on one sheet, with letters of at least 9 points and the whole frame's row and column numbers. If its lists wouldn't fit there with the fabrics' names, they give just the letters.
+- In a booklet, a long table goes on to the next page, and a long name or address to the next line.
 - Units are paired over the whole quilt and not section by section, so a pair of fabrics has at most one spare.
 - A fabric's strips of both sizes are one purchase, so its 10% and its rounding come once.
 - The seams that join the backing's widths come out of its extra 8 inches.

@@ -1,6 +1,6 @@
 # The Endless Quilt
 
-A toy quilt for the terminal. It has no edge, and every patch is made of smaller patches forever. Roam it, zoom in on a star that nobody planned, find that star again nearby, and save it as a chart for sewing.
+A toy quilt for the terminal. It has no edge, and every patch is made of smaller patches forever. Roam it, zoom in on a star that nobody planned, find that star again nearby, and save it as a chart, or as a booklet to shop, cut and sew from.
 
 Build it with `stet build -o quilt`. It looks best in a large terminal with full color.
 
@@ -29,9 +29,29 @@ Build it with `stet build -o quilt`. It looks best in a large terminal with full
 
 A chart is saved in the working folder as quilt-1.svg, quilt-2.svg and so on. Open it in a browser to print it. It shows every piece with its fabric's letter, how many squares and triangles to cut of each fabric, and the recipe and options that bring back that very chart, such as `--frame=30x36 --at=0,51,3`. An older chart has only `--at`, which opens a frame of 8 by 8.
 
-A chart is one page, so a large one prints small: at 38 squares across, its letters are about 3 points.
+A chart is one page, so a large one prints small: at 38 squares across, its letters are about 3 points. For a large frame, make a booklet.
 
-`--at` takes levels up to 10^18 either way. You can zoom past that, but a chart from beyond it can't be reopened.
+`--at` takes levels up to 10^18 either way. You can zoom past that, but a chart or a booklet from beyond it can't be reopened.
+
+## Making a booklet
+
+Choose how large a square finishes with `>` and `<`, or with `--square`, which takes a decimal from 1 to 12 in steps of 0.25. Then press `m`, for a quilt of up to 144 inches each way. The booklet is one web page, saved in the working folder as quilt-1.html, quilt-2.html and so on. Open it in a browser, and print it on Letter or A4. It has:
+
+1. **A cover,** with the whole quilt and its sections.
+2. **A shopping list,** in yards of each fabric in the frame, of backing and of binding.
+3. **The cutting:** how many strips and squares of each fabric and size.
+4. **The units:** how many each pair of fabrics needs, any spare, and how to sew them.
+5. **A sheet for each section** of 12 by 12 squares, with its pieces and what to gather for it. The sections at the right and bottom take what's left.
+6. **The way back:** the recipe, and options such as `--square=1.75 --frame=2x12 --at=0,37,10`, which bring back that very booklet with no key but `m`.
+
+Its sums are for ¼ inch seams, and fabric that's 40 inches wide:
+
+- A plain square is cut ½ inch larger than it finishes.
+- A unit is a square with triangles of two fabrics, whichever way it faces. One square of each fabric, cut ⅞ inch larger, makes two, so an odd count leaves one spare.
+- Each cut size comes from its own strips, which are as wide as that size and 40 inches long. Only whole squares count.
+- Backing is 8 inches wider and 8 taller than the quilt, from whole widths, laid whichever way takes less.
+- Binding strips are 2½ inches wide, and each gives 37½ inches once joined. There's enough for the perimeter plus 10 inches.
+- Each purchase has 10% added, and is then rounded up to ⅛ yard.
 
 ## Writing a recipe
 
@@ -81,6 +101,8 @@ Proved, for every recipe, place and frame:
 - However far from home you are, pressing `f` again never goes to a copy that overlaps one of the frames that it remembers. That it remembers the right ones is only tested.
 - The pieces that are cut for a frame cover it with no gap, no overlap and nothing outside, each in the quilt's fabric. A square that's all one fabric is one piece.
 - A fabric's count of squares is the number of the frame's cells that it fills, and its count of triangles is the number that it half fills. These proofs stop at the list of pieces and its counts. Putting those on the chart and the screen is only tested.
+- Each square of a frame is in exactly one of a booklet's sections, just as it is in the frame, and the sections have nothing else. Their size and order are only tested.
+- A booklet's sums follow the rules above. Each pair of fabrics gets the units that the sections need, with at most one spare. Each fabric gets just the squares for those and for its plain squares, from strips of which none could be left out, and the least yards that are 10% longer than the strips. The backing and the binding are large enough, and the least that are. These proofs start from the frame's squares and the recipe's number of fabrics, and stop at the numbers. Their order, and putting them in the booklet, are only tested.
 
 Checked on every call:
 
@@ -91,6 +113,7 @@ The compiler checks that the program's only way to write a file is to create a n
 Only tested:
 
 - **The chart.** Tests read it back with its positions on the page, and check each piece's color and letter, the numbers under each heading, the swatches, that it fits the page, and that its recipe and options lead back to the same chart. They estimate the width of text, and use no real font.
+- **The booklet.** Tests read it back, and buy, cut and pair as it says, at every size of square. They compare its sections with the chart, measure their letters, and check that its recipe and options lead back to the same bytes. That the cover's picture and a section's sheet fit the paper is worked out from their sizes, with an estimate for text. No test opens it in a browser.
 - **Saving,** by several members at once, and when the disk or the power fails.
 - **The screen.** Its colors, counts and swatches are compared with the chart's, and a copy's picture with the distance and turn in its notice. After a random route, it has to show what a fresh start at that address does.
 - **What stays the same from one version to the next.** Tests pin the recipes that 11 numbers give, the scores that choose them, and what addresses show in about 200 recipes.

@@ -2,7 +2,7 @@
 import ./grid { Grid }
 
 // How many squares a whole section has each way.
-pub const side = 12
+const side = 12
 
 // `left` and `top` are its first column and row in the frame.
 pub data Section { left: Size, top: Size, grid: Grid }

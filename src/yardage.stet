@@ -39,7 +39,7 @@ pub fn Cut.new(side: Eighths, squares: Size) -> Cut {
   Cut { side, squares, strips: squares.ceil_div(squares_per_strip(side)) }
 }
 
-pub fn squares_per_strip(side: Eighths) -> Size {
+fn squares_per_strip(side: Eighths) -> Size {
   require 0 < side <= fabric_width
 
   claim result * side <= 40 * 8 < (result + 1) * side
