@@ -264,6 +264,15 @@ test "a booklet's recipe and options lead back to the same booklet" {
   expect io.read_text("quilt-2.html") == first and io.read_text("quilt-1.html") == first
 }
 
+test "a bed quilt's booklet has its size, and the options that it was opened with" {
+  run_as_written()
+  set_time_limit(120s)
+  set_arguments("--frame=30x36 --at=0,51,3")
+  Stdin.after(1s, "mq")
+  expect main() == 0 and Stdout.out.contains("frame 30×36 (90×108 in)")
+  expect way_back_to(io.read_text("quilt-1.html")).1 == "--square=3 --frame=30x36 --at=0,51,3"
+}
+
 test "NO_COLOR leaves the screen without colors, but not the chart" {
   run_as_written()
   has_color = each(true, false)
