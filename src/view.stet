@@ -18,7 +18,7 @@ const glimpse_time = 150ms
 // An invented recipe's number is short enough to tell a friend.
 const seed_count = 1_000_000
 
-const main_keys = "arrows roam  +/- zoom  f find a copy  s save  i invent  ? all keys  q quit"
+const main_keys = "arrows roam  +/- zoom  f find  s chart  m booklet  i invent  ? keys  q quit"
 
 const all_keys = """
   arrows or h j k l   roam, and go further with Shift

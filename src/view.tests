@@ -45,6 +45,11 @@ test "the screen says which quilt it is, and where" {
   expect screen_after("H" + "+".repeat(40)).contains("level 40 at -…")
 }
 
+test "the opening screen has room for all its hints, and they mention booklets" {
+  expect screen_after("").lines()[23].trim()
+    == "arrows roam  +/- zoom  f find  s chart  m booklet  i invent  ? keys  q quit"
+}
+
 test "a place looks the same by any route" {
   (one, another) = each(
     ("o", "Lj++o"),
