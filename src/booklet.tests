@@ -1,4 +1,5 @@
 import big { Integer }
+import crc
 import random
 import system { FakeDisk }
 import tasks
@@ -21,6 +22,10 @@ fn framed(width: Span, height: Span, x: Int = 51, y: Int = 3) -> Viewfinder {
 }
 
 fn evening_star() -> Quilt { Quilt.new(book.recipes()[0]) }
+
+fn all_red() -> Quilt {
+  Quilt.new(notation.parse("fabric a red Red\nsquare a = a a a a\ntriangle a = a a a"))
+}
 
 fn sheets(quilt: Quilt, finder: Viewfinder, square: SquareSize = three_inches) -> List<Passage> {
   sheets_of(write(quilt, finder, square))
@@ -128,6 +133,18 @@ test "the cutting has just the sizes that are needed" {
   ]
 }
 
+// The checksums are of booklets that the program saved before it cut anything from a leftover.
+test "a booklet with nothing from a leftover has the bytes that it always had" {
+  set_time_limit(120s)
+  (quilt, width, height, square, checksum) = each(
+    (evening_star(), 4, 4, three_inches, 0x60a4de29),
+    (evening_star(), 30, 36, three_inches, 0x91ed7a85),
+    (evening_star(), 16, 16, three_inches, 0x222c5e01),
+    (all_red(), 17, 17, SquareSize { quarters: 8 }, 0x720a8c3e),
+  )
+  expect Int(crc.crc32(0, write(quilt, framed(width, height), square))) == checksum
+}
+
 test "a fabric that isn't in the frame is in neither the shopping list nor the cutting" {
   pages = sheets(evening_star(), framed(1, 1, 49))
   expect pages[1].rows()[..2] == [["", "Muslin", "⅛ yard"], ["", "Cheddar", "⅛ yard"]]
@@ -149,8 +166,7 @@ test "the units are counted by pair, with the squares to pair and any spare" {
 }
 
 test "a quilt of plain squares says that it has no units" {
-  red = notation.parse("fabric a red Red\nsquare a = a a a a\ntriangle a = a a a")
-  pages = sheets(Quilt.new(red), framed(16, 18), SquareSize { quarters: 8 })
+  pages = sheets(all_red(), framed(16, 18), SquareSize { quarters: 8 })
   expect pages[2].rows() == [["", "Red", "Plain squares", "2½ in", "18", "288"]]
   expect pages[2].texts("p").has("Cut 1 whole width, 44 inches long.")
   expect pages[3].rows().is_empty() and pages[3].words().contains("This quilt has no units")
