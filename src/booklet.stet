@@ -116,6 +116,10 @@ fn cutting(recipe: Recipe, plan: Plan) -> Html {
     fabric = fabric_cells(recipe, purchase.fabric)
     if purchase.plain.squares > 0 { rows.push(cut_row(fabric, "Plain squares", purchase.plain)) }
     if purchase.for_units.squares > 0 { rows.push(cut_row(fabric, "Units", purchase.for_units)) }
+    if purchase.from_leftover > 0 {
+      trimmed = Cut { side: purchase.plain.side, squares: purchase.from_leftover, strips: 0 }
+      rows.push(cut_row(fabric, "Plain, from the leftover", trimmed))
+    }
   }
 
   (backing, binding) = (plan.backing, plan.binding)
@@ -128,7 +132,7 @@ fn cutting(recipe: Recipe, plan: Plan) -> Html {
     <tbody>
     {rows}</tbody>
     </table>
-    <h3>Backing</h3>
+    {leftover_note(plan)}<h3>Backing</h3>
     <p>Cut {backing.widths.with_noun("whole width", "whole widths")}, {written(backing.length)} inches long{seams}.</p>
     <h3>Binding</h3>
     <p>Cut {binding.strips.with_noun("strip", "strips")} across the fabric, {written(yardage.binding_width)} inches wide.</p>
@@ -138,6 +142,16 @@ fn cutting(recipe: Recipe, plan: Plan) -> Html {
 
 fn cut_row(fabric: Html, purpose: Str, cut: Cut) -> Html {
   "<tr>{fabric}<td>{purpose}</td><td>{written(cut.side)} in</td><td>{cut.strips}</td><td>{cut.squares}</td></tr>\n"
+}
+
+fn leftover_note(plan: Plan) -> Html {
+  purchase = plan.purchases.first_where(purchase => purchase.from_leftover > 0) else return ""
+  """
+    <p>The leftover is the rest of that fabric's last strip for units. Cut as many squares for units as you can
+    from each strip before you begin the next, and stop when you have enough. Then cut the plain squares from
+    the leftover, and trim each to {written(purchase.plain.side)} inches square.</p>
+
+    """
 }
 
 fn units(recipe: Recipe, pairs: [Pair], square: SquareSize) -> Html {

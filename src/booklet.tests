@@ -133,6 +133,72 @@ test "the cutting has just the sizes that are needed" {
   ]
 }
 
+// Returns what a booklet says to buy of a fabric, and then its rows in the cutting.
+fn sums_for(pages: [Passage], name: Str) -> List<Text> {
+  (pages[1].rows() + pages[2].rows()).filter(row => row[1] == name).map(row => row[2..].join(" | "))
+}
+
+test "a lap quilt's last plain square comes from the leftover, and I buy less" {
+  pages = sheets(evening_star(), framed(20, 20))
+  expect sums_for(pages, "Indigo") == [
+    "2½ yards",
+    "Plain squares | 3½ in | 14 | 154",
+    "Units | 3⅞ in | 8 | 74",
+    "Plain, from the leftover | 3½ in | 0 | 1",
+  ]
+  expect sums_for(pages, "Muslin")[0] == "½ yard" and sums_for(pages, "Cheddar")[0] == "1⅝ yards"
+}
+
+test "three squares come from the leftover" {
+  pages = sheets(evening_star(), framed(14, 14))
+  expect sums_for(pages, "Cheddar") == [
+    "1 yard",
+    "Plain squares | 3½ in | 3 | 33",
+    "Units | 3⅞ in | 5 | 46",
+    "Plain, from the leftover | 3½ in | 0 | 3",
+  ]
+  expect sums_for(pages, "Indigo")[1] == "Plain squares | 3½ in | 5 | 52"
+}
+
+test "a strip is left out even if I buy no less for it" {
+  expect sums_for(sheets(evening_star(), framed(18, 18)), "Cheddar") == [
+    "1⅜ yards",
+    "Plain squares | 3½ in | 3 | 33",
+    "Units | 3⅞ in | 8 | 72",
+    "Plain, from the leftover | 3½ in | 0 | 3",
+  ]
+}
+
+test "a fabric with no plain strip left has no row for one, but its section lists the squares" {
+  pages = sheets(evening_star(), framed(2, 12, 37, 10), SquareSize { quarters: 7 })
+  expect sums_for(pages, "Cheddar")
+    == ["⅛ yard", "Units | 2⅝ in | 1 | 8", "Plain, from the leftover | 2¼ in | 0 | 2"]
+  expect pages[4].all("ul")[0].texts("li") == ["8 Indigo", "2 Cheddar"]
+}
+
+test "a note under the table says which leftover is meant, and to trim it" {
+  cuts = sheets(evening_star(), framed(2, 12, 37, 10), SquareSize { quarters: 7 })[2]
+  (_, some(below)) = cuts.source.cut_text("</table>") else panic("the cutting has no table")
+  note = Passage { source: below }.texts("p")[0]
+  expect note.starts_with("The leftover is the rest of that fabric's last strip for units.")
+  expect note.ends_with("trim each to 2¼ inches square.")
+}
+
+test "four plain squares keep their strip" {
+  expect sums_for(sheets(evening_star(), framed(4, 4)), "Cheddar")[..2]
+    == ["¼ yard", "Plain squares | 3½ in | 1 | 4"]
+}
+
+test "a fabric with no units keeps a strip for one square" {
+  expect sums_for(sheets(all_red(), framed(17, 17), SquareSize { quarters: 8 }), "Red")
+    == ["1½ yards", "Plain squares | 2½ in | 19 | 289"]
+}
+
+test "three squares that take 10½ inches keep their strip if the leftover is 9" {
+  expect sums_for(sheets(evening_star(), framed(16, 16)), "Cheddar")
+    == ["1¼ yards", "Plain squares | 3½ in | 4 | 36", "Units | 3⅞ in | 6 | 58"]
+}
+
 // The checksums are of booklets that the program saved before it cut anything from a leftover.
 test "a booklet with nothing from a leftover has the bytes that it always had" {
   set_time_limit(120s)
@@ -301,6 +367,34 @@ fn squares_drawn(picture: Printout, recipe: Recipe) -> List<Text> {
   })
 }
 
+// Cuts squares one at a time. Returns how many the last strip gives, and the inches left of it.
+fn last_strip(size: F64, squares: Int) -> (Int, F64) {
+  var count = 0, rest = 0.0
+  for _ in 0..squares {
+    if rest < size { (count, rest) = (0, 40.0) }
+    count += 1
+    rest -= size
+  }
+
+  (count, rest)
+}
+
+fn squares_for(rows: [List<Text>], purpose: Str) -> Int {
+  rows.filter(row => row[2] == purpose).sum(row => number_of(row[5]))
+}
+
+// Checks that a fabric's leftover gives the squares that its rows in the cutting say, and that
+// it's used just when that saves a strip for three or fewer.
+fn check_leftover(rows: [List<Text>], side: F64) {
+  (plain, for_units) = (squares_for(rows, "Plain squares"), squares_for(rows, "Units"))
+  trimmed = squares_for(rows, "Plain, from the leftover")
+  leftover = last_strip(side + 0.875, for_units).1
+  expect F64(trimmed) * (side + 0.5) <= leftover
+
+  last = last_strip(side + 0.5, plain + trimmed).0
+  expect trimmed == if last <= 3 and F64(last) * (side + 0.5) <= leftover { last } else { 0 }
+}
+
 // Does what a booklet says, knowing only the rules of quilting and what's printed in it.
 fn follow(pages: [Passage], recipe: Recipe, side: F64, columns: Int, rows: Int) {
   // Cut the strips, and the squares from them.
@@ -308,7 +402,8 @@ fn follow(pages: [Passage], recipe: Recipe, side: F64, columns: Int, rows: Int) 
   for row in pages[2].rows() {
     (name, size, strips, squares) =
       (row[1], length_of(row[3]), number_of(row[4]), number_of(row[5]))
-    expect squares > 0 and strips == fewest((40.0 / size).floor(), F64(squares))
+    from_strips = if row[2] == "Plain, from the leftover" { 0 } else { squares }
+    expect squares > 0 and strips == fewest((40.0 / size).floor(), F64(from_strips))
     expect size == side + if row[2] == "Units" { 0.875 } else { 0.5 }
     if row[2] == "Units" {
       to_pair.get_or_insert(name, 0) += squares
@@ -317,6 +412,10 @@ fn follow(pages: [Passage], recipe: Recipe, side: F64, columns: Int, rows: Int) 
     }
 
     inches.get_or_insert(name, 0.0) += F64(strips) * size
+  }
+
+  for name, _ in inches {
+    check_leftover(pages[2].rows().filter(row => row[1] == name), side)
   }
 
   // Pair the squares for units, which uses them all.

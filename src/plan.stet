@@ -10,13 +10,22 @@ import ./yardage { Backing, Binding, Cut }
 const plain_allowance = inch / 2
 const unit_allowance = 7 * inch / 8
 
+// Trimming more plain squares than this from a leftover isn't worth the strip that it saves.
+const max_from_leftover = 3
+
 // A unit is this size too, once it's sewn.
 pub fn plain_cut_size(square: SquareSize) -> Eighths { square.side() + plain_allowance }
 
 pub fn unit_cut_size(square: SquareSize) -> Eighths { square.side() + unit_allowance }
 
 // What to buy of one fabric, and what to cut from it. One of the cuts may have no squares.
-pub data Purchase { fabric: Fabric, plain: Cut, for_units: Cut, yards: Eighths }
+pub data Purchase {
+  fabric: Fabric,
+  plain: Cut,
+  for_units: Cut,
+  from_leftover: Size,  // more plain squares, trimmed from the rest of the last strip for units
+  yards: Eighths,
+}
 
 pub data Plan {
   size: FinishedSize,
@@ -36,14 +45,32 @@ spec fn squares_paired(pairs: [Pair], fabric: Fabric) -> Int {
   })
 }
 
+// How many plain squares there's room for on the last strip for units, beside its own.
+spec fn Purchase.room_in_leftover(self) -> Int {
+  (side, strips) = (@for_units.side, @for_units.strips)
+  if strips == 0 or not (0 < @plain.side <= side) { return 0 }
+  own = @for_units.squares - (strips - 1) * (40 * 8 / side)
+  (40 * 8 - own * side) / @plain.side
+}
+
+// Whether the squares of the last plain strip come from the leftover just when they're three or
+// fewer and it has room for them. No others ever do.
+spec fn Purchase.trims_the_last_few(self) -> Bool {
+  if not (0 < @plain.side <= 40 * 8) { return false }
+  squares = @plain.squares + @from_leftover
+  last = if squares == 0 { 0 } else { (squares - 1) % (40 * 8 / @plain.side) + 1 }
+  @from_leftover == if last <= 3 and last <= @room_in_leftover() { last } else { 0 }
+}
+
 // Whether this is just what the sections take of its fabric. A quarter is two eighths.
 spec fn Purchase.supplies(self, sections: [Section], pairs: [Pair], square: SquareSize) -> Bool {
   @plain.side == 2 * square.quarters + 4
-    and @plain.squares == needs.squares_needed(sections, @fabric)
+    and @plain.squares + @from_leftover == needs.squares_needed(sections, @fabric)
     and @plain.has_just_enough()
     and @for_units.side == 2 * square.quarters + 7
     and @for_units.squares == squares_paired(pairs, @fabric)
     and @for_units.has_just_enough()
+    and @trims_the_last_few()
     and yardage.is_bought_for(
       @yards,
       @plain.strips * @plain.side + @for_units.strips * @for_units.side,
@@ -113,13 +140,22 @@ fn Purchase.new(
 ) -> Purchase {
   claim result.fabric == fabric and result.supplies(sections, pairs, square)
 
-  plain = Cut.new(plain_cut_size(square), needs.plain_squares(sections, fabric))
+  all_plain = Cut.new(plain_cut_size(square), needs.plain_squares(sections, fabric))
   paired = pairs.sum(pair => if pair.has(fabric) { pair.batches() } else { 0 })
   for_units = Cut.new(unit_cut_size(square), paired)
+  from_leftover = squares_from_leftover(all_plain, for_units)
+  plain = Cut.new(all_plain.side, all_plain.squares - from_leftover)
   Purchase {
     fabric,
     plain,
     for_units,
+    from_leftover,
     yards: yardage.yards_for(plain.length() + for_units.length()),
   }
+}
+
+// Returns all the squares of the last plain strip, or 0 if that strip has to stay.
+fn squares_from_leftover(plain: Cut, for_units: Cut) -> Size {
+  last = plain.squares_on_last_strip()
+  if last <= max_from_leftover and last * plain.side <= for_units.leftover() { last } else { 0 }
 }

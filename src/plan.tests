@@ -15,11 +15,12 @@ fn plan_of(recipe: Recipe, inches: Str, width: Span, height: Span, x: Int, y: In
 fn evening_star() -> Recipe { book.recipes()[0] }
 
 fn Plan.cutting(self) -> List<Text> {
-  @purchases.map(
-    purchase => [purchase.plain, purchase.for_units]
+  @purchases.map(purchase => {
+    cuts = [purchase.plain, purchase.for_units]
       .map(cut => "{cut.squares} of {measures.written(cut.side)} from {cut.strips}")
       .join(", ")
-  )
+    if purchase.from_leftover == 0 { cuts } else { "{cuts}, {purchase.from_leftover} trimmed" }
+  })
 }
 
 // The backing and the binding come last.
@@ -49,9 +50,9 @@ test "a fabric that's in two odd pairs has a square for each spare" {
   expect band.cutting() == [
     "8 of 2¼ from 1, 5 of 2⅝ from 1",
     "0 of 2¼ from 0, 3 of 2⅝ from 1",
-    "2 of 2¼ from 1, 8 of 2⅝ from 1",
+    "0 of 2¼ from 0, 8 of 2⅝ from 1, 2 trimmed",
   ]
-  expect band.yards() == "¼ ⅛ ¼ ⅜ ¼"
+  expect band.yards() == "¼ ⅛ ⅛ ⅜ ¼"
 }
 
 test "a quilt of one fabric has no units" {
@@ -70,4 +71,31 @@ test "a fabric that isn't in the frame isn't bought" {
 
 test "the largest squares" {
   expect plan_of(evening_star(), "12", 2, 12, 37, 10).yards().starts_with("2 ½ 1⅝ ")
+}
+
+fn trimmed(inches: Str, plain: Size, for_units: Size) -> Size {
+  square = SquareSize.read(inches) else panic("it's a size")
+  squares_from_leftover(
+    Cut.new(plain_cut_size(square), plain),
+    Cut.new(unit_cut_size(square), for_units),
+  )
+}
+
+test "a last strip is left out if it's for three squares or fewer" {
+  expect List.filled_by(16, plain => trimmed("3", plain, for_units: 1))
+    == [0, 1, 2, 3, 0, 0, 0, 0, 0, 0, 0, 0, 1, 2, 3, 0]
+}
+
+test "a last strip stays if there's no leftover, or it's too short for all the squares" {
+  expect List.filled_by(12, for_units => trimmed("3", 14, for_units))
+    == [0, 3, 3, 3, 3, 3, 3, 3, 0, 0, 0, 3]
+  expect List.filled_by(5, plain => trimmed("12", plain, for_units: 1)) == [0, 1, 2, 0, 1]
+}
+
+test "a leftover that's just long enough is used, but not one that's ⅛ inch short" {
+  expect trimmed("5", plain: 3, for_units: 4) == 3 and trimmed("6", plain: 3, for_units: 3) == 0
+
+  // These strips have no room for another of their own squares.
+  expect trimmed("1.5", plain: 1, for_units: 16) == 1
+  expect trimmed("2.5", plain: 1, for_units: 11) == 0
 }

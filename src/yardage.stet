@@ -50,6 +50,18 @@ fn squares_per_strip(side: Eighths) -> Size {
 // How much of the bolt's length the strips take.
 pub fn Cut.length(self) -> Eighths { @strips * @side }
 
+// Each strip before the last gives as many squares as it can.
+pub fn Cut.squares_on_last_strip(self) -> Size {
+  claim if @has_just_enough() and @squares > 0 { result == (@squares - 1) % (40 * 8 / @side) + 1 }
+
+  if @strips == 0 { 0 } else { @squares - (@strips - 1) * squares_per_strip(@side) }
+}
+
+// How long the rest of the last strip is, once its squares are cut.
+pub fn Cut.leftover(self) -> Eighths {
+  if @strips == 0 { 0 } else { fabric_width - @squares_on_last_strip() * @side }
+}
+
 // Whole widths of fabric that are sewn side by side, each `length` long.
 pub data Backing { widths: Size, length: Eighths, yards: Eighths }
 

@@ -13,6 +13,12 @@ test "only whole squares come from a strip" {
   expect Cut.new(28, 0).strips == 0
 }
 
+test "the leftover is the rest of the last strip, and there's none without a strip" {
+  cuts = [0, 1, 10, 11, 74].map(squares => Cut.new(31, squares))
+  expect cuts.map(cut => cut.squares_on_last_strip()) == [0, 1, 10, 1, 4]
+  expect cuts.map(cut => measures.written(cut.leftover())) == ["0", "36⅛", "1¼", "36⅛", "24½"]
+}
+
 test "backing is laid whichever way takes less" {
   expect Backing.new(each(quilt_of(90, 108), quilt_of(108, 90)))
     == Backing { widths: 3, length: 98 * inch, yards: 72 }
