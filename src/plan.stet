@@ -93,12 +93,37 @@ spec fn buys_the_fabrics(
     }
 }
 
+// Whether the strips for units would still give all their squares, if the plain ones that share a
+// strip with them were cut off first.
+spec fn Purchase.never_runs_short(self) -> Bool {
+  (side, strips) = (@for_units.side, @for_units.strips)
+  rest = 40 * 8 - @from_leftover * @plain.side
+  (strips > 0 or @from_leftover == 0)
+    and side > 0
+    and rest >= 0
+    and @for_units.squares <= (strips - 1) * (40 * 8 / side) + rest / side
+}
+
+// Whether this is no more than would be bought if every plain square came from a plain strip.
+spec fn Purchase.costs_no_more(self) -> Bool {
+  if not (0 < @plain.side <= 40 * 8) { return false }
+  strips = (@plain.squares + @from_leftover).ceil_div(40 * 8 / @plain.side)
+  length = strips * @plain.side + @for_units.strips * @for_units.side
+  every yards: Int {
+    if yardage.is_bought_for(yards, length) { @yards <= yards }
+  }
+}
+
 pub fn Plan.new(frame: Grid, fabrics: FabricCount, square: SquareSize) -> Plan {
   claim result.size.width == 2 * square.quarters * frame.width
   claim result.size.height == 2 * square.quarters * frame.height
   claim sections.make_up(result.sections, frame)
   claim needs.lists_the_units(result.pairs, result.sections, fabrics)
   claim buys_the_fabrics(result.purchases, result.sections, result.pairs, fabrics, square)
+  claim every purchase in result.purchases {
+    purchase.never_runs_short() and purchase.costs_no_more()
+  }
+
   claim result.backing.is_least_for(result.size) and result.binding.is_least_for(result.size)
 
   size = FinishedSize.new(frame.width, frame.height, square)
@@ -122,6 +147,7 @@ fn shopping_list(
   square: SquareSize,
 ) -> List<Purchase> {
   claim buys_the_fabrics(result, sections, pairs, fabrics, square)
+  claim every purchase in result { purchase.never_runs_short() and purchase.costs_no_more() }
 
   var purchases = List<Purchase>()
   for fabric in 0..Fabric(fabrics) {
@@ -139,6 +165,8 @@ fn Purchase.new(
   square: SquareSize,
 ) -> Purchase {
   claim result.fabric == fabric and result.supplies(sections, pairs, square)
+  claim result.never_runs_short()
+  claim result.costs_no_more()
 
   all_plain = Cut.new(plain_cut_size(square), needs.plain_squares(sections, fabric))
   paired = pairs.sum(pair => if pair.has(fabric) { pair.batches() } else { 0 })
