@@ -39,7 +39,7 @@ Choose how large a square finishes with `>` and `<`, or with `--square`, which t
 
 1. **A cover,** with the whole quilt and its sections.
 2. **A shopping list,** in yards of each fabric in the frame, of backing and of binding.
-3. **The cutting:** how many strips and squares of each fabric and size.
+3. **The cutting:** how many strips and squares of each fabric and size, and any plain squares to trim from a leftover.
 4. **The units:** how many each pair of fabrics needs, any spare, and how to sew them.
 5. **A sheet for each section** of 12 by 12 squares, with its pieces and what to gather for it. The sections at the right and bottom take what's left.
 6. **The way back:** the recipe, and options such as `--square=1.75 --frame=2x12 --at=0,37,10`, which bring back that very booklet with no key but `m`.
@@ -49,9 +49,12 @@ Its sums are for ¼ inch seams, and fabric that's 40 inches wide:
 - A plain square is cut ½ inch larger than it finishes.
 - A unit is a square with triangles of two fabrics, whichever way it faces. One square of each fabric, cut ⅞ inch larger, makes two, so an odd count leaves one spare.
 - Each cut size comes from its own strips, which are as wide as that size and 40 inches long. Only whole squares count.
+- If a fabric has units too, and its last strip of plain squares would be for three or fewer, that strip is left out and you don't buy it. Those squares are trimmed from the leftover of the fabric's last strip for units, and the cutting lists them as `Plain, from the leftover`. If that leftover is too short for all of them, the strip stays.
 - Backing is 8 inches wider and 8 taller than the quilt, from whole widths, laid whichever way takes less.
 - Binding strips are 2½ inches wide, and each gives 37½ inches once joined. There's enough for the perimeter plus 10 inches.
 - Each purchase has 10% added, and is then rounded up to ⅛ yard.
+
+An older booklet's recipe and options now give it with these sums. You never buy more than it said, and if nothing comes from a leftover, it's the same byte for byte.
 
 ## Writing a recipe
 
@@ -102,7 +105,7 @@ Proved, for every recipe, place and frame:
 - The pieces that are cut for a frame cover it with no gap, no overlap and nothing outside, each in the quilt's fabric. A square that's all one fabric is one piece.
 - A fabric's count of squares is the number of the frame's cells that it fills, and its count of triangles is the number that it half fills. These proofs stop at the list of pieces and its counts. Putting those on the chart and the screen is only tested.
 - Each square of a frame is in exactly one of a booklet's sections, just as it is in the frame, and the sections have nothing else. Their size and order are only tested.
-- A booklet's sums follow the rules above. Each pair of fabrics gets the units that the sections need, with at most one spare. Each fabric gets just the squares for those and for its plain squares, from strips of which none could be left out, and the least yards that are 10% longer than the strips. The backing and the binding are large enough, and the least that are. These proofs start from the frame's squares and the recipe's number of fabrics, and stop at the numbers. Their order, and putting them in the booklet, are only tested.
+- A booklet's sums follow the rules above. Each pair of fabrics gets the units that the sections need, with at most one spare. Each fabric gets just the squares for those and for its plain squares. Those of its last plain strip come from the leftover just when they're three or fewer and fit there beside the squares for units. The rest come from the fewest strips of their size. It gets the least yards that are 10% longer than the strips, which is never more than if the leftover weren't used. The backing and the binding are large enough, and the least that are. These proofs start from the frame's squares and the recipe's number of fabrics, and stop at the numbers. Their order, and putting them in the booklet, are only tested.
 
 Checked on every call:
 
@@ -116,6 +119,6 @@ Only tested:
 - **The booklet.** Tests read it back, and buy, cut and pair as it says, at every size of square. They compare its sections with the chart, measure their letters, and check that its recipe and options lead back to the same bytes. That the cover's picture and a section's sheet fit the paper is worked out from their sizes, with an estimate for text. No test opens it in a browser.
 - **Saving,** by several members at once, and when the disk or the power fails.
 - **The screen.** Its colors, counts and swatches are compared with the chart's, and a copy's picture with the distance and turn in its notice. After a random route, it has to show what a fresh start at that address does.
-- **What stays the same from one version to the next.** Tests pin the recipes that 11 numbers give, the scores that choose them, and what addresses show in about 200 recipes.
+- **What stays the same from one version to the next.** Tests pin the recipes that 11 numbers give, the scores that choose them, what addresses show in about 200 recipes, and the bytes of four booklets that take nothing from a leftover.
 - That fabrics of different colors stay different on a terminal with 256, and that a plain background doesn't make a quilt blank where that can be helped ("If your quilt is blank" says where it can't).
 - What the keys and options do, reading and writing recipes, inventing them, and that nothing else crashes.
