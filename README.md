@@ -95,21 +95,35 @@ Any one of these changes avoids it:
 
 ## How sure it is
 
-Proved, for every recipe, place and frame:
+The proofs are about the patches, pieces and numbers that the program works out. Reading a recipe's text, and putting the answers on the screen, a chart or a booklet, are only tested.
 
-- The patches that are worked out for a place depend only on its recipe and address, whichever view it's part of. Zooming out by one level and back in, or in and back out, returns to the same address. Longer routes are only tested.
-- There's no edge and no smallest piece: working out an area never goes on forever, and never crashes. That leaves out running out of memory, and the step from an address to the one above it, which would overflow below level -2^63. Setting up a recipe's quilt is proved to end, but it's only tested that it doesn't crash.
-- On every level, each patch divides as the recipe says, and a patch that's turned or mirrored divides into patches that are turned or mirrored with it. Turns go clockwise, and the mirror runs from the top left to the bottom right. Reading a recipe from its text is only tested.
-- Opening or turning to a recipe sets a notice just when it has several fabrics and its quilt is one fabric at every place on every level. The notice's words, and that the last line shows it until the next key, are only tested.
-- However far from home you are, pressing `f` again never goes to a copy that overlaps one of the frames that it remembers. That it remembers the right ones is only tested.
-- The pieces that are cut for a frame cover it with no gap, no overlap and nothing outside, each in the quilt's fabric. A square that's all one fabric is one piece.
-- A fabric's count of squares is the number of the frame's cells that it fills, and its count of triangles is the number that it half fills. These proofs stop at the list of pieces and its counts. Putting those on the chart and the screen is only tested.
-- Each square of a frame is in exactly one of a booklet's sections, just as it is in the frame, and the sections have nothing else. Their size and order are only tested.
-- A booklet's sums follow the rules above. Each pair of fabrics gets the units that the sections need, with at most one spare. Each fabric gets just the squares for those and for its plain squares. Those of its last plain strip come from the leftover just when they're three or fewer and fit there beside the squares for units. The rest come from the fewest strips of their size. It gets the least yards that are 10% longer than the strips, which is never more than if the leftover weren't used. The backing and the binding are large enough, and the least that are. These proofs start from the frame's squares and the recipe's number of fabrics, and stop at the numbers. Their order, and putting them in the booklet, are only tested.
+Proved of the quilt, for every recipe, place and frame:
+
+- A place's patches depend only on the recipe and its address, whichever view it's part of.
+- Zooming out by one level and back in, or in and back out, returns to the same address. Longer routes are only tested.
+- There's no edge and no smallest piece: working out an area always ends, and never crashes unless memory runs out or the level goes below -2^63. Setting up a recipe's quilt always ends too, but it's only tested that it doesn't crash.
+- On every level, each patch divides as the recipe says. If it's turned or mirrored, its smaller patches are turned or mirrored with it. Turns go clockwise, and the mirror runs from the top left to the bottom right.
+- Opening or turning to a recipe with several fabrics gives a notice if its quilt is blank, and no other recipe gives one.
+- Pressing `f` again never goes to a copy that overlaps an earlier one that it remembers. That it remembers the right ones is only tested.
+- A frame's pieces cover it with no gap, no overlap and nothing outside, each in the quilt's fabric. A square that's all one fabric is one piece.
+- A fabric's count has one square for each of the frame's squares that it fills, and one triangle for each that it half fills.
+
+Proved of a booklet's sections and sums:
+
+- Each square of the frame is in exactly one section, just as it is in the frame, and the sections have nothing else.
+- Each pair of fabrics gets the units that the sections need, with at most one spare.
+- Each fabric gets exactly the squares for its units and its plain squares, at the cut sizes above.
+- A fabric's last plain strip is left out if it's for three squares or fewer and they all fit in the leftover, and never otherwise. The units still get all their squares.
+- All other squares come from the fewest strips of their size.
+- You buy the length of a fabric's strips plus 10%, rounded up to ⅛ yard. That's never more than if the leftover weren't used.
+- The backing and the binding are the least that meet the rules above. The backing is measured before its widths are joined, so those seams come out of its extra 8 inches.
+
+It's only tested that those sums start from your frame, your size of square and all of your recipe's fabrics. So are the size of the sections, and the order of everything in a booklet.
 
 Checked on every call:
 
-- Before a copy is reported, it's compared with the frame, patch for patch. It's proved that this comparison accepts every true copy, perhaps turned, and nothing else. It's also proved that `f` either leaves the frame where it is or moves it onto such a copy, which doesn't overlap it, and that the distances worked out for the notice lead from your address to the copy's. That the search finds a copy, how near it is, and the notice's words are only tested.
+- Before `f` goes to a copy, it checks that the copy matches the frame patch for patch, perhaps turned, and doesn't overlap it. If that check failed, the program would crash and not show the copy. It's proved that the comparison accepts every true copy and nothing else, that `f` moves the frame nowhere but onto such a copy, and that its distances lead from your address to the copy's.
+- That the search finds a copy, and how near it is, are only tested. It can miss one. Its 256 squares are measured between top left corners, so it may even miss a turned copy of a long frame whose center is nearer than that.
 
 The compiler checks that the program's only way to write a file is to create a new one, so it never replaces one. That relies on the disk. On one with no hard links and no exclusive rename, such as some shared folders, a file that another program creates at that very moment could still be replaced.
 
