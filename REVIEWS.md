@@ -37,3 +37,23 @@ All of it was in the built program, on a pseudo-terminal. There was no browser, 
 5. **A chart from past level 10^18 can't be reopened,** as README.md says, and saving it gives no warning. Try `--at=1000000000000000000,0,0`, then `+` and `s`. Nobody could get there by zooming alone.
 
 I couldn't try a disk with no exclusive rename, which is the other gap that README.md names.
+
+## 2027-01-08, a second review, at 59e0fc0
+I found no bug. I looked where the review above didn't, and its five points still stand.
+
+### What I tried
+All of it was in the built program, on a pseudo-terminal. I had no browser either.
+
+- **Routes:** about 25,000 random keys, mixing moves, zooms, resizing, `o`, `n`, `p`, `f` and `b`. They started in 250 random recipes, with columns and rows near 0, 10^9, 2^31, ±2^63, ±2^64 and -2^128. At 1,000 stops, the address, the screen's patches and counts, and the chart's pieces all agreed with a separate model. It divides patches by README.md's notation, but copies the program's choice of spine and home.
+- **How near a copy is:** each of the 3,444 on those routes was the nearest that a plain search found. I pressed `f` there only when a copy lay within about 50 squares.
+- **Blank quilts:** the 62 of those recipes that were blank opened with the notice, and no other did.
+- **Inventing:** 600 numbers, including 0 and 2^32 - 1, gave 600 different recipes. Each reads back, and its quilt uses all its fabrics. The number on a chart made after `i` brings that chart back.
+- **Typing slips:** 4,000 recipes with one or two random edits. Each exited with 2, or printed a recipe that reads back.
+- **Keys and signals:** several terminals' codes for arrows, pasted text, bytes that aren't UTF-8, typing ahead, Ctrl-Z with a resize before `fg`, and closing the terminal. SIGTERM, SIGHUP, SIGINT and SIGQUIT each put the terminal back.
+- **A save that's cut short,** by a signal or a limit on a file's size. None left part of a file under a chart's or a booklet's name. Only SIGKILL left a hidden temporary file, and the next save worked.
+- **Held keys:** 5,000 moves, 2,000 zooms out and back in, 1,000 copies in a row, and 30 inventions. Each run took under 10 seconds, and the largest chart and booklet took under one.
+
+### For the owner to decide
+1. **A terminal with 16 colors can show Red as blue, and Blue as red.** Its colors go by the order of the fabrics, whatever the recipe's colors are. Give Evening Star the fabrics `a red Red`, `b white White` and `c blue Blue`, and open it with `TERM` set to `xterm`, `screen` or `linux`, and no `COLORTERM`. The swatch for "16 Red" is blue, and the one for "48 Blue" is red. NOTES.md allows it, but a member could choose a view there and sew it with those colors swapped. Should each fabric get the nearest basic color that's free?
+2. **Ctrl-C can't stop a slow `f`, and nothing says that it's searching.** With the input in point 2 of the review above, the last line kept its hints. Ctrl-C took effect only when the search ended, 17 seconds later on a busy machine. Should a search be stoppable?
+3. **README.md says that a failed check of a copy would crash the program, but it would carry on.** I know of no input that fails that check, so I forced it in a scratch copy. The frame stayed put, the last line said "A bug stopped the last change. Details are shown when you quit.", and `q` exited with 0. No wrong copy is shown, so only the wording is off. It also means that an exit with 0 doesn't show that no key panicked.
