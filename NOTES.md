@@ -1,7 +1,7 @@
 # Notes
 
 ## Open questions
-- What should happen when the leftover is too short? The ticket leaves out a last strip of three plain squares or fewer whenever the fabric has units, but they don't always fit. In Evening Star with `--frame=16x16 --at=0,51,3`, Cheddar's last three take 10½ inches, and its leftover is 9. Rule 11 outranks the ticket, so for now that strip stays.
+None.
 
 ## Rules that must always hold
 1. A place in the quilt looks the same by whatever route I reach it.
@@ -44,7 +44,7 @@
 - In a booklet, a long table goes on to the next page, and a long name or address to the next line.
 - Units are paired over the whole quilt and not section by section, so a pair of fabrics has at most one spare.
 - A fabric's strips of both sizes are one purchase, so its 10% and its rounding come once.
-- A fabric's last strip of plain squares is left out if it's for three or fewer, and they all fit in the leftover of that fabric's last strip for units. An exact fit counts. For four or more it stays even if they'd fit, and rule 11 counts it as needed.
+- A fabric's last strip of plain squares is left out if it's for three or fewer, and they all fit in the leftover of that fabric's last strip for units. An exact fit counts, and if the leftover is too short, the strip stays. For four or more it stays even if they'd fit, and rule 11 counts it as needed.
 - Every strip but the last of its size is cut into as many squares as it gives. The ends of those strips are never used, even if a plain square would fit.
 - The seams that join the backing's widths come out of its extra 8 inches.
 - Saving goes ahead on a disk with no exclusive rename, with the risk that README.md warns of.
