@@ -2,6 +2,7 @@
 import sockets { FakeSignals }
 import system { FakeDisk, FakeEnv, FakeLog, FakeStdin, FakeStdout }
 import unix { FakeTerminal }
+import extra/tui
 import ./printout { Printout }
 import ./reading { way_back_to }
 
@@ -282,4 +283,43 @@ test "NO_COLOR leaves the screen without colors, but not the chart" {
   expect main() == 0 and Stdout.out.contains("2;31;58;95") == has_color
   expect Stdout.out.contains("░") != has_color
   expect Printout.read(io.read_text("quilt-1.svg")).pieces.any(piece => piece.fill == "#1f3a5f")
+}
+
+// Returns what a terminal of 80 by 24 shows after all that the program has drawn so far.
+fn shown() -> tui.Frame {
+  var pane = tui.Pane.new(80, 24, 0)
+  _ = pane.push(Stdout.out.cut_bytes("\x1b[?1049l").0)  // That code leaves the full screen.
+  pane.frame(0)
+}
+
+fn evening_star_in(a: Str, b: Str, c: Str) -> Text {
+  rules = notation.write(book.recipes()[0]).lines().filter(line => not line.starts_with("fabric"))
+  "fabric a {a}\nfabric b {b}\nfabric c {c}\n{rules.join("\n")}"
+}
+
+test "with 16 colors, swatches and patches are roughly the recipe's colors" {
+  run_as_written()
+  (recipe, counts, expected) = each(
+    (
+      evening_star_in("red Red", "white White", "blue Blue"),
+      "██ 16 Red  ██ 48 White  ██ 48 Blue",
+      "red white blue",
+    ),
+    (evening_star_in("#ffc0cb Pink", "white White", "red Red"), "16 Pink", "magenta white red"),
+    (evening_star_in("red Red", "white White", "red Scarlet"), "48 Scarlet", "red white yellow"),
+    (notation.write(book.recipes()[0]), "48 Cheddar", "blue white yellow"),
+    (notation.write(book.recipes()[1]), "Pine", "green white red yellow"),
+  )
+  io.save("ours.txt", recipe)
+  set_arguments("ours.txt")
+  Env.vars["TERM"] = each("xterm", "screen", "linux")
+  Stdin.after(1s, " ")
+  Stdin.after(2s, "q")
+  expect main() == 0 and shown().text().lines()[22].contains(counts)
+
+  rows = shown().runs()
+  swatches = rows[22].filter(run => run.text == "██").map(run => run.style.color)
+  expect swatches.map(color => "{color}").join(" ") == expected
+  patches = rows[1..22].flat_map(row => row.map(run => run.style.background))
+  expect Set.of(patches) == Set.of(swatches)
 }
