@@ -29,15 +29,19 @@ test "without colors, a fabric that has no shade is shown by its letter" {
   expect Inks.new(notation.parse(text), :no_color) == :marks([" ", "█", "░", "▒", "b", "a"])
 }
 
-// Returns what a terminal is sent for the swatches of fabrics that have these colors.
-fn sent(dyes: [Text], support: ColorSupport) -> List<Text> {
+fn dyed(dyes: [Text]) -> Recipe {
   var text = ""
   for i, dye in dyes {
     letter = Char(u8('a' + i))
     text.add("fabric {letter} {dye} Dyed\nsquare {letter} = a a a a\ntriangle {letter} = a a a\n")
   }
 
-  inks = Inks.new(notation.parse(text), support)
+  notation.parse(text)
+}
+
+// Returns what a terminal is sent for the swatches of fabrics that have these colors.
+fn sent(dyes: [Text], support: ColorSupport) -> List<Text> {
+  inks = Inks.new(dyed(dyes), support)
   List.filled_by(dyes.size, i => tui.format_runs([inks.swatch(Fabric(i))], support))
 }
 
@@ -66,4 +70,47 @@ test "fabrics that a terminal can tell apart keep the colors that it would give 
     color = Color.rgb(cloth.color.red(), cloth.color.green(), cloth.color.blue())
     tui.format_runs([Run { text: "██", style: Style { color } }], support)
   })
+}
+
+const basics: List<(Color, Int)> = [
+  (:black, 0x000000),
+  (:red, 0xcc0000),
+  (:green, 0x008000),
+  (:yellow, 0xcccc00),
+  (:blue, 0x000080),
+  (:magenta, 0xcc00cc),
+  (:cyan, 0x00cccc),
+  (:white, 0xffffff),
+]
+
+fn distance(one: Int, other: Int) -> Int {
+  [1, 256, 65536].sum(unit => (one / unit % 256 - other / unit % 256).pow(2))
+}
+
+type FewDyes = List<(u8, u8, u8)> where 1 <= it.size <= 8
+
+// Only one way of sharing out the colors passes this.
+test "with 16 colors, a fabric misses a nearer color only if one with a better right has it" (
+  drawn: FewDyes,
+) {
+  // Steps of 0x66 and 0x40 land halfway between basic colors, so they make many ties.
+  step = each(1, 0x40, 0x66)
+  dyes =
+    drawn.map(((r, g, b)) => (Int(r) / step * 65536 + Int(g) / step * 256 + Int(b) / step) * step)
+  inks = Inks.new(dyed(dyes.map(dye => "#{dye.hex(6)}")), :ansi16)
+  given = List.filled_by(dyes.size, fabric => {
+    shown = inks.swatch(Fabric(fabric)).style.color
+    basics.find_where(basic => basic.0 == shown) else panic("it isn't a basic color")
+  })
+
+  expect Set.of(given).size == dyes.size
+  for fabric, own in given {
+    for other, (_, rgb) in basics {
+      gap = distance(dyes[fabric], rgb)
+      if (gap, other) < (distance(dyes[fabric], basics[own].1), own) {
+        expect given.find(other) is some(rival)
+          and (distance(dyes[rival], rgb), rival) < (gap, fabric)
+      }
+    }
+  }
 }

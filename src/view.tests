@@ -370,6 +370,25 @@ test "on any terminal, a fabric's swatch looks like its patches" {
   }
 }
 
+test "with 16 colors, fabrics that are out of view still keep their colors from the others" {
+  // Each level of this quilt is one plain fabric.
+  recipe = notation.parse("""
+    fabric a #ffc0cb Pink
+    fabric b white White
+    square a = b b b b
+    triangle a = b b b
+    square b = a a a a
+    triangle b = a a a
+    """)
+  var app = App.new([recipe]), seen = Set<(Bool, tui.Color)>()
+  for keys in [" ", "+", "Lj", "-", "-", "o"] {
+    screen = play(edit app, keys, (40, 8), support: :ansi16)
+    seen.add((screen.text().contains("Pink"), screen.runs()[3][0].style.background))
+  }
+
+  expect seen.size == 2 and seen.has((true, :magenta)) and seen.has((false, :white))
+}
+
 // After a turn to the right, the left column read upward is the top row, and each left side is on
 // top.
 fn turned_right(sight: Sight) -> Sight {
