@@ -19,6 +19,7 @@ None.
 13. Within the limit on levels, a booklet's recipe and options bring back that very booklet, with no key but `m`.
 14. No booklet has me buy more of a fabric than it did before squares were cut from leftovers.
 15. A booklet with nothing from a leftover is just as it was before then, byte for byte.
+16. On a terminal with 16 colors, no two fabrics of a recipe look alike, and each keeps its color wherever I roam.
 
 ## Other rules that a user would notice
 - A copy matches by what would be sewn: the same fabric in the same shape. Which way a plain square faces doesn't count, and two triangles of one fabric match a square of it. So two copies may divide differently when you zoom in.
@@ -51,4 +52,5 @@ None.
 - The counts on the screen take one line, and end in an ellipsis if they don't fit. A recipe or a list of keys that's too tall for the screen scrolls with Page Up and Page Down.
 - Fabrics match by their letter, even if a recipe gives two of them one color.
 - A terminal with 256 colors shows each fabric in the nearest that can be told from those of the fabrics before it. One with 16 shows up to eight fabrics in its basic colors. With more fabrics than that, no colors, or NO_COLOR set, they're shades and letters. Charts and booklets always have the recipe's colors.
+- The basic colors are taken to be, in order, black 000000, red cc0000, green 008000, yellow cccc00, blue 000080, magenta cc00cc, cyan 00cccc and white ffffff. The closest fabric and color are paired and set aside, again and again, by the sum of the squared differences in red, green and blue. A tie goes to the earlier fabric, and then the earlier color. All of the recipe's fabrics take part, in view or not.
 - It exits with 2 for a wrong option or recipe, 1 if there's no terminal, and 130 after Ctrl-C.

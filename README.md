@@ -2,7 +2,7 @@
 
 A toy quilt for the terminal. It has no edge, and every patch is made of smaller patches forever. Roam it, zoom in on a star that nobody planned, find that star again nearby, and save it as a chart, or as a booklet to shop, cut and sew from.
 
-Build it with `stet build -o quilt`. It looks best in a large terminal with full color.
+Build it with `stet build -o quilt`. It looks best in a large terminal with full color. On one with 16 colors, they're only roughly the recipe's: each fabric gets a basic color of its own, so one of two similar fabrics may look quite different. Check the chart before you sew.
 
     ./quilt                        # opens the first of six recipes
     ./quilt --invent 2027          # starts with an invented one, by its number
@@ -134,5 +134,6 @@ Only tested:
 - **Saving,** by several members at once, and when the disk or the power fails.
 - **The screen.** Its colors, counts and swatches are compared with the chart's, and a copy's picture with the distance and turn in its notice. After a random route, it has to show what a fresh start at that address does.
 - **What stays the same from one version to the next.** Tests pin the recipes that 11 numbers give, the scores that choose them, what addresses show in about 200 recipes, and the bytes of four booklets that take nothing from a leftover.
+- **The colors on a terminal with 16.** Tests draw recipes, and check that each fabric has a color of its own, and misses a nearer one only if a fabric that's at least as close has it.
 - That fabrics of different colors stay different on a terminal with 256, and that a plain background doesn't make a quilt blank where that can be helped ("If your quilt is blank" says where it can't).
 - What the keys and options do, reading and writing recipes, inventing them, and that nothing else crashes.

@@ -7,7 +7,18 @@ import ./recipe { Cloth, Recipe }
 // Each list has an entry for each fabric. Marks are characters, for a terminal without colors.
 pub type Inks = colors(List<Color>) | marks(List<Text>)
 
-const basic_colors: [Color; 8] = [:blue, :white, :red, :yellow, :green, :magenta, :cyan, :black]
+// What a terminal's basic colors roughly look like, since that depends on the user's theme.
+table Basic | ink: Color | look: colors.Color {
+  black     | :black     | colors.rgb(0x00, 0x00, 0x00)
+  red       | :red       | colors.rgb(0xcc, 0x00, 0x00)
+  green     | :green     | colors.rgb(0x00, 0x80, 0x00)
+  yellow    | :yellow    | colors.rgb(0xcc, 0xcc, 0x00)
+  blue      | :blue      | colors.rgb(0x00, 0x00, 0x80)
+  magenta   | :magenta   | colors.rgb(0xcc, 0x00, 0xcc)
+  cyan      | :cyan      | colors.rgb(0x00, 0xcc, 0xcc)
+  white     | :white     | colors.rgb(0xff, 0xff, 0xff)
+}
+
 const shades: [Str; 4] = [" ", "█", "░", "▒"]
 
 // This is the smallest step in a terminal's cube of colors. Its grays are too close to tell apart.
@@ -23,16 +34,34 @@ pub fn Inks.new(recipe: Recipe, support: ColorSupport) -> Inks {
 
   if support is :ansi256 { return :colors(numbered_colors(cloths)) }
 
-  // The nearest of so few colors would often be the same for two fabrics.
-  if support is :ansi16 and cloths.size <= basic_colors.size {
-    return :colors(basic_colors[..cloths.size])
-  }
+  if support is :ansi16 and cloths.size <= Basic.all.size { return :colors(basic_colors(cloths)) }
 
   :marks(List.filled_by(cloths.size, i => if i < shades.size {
     Text(shades[i])
   } else {
     "{cloths[i].letter}"
   }))
+}
+
+// The nearest of so few colors would often be the same for two fabrics. So this pairs the closest
+// fabric and color, sets both aside, and repeats. Of equally close pairs, `min_by` takes the first.
+fn basic_colors(cloths: [Cloth]) -> List<Color> {
+  require cloths.size <= Basic.all.size
+
+  var pairs = List<(Size, Basic)>()
+  for fabric in 0..cloths.size {
+    for basic in Basic.all { pairs.push((fabric, basic)) }
+  }
+
+  var chosen = List.filled(cloths.size, Color.usual)
+  for _ in cloths {
+    (fabric, basic) = pairs.min_by(pair => difference(cloths[pair.0].color, pair.1.look))
+      else panic("there's a color for each fabric")
+    chosen[fabric] = basic.ink
+    pairs.retain(pair => pair.0 != fabric and pair.1 != basic)
+  }
+
+  chosen
 }
 
 // Gives each color the nearest of a terminal's 256 that can be told from those already taken. The

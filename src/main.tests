@@ -311,7 +311,9 @@ test "with 16 colors, swatches and patches are roughly the recipe's colors" {
     (notation.write(book.recipes()[1]), "Pine", "green white red yellow"),
   )
   io.save("ours.txt", recipe)
-  set_arguments("ours.txt")
+
+  // Orchard Trellis has no Apple in its first frame, and so no swatch for it.
+  set_arguments(if recipe.contains("Apple") { "ours.txt --frame=18x9" } else { "ours.txt" })
   Env.vars["TERM"] = each("xterm", "screen", "linux")
   Stdin.after(1s, " ")
   Stdin.after(2s, "q")
