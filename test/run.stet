@@ -8,18 +8,26 @@ import tasks
 import extra/tui
 
 // Plays the program's output on `screen`, which is a terminal emulator, until that shows `text`.
-fn wait_for(terminal: net.Conn, edit screen: tui.Pane, text: Str) {
-  while not screen.frame(0).text().contains(text) {
-    output = tasks.limit_waits(20s, () => terminal.next()) catch _ { none }
-    _ = screen.push(output else panic("it didn't show {text}, but {screen.frame(0).text()}"))
-  }
+fn wait_for(terminal: net.Conn, edit screen: tui.Pane, text: Str, limit: Duration = 20s) {
+  tasks.limit_waits(limit, () => {
+    while not screen.frame(0).text().contains(text) {
+      output = terminal.next() catch _ { none }
+      _ = screen.push(output else panic("it didn't show {text}, but {screen.frame(0).text()}"))
+    }
+  })
 }
 
-// Starts the program, lets `use` type into it, and then quits.
+table Ending | key: Str | code: Int | limit: Duration {
+  quit       | "q"      | 0         | 10s
+  interrupt  | "\x03"   | 130       | 1s
+}
+
+// Starts the program, lets `use` type into it, and then ends it.
 fn run<E>(
   program: exec.Command,
   columns: u16,
   rows: u16,
+  ending: Ending = :quit,
   use: fn(net.Conn, edit tui.Pane) fails E,
 ) {
   options = exec.Start {
@@ -35,11 +43,20 @@ fn run<E>(
   var screen = tui.Pane.new(columns, rows, 0)
   wait_for(terminal, edit screen, "level 0")
   use(terminal, edit screen)
-  terminal.add("q".bytes)
+  terminal.add(ending.key.bytes)
 
   // Read to the end, since it can't end while the terminal's buffer is full.
-  while tasks.limit_waits(10s, () => terminal.next()) is not none {}
-  if not exec.wait_for_end(child) is :exited(0) { panic("it didn't end cleanly") }
+  var rest = List<u8>()
+  tasks.limit_waits(ending.limit, () => {
+    while terminal.next() is some(output) { rest.extend(output) }
+  }) catch _ {
+    panic("it didn't end in time")
+  }
+
+  if not rest.contains("\x1b[?1049l") { panic("it didn't put the terminal back") }
+  if not (exec.wait_for_end(child) is :exited(code) and code == ending.code) {
+    panic("it didn't end cleanly")
+  }
 }
 
 // Zooms in, frames the whole screen at the smallest scale, goes to a copy of that and saves it.
@@ -127,6 +144,38 @@ fn reopen_the_largest_booklet() {
   if io.read_text("quilt-2.html") != first { panic("the way back led to another booklet") }
 }
 
+// This frame is mostly background, so finding its first copy takes many seconds.
+fn slow_search() -> exec.Command {
+  io.save(
+    "slow.txt",
+    """
+      fabric a white White
+      fabric b red Red
+      square a = a/a a' a'1 a
+      triangle a = a/a a' a
+      square b = a'\\a' a/b a/a' b'/a
+      triangle b = a\\b b' a'
+      """,
+  )
+  with_options("slow.txt --frame=446x210 --at=0,302,-401")
+}
+
+fn wait_for_a_slow_search() {
+  run(slow_search(), 80, 24, (terminal, edit screen) => {
+    terminal.add("f".bytes)
+    wait_for(terminal, edit screen, "Searching for a copy…", limit: 1s)
+    answer = "Copy 1 is 762 east and 120 south, turned halfway. Press b to go back."
+    wait_for(terminal, edit screen, answer, limit: 2m)
+  })
+}
+
+fn interrupt(program: exec.Command, keys: Str, after: Duration) {
+  run(program, 80, 24, :interrupt, (terminal, edit _screen) => {
+    terminal.add(keys.bytes)
+    _ = tasks.sleep(after)
+  })
+}
+
 fn main() {
   roam_and_save(80, 24, depth: 1000, width: 38, height: 19)
   roam_and_save(380, 100, depth: 0, width: 188, height: 95)
@@ -136,4 +185,6 @@ fn main() {
   roam_and_save(600, 200, depth: 0, width: 298, height: 195, recipe: plain)
   reopen_the_largest_chart()
   reopen_the_largest_booklet()
+  wait_for_a_slow_search()
+  interrupt(slow_search(), "f", after: 500ms)
 }
