@@ -325,3 +325,60 @@ test "with 16 colors, swatches and patches are roughly the recipe's colors" {
   patches = rows[1..22].flat_map(row => row.map(run => run.style.background))
   expect Set.of(patches) == Set.of(swatches)
 }
+
+table Press      | key: Str {
+  find           | "f"
+  back           | "b"
+  east           | "l"
+  north          | "\x1b[A"
+  zoom_in        | "+"
+  wider          | "w"
+  next           | "n"
+  chart          | "s"
+  booklet        | "m"
+  open_and_close | "?\x1b"
+  recipe         | "r"
+  escape         | "\x1b"
+  paste          | "\x1b[200~f\x03l\x1b[201~"
+}
+
+// Runs the program to its end. Returns its last screen, and takes away the files that it saved.
+fn outcome() -> (List<List<tui.Run>>, List<(Text, Text)>) {
+  Stdout.out = []
+  expect main() == 0
+  files = io.list_names(".").map(name => (name, io.read_text("./{name}")))
+  for (name, _) in files { io.remove("./{name}") }
+  (shown().runs(), files)
+}
+
+table Pause | time: Duration {
+  at_once   | 0s
+  rolled    | 20ms
+  brisk     | 120ms
+  slow      | 3s
+}
+
+type Typing = List<(Press, Pause)> where 3 <= it.size <= 8
+
+test "the same keys lead to the same screen and files, however fast they're typed" (
+  typing: Typing,
+) {
+  run_as_written()
+  set_time_limit(120s)
+  set_arguments("--frame=3x2")
+  (Terminal.columns, Terminal.rows) = (60, 6)
+  for i, (press, _) in typing { Stdin.after(1m * (i + 1), press.key) }
+  Stdin.after(1h, "\x1b")
+  Stdin.after(2h, "q")
+  unhurried = outcome()
+
+  var time = 1s
+  for (press, pause) in typing {
+    time += pause.time
+    Stdin.after(time, press.key)
+  }
+
+  Stdin.after(1h, "\x1b")
+  Stdin.after(2h, "q")
+  expect outcome() == unhurried
+}

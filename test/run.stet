@@ -176,6 +176,18 @@ fn interrupt(program: exec.Command, keys: Str, after: Duration) {
   })
 }
 
+// The wait may be for one long search or for many short ones, with other keys before and behind.
+fn never_freeze() {
+  for keys in ["f", "lhfbf?"] {
+    for after in [0s, 500ms] { interrupt(slow_search(), keys, after) }
+  }
+
+  run(with_options(""), 80, 24, :interrupt, (terminal, edit screen) => {
+    terminal.add("f".repeat(2000).bytes)
+    wait_for(terminal, edit screen, "Press b to go back.", limit: 1s)
+  })
+}
+
 fn main() {
   roam_and_save(80, 24, depth: 1000, width: 38, height: 19)
   roam_and_save(380, 100, depth: 0, width: 188, height: 95)
@@ -186,5 +198,5 @@ fn main() {
   reopen_the_largest_chart()
   reopen_the_largest_booklet()
   wait_for_a_slow_search()
-  interrupt(slow_search(), "f", after: 500ms)
+  never_freeze()
 }
