@@ -2,14 +2,18 @@
 //
 // Shows the quilt on the terminal until the user quits.
 import cli
+import colors { ColorSupport }
 import io
+import queue { Queue }
 import screen_io { ScreenIo }
 import system
+import tasks
 import terminal
 import extra/term_ui as ui
 import ./app { App }
 import ./book
 import ./invent
+import ./keyboard
 import ./measures { SquareSize }
 import ./notation
 import ./place { Place }
@@ -45,16 +49,24 @@ const time_to_stop = 5s
 fn run_on_screen(edit app: App) -> ui.Ending {
   support = terminal.palette(:output)
   (ending, received) = terminal.full_screen(time_to_stop, screen => with ScreenIo = screen.io() {
-    // Without the mouse, the terminal still lets the user select a recipe's text.
-    options = ui.Options { uses_mouse: false }
-    ui.run(edit app, options, (edit draft, edit provider) => with ui.View = edit provider {
-      view.show(edit draft, support)
-    })
+    with keyboard.TypedAhead = Queue<u8>.new(Size.largest()) {
+      tasks.cancel_when(() => run_view(edit app, support), () => keyboard.listen())
+    }
   })
 
   // If a signal stopped the program, it exits by that signal once main has returned.
   if received is some(signal) { Signals.exit_with_signal(signal) }
   ending
+}
+
+fn run_view(edit app: App, support: ColorSupport) -> ui.Ending {
+  // Without the mouse, the terminal still lets the user select a recipe's text.
+  options = ui.Options { uses_mouse: false }
+  with ScreenIo = keyboard.Buffered {} {
+    ui.run(edit app, options, (edit draft, edit provider) => with ui.View = edit provider {
+      view.show(edit draft, support)
+    })
+  }
 }
 
 fn read_recipe(path: Path) -> Recipe {

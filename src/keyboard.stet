@@ -1,0 +1,78 @@
+// Reads keys as they're typed, even while the view is waiting for a search, and keeps them until
+// it's ready. So Ctrl-C needn't wait its turn, and a key means the same however long it's kept.
+import queue { Queue }
+import screen_io { ScreenIo }
+import tasks
+import extra/tui
+
+// The codes of the keys that the view hasn't had yet.
+pub shared port TypedAhead = Queue<u8> { handle }
+
+fn typed_ahead(take request: queue.Request<u8>) -> queue.Response<u8> { TypedAhead.handle(request) }
+
+const read_size = 4096
+
+// How long the keys before a Ctrl-C have to take effect.
+const time_to_catch_up = 250ms
+
+// Fills `TypedAhead` from the terminal. It returns soon after Ctrl-C, or if it's canceled.
+pub fn listen() {
+  var parser = tui.InputParser.new(read_size)
+  loop {
+    match tasks.limit_waits(parser.next_timeout() else forever, () => ScreenIo.read(read_size)) {
+      :bytes(bytes) => parser.push(bytes)
+      :timed_out => parser.flush()
+      :closed | :canceled | :malformed => break
+    }
+
+    while parser.next_without_alt() is some(event) {
+      for byte in code_for(event, parser.last_bytes()) {
+        if not queue.put(typed_ahead, byte) { return }
+      }
+
+      if event is :key(:char('c'), :ctrl) {
+        _ = tasks.sleep(time_to_catch_up)
+        return
+      }
+    }
+  }
+
+  // The view ends by itself once it has had the last key.
+  queue.close(typed_ahead)
+  _ = tasks.sleep(forever)
+}
+
+// Only a pause tells Esc from the start of another key, so it's kept as a code that needs none. The
+// view has no use for a paste's text.
+fn code_for(event: tui.Event, sent: [u8]) -> [u8] {
+  match event {
+    :key(:escape, :plain) => "\x1b[27u".bytes
+    :key(_, _) => sent
+    :paste(_) => "\x1b[200~ \x1b[201~".bytes
+    else => "".bytes
+  }
+}
+
+// The terminal, with its keys taken from `TypedAhead`.
+pub data Buffered {}
+
+pub Buffered is ScreenIo {
+  forward size, palette, is_full_screen, hold, release, draw, write, wait_for_resize, suspend
+
+  // The screen is drawn after each read. So a read stops at f, or a run of short searches would
+  // show nothing until the last.
+  fn read(self, max_bytes: Size) -> ScreenIo.read {
+    var bytes: List<u8> = match queue.pop(typed_ahead) {
+      :ok(first) => [first]
+      :done => return :closed
+      :not_yet => return :canceled
+    }
+
+    while bytes.size < max_bytes and not bytes.ends_with("f") {
+      :ok(next) = queue.try_pop(typed_ahead) else break
+      bytes.push(next)
+    }
+
+    :bytes(bytes)
+  }
+}
