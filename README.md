@@ -27,6 +27,8 @@ Build it with `stet build -o quilt`. It looks best in a large terminal with full
 | `n` `p`, `i`, `r` | Turn to the next or previous recipe, invent one, and read this one |
 | `?`, `q` | List the keys, and quit |
 
+Finding a copy of a large frame can take many seconds, and the last line then says `Searching for a copy…`. Keys that you type meanwhile take effect afterward, in order. Ctrl-C ends the program without waiting.
+
 A chart is saved in the working folder as quilt-1.svg, quilt-2.svg and so on. Open it in a browser to print it. It shows every piece with its fabric's letter, how many squares and triangles to cut of each fabric, and the recipe and options that bring back that very chart, such as `--frame=30x36 --at=0,51,3`. An older chart has only `--at`, which opens a frame of 8 by 8.
 
 A chart is one page, so a large one prints small: at 38 squares across, its letters are about 3 points. For a large frame, make a booklet.
@@ -133,6 +135,7 @@ Only tested:
 - **The booklet.** Tests read it back, and buy, cut and pair as it says, at every size of square. They compare its sections with the chart, measure their letters, and check that its recipe and options lead back to the same bytes. That the cover's picture and a section's sheet fit the paper is worked out from their sizes, with an estimate for text. No test opens it in a browser.
 - **Saving,** by several members at once, and when the disk or the power fails.
 - **The screen.** Its colors, counts and swatches are compared with the chart's, and a copy's picture with the distance and turn in its notice. After a random route, it has to show what a fresh start at that address does.
+- **Typing during a search.** Random keys have to give the same screen and files at any pace, with quick searches and slow ones. A script checks that the built program says that it's searching, and ends at Ctrl-C, within a second.
 - **What stays the same from one version to the next.** Tests pin the recipes that 11 numbers give, the scores that choose them, what addresses show in about 200 recipes, and the bytes of four booklets that take nothing from a leftover.
 - **The colors on a terminal with 16.** Tests draw recipes, and check that each fabric has a color of its own, and misses a nearer one only if a fabric that's at least as close has it.
 - That fabrics of different colors stay different on a terminal with 256, and that a plain background doesn't make a quilt blank where that can be helped ("If your quilt is blank" says where it can't).

@@ -12,15 +12,24 @@ fn typed_ahead(take request: queue.Request<u8>) -> queue.Response<u8> { TypedAhe
 
 const read_size = 4096
 
+// Most terminals send Esc as a byte that also begins other keys, so that only a pause tells them
+// apart. This code for it needs no pause.
+const escape_code = "\x1b[27u"
+
 // How long the keys before a Ctrl-C have to take effect.
 const time_to_catch_up = 250ms
 
 // Fills `TypedAhead` from the terminal. It returns soon after Ctrl-C, or if it's canceled.
 pub fn listen() {
-  var parser = tui.InputParser.new(read_size)
+  var parser = tui.InputParser.new(read_size), follows_escape = false
   loop {
     match tasks.limit_waits(parser.next_timeout() else forever, () => ScreenIo.read(read_size)) {
-      :bytes(bytes) => parser.push(bytes)
+      :bytes(bytes) => for byte in bytes {
+        // The parser would take Esc and ] for a terminal's reply, but nothing here asks for one.
+        if follows_escape and byte is not '[' | 'O' { parser.push(escape_code[1..]) }
+        parser.push([byte])
+        follows_escape = byte == escape_code[0]
+      }
       :timed_out => parser.flush()
       :closed | :canceled | :malformed => break
     }
@@ -42,11 +51,10 @@ pub fn listen() {
   _ = tasks.sleep(forever)
 }
 
-// Only a pause tells Esc from the start of another key, so it's kept as a code that needs none. The
-// view has no use for a paste's text.
+// The view has no use for a paste's text, or for anything else that isn't a key.
 fn code_for(event: tui.Event, sent: [u8]) -> [u8] {
   match event {
-    :key(:escape, :plain) => "\x1b[27u".bytes
+    :key(:escape, :plain) => escape_code.bytes
     :key(_, _) => sent
     :paste(_) => "\x1b[200~ \x1b[201~".bytes
     else => "".bytes

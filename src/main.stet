@@ -62,11 +62,13 @@ fn run_on_screen(edit app: App) -> ui.Ending {
 fn run_view(edit app: App, support: ColorSupport) -> ui.Ending {
   // Without the mouse, the terminal still lets the user select a recipe's text.
   options = ui.Options { uses_mouse: false }
-  with ScreenIo = keyboard.Buffered {} {
+  ending = with ScreenIo = keyboard.Buffered {} {
     ui.run(edit app, options, (edit draft, edit provider) => with ui.View = edit provider {
       view.show(edit draft, support)
     })
   }
+
+  if tasks.is_canceled() { :interrupted } else { ending }
 }
 
 fn read_recipe(path: Path) -> Recipe {

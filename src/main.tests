@@ -5,6 +5,7 @@ import unix { FakeTerminal }
 import extra/tui
 import ./printout { Printout }
 import ./reading { way_back_to }
+import ./searching { Search }
 
 with Env = FakeEnv.new(),
   Fs, Disk, FileInfo, FileControl = FakeDisk.new(),
@@ -285,9 +286,9 @@ test "NO_COLOR leaves the screen without colors, but not the chart" {
   expect Printout.read(io.read_text("quilt-1.svg")).pieces.any(piece => piece.fill == "#1f3a5f")
 }
 
-// Returns what a terminal of 80 by 24 shows after all that the program has drawn so far.
+// Returns what the terminal shows after all that the program has drawn so far.
 fn shown() -> tui.Frame {
-  var pane = tui.Pane.new(80, 24, 0)
+  var pane = tui.Pane.new(Terminal.columns, Terminal.rows, 0)
   _ = pane.push(Stdout.out.cut_bytes("\x1b[?1049l").0)  // That code leaves the full screen.
   pane.frame(0)
 }
@@ -326,12 +327,114 @@ test "with 16 colors, swatches and patches are roughly the recipe's colors" {
   expect Set.of(patches) == Set.of(swatches)
 }
 
+// The real search, after a delay.
+type SlowSearch { delay: Duration }
+
+SlowSearch is Search {
+  fn find_copy(self, app: App) -> Search.find_copy {
+    if tasks.sleep(@delay) is :woke { Search.find_copy(app) } else { :canceled }
+  }
+}
+
+// Runs the program to its end, and returns what it shows after each of these waits in turn.
+fn screens_after(waits: [Duration]) -> List<tui.Frame> {
+  (code, screens) = tasks.all(main, () => waits.map(wait => {
+    _ = tasks.sleep(wait)
+    shown()
+  }))
+
+  expect code == 0
+  screens
+}
+
+fn last_line(screen: tui.Frame) -> Text { screen.text().lines()[screen.rows - 1].trim() }
+
+test "the last line says that it's searching until it has the answer"
+    with Search = SlowSearch { delay: 10s } {
+  run_as_written()
+  Stdin.after(1s, "f")
+  Stdin.after(20s, "q")
+  screens = screens_after([500ms, 1s, 9s, 1s])
+  expect screens[1..3].all(screen => last_line(screen) == "Searching for a copy…")
+  expect screens[1].runs()[..23] == screens[0].runs()[..23]
+  expect last_line(screens[3]).starts_with("Copy 1 is ")
+}
+
+test "a quick search just gives its answer" with Search = SlowSearch { delay: 50ms } {
+  run_as_written()
+  Stdin.after(1s, "fq")
+  expect main() == 0 and Stdout.out.contains("Copy 1 is ") and not Stdout.out.contains("Searching")
+}
+
+test "f and b at once leave the screen as it was" with Search = SlowSearch { delay: 10s } {
+  run_as_written()
+  Stdin.after(1s, "fb")
+  Stdin.after(20s, "q")
+  screens = screens_after([500ms, 10s, 1s])
+  expect last_line(screens[1]) == "Searching for a copy…" and screens[2].runs() == screens[0].runs()
+}
+
+test "a terminal that's resized during a search is filled, then and afterward"
+    with Search = SlowSearch { delay: 10s } {
+  run_as_written()
+  Stdin.after(1s, "f")
+  Terminal.after(3s, 100, 30)
+  Signals.after(3s, :winch)
+  Stdin.after(20s, "q")
+  screens = screens_after([4s, 8s])
+  expect screens[0].rows == 30 and last_line(screens[0]) == "Searching for a copy…"
+  expect last_line(screens[1]).starts_with("Copy 1 is ")
+}
+
+test "keys typed during a search take effect after it, in order" {
+  run_as_written()
+  Stdin.after(1s, "ffbsq")
+  with Search = SlowSearch { delay: each(0s, 10s) } { expect main() == 0 }
+  expect Printout.read(io.read_text("quilt-1.svg")).way_back().1 == "--frame=8x8 --at=0,35,19"
+}
+
+test "no key is lost in a search, however many there are" with Search = SlowSearch { delay: 10s } {
+  run_as_written()
+  set_time_limit(120s)
+  set_arguments("--frame=1x1 --at=0,0,0")
+  (Terminal.columns, Terminal.rows) = (20, 4)
+  Stdin.after(1s, "fb")
+  Stdin.after(2s, "\x1b[1;2C".repeat(1000) + "sq")
+  expect main() == 0 and io.read_text("quilt-1.svg").contains("--at=0,8000,0")
+}
+
+test "Esc and a later key don't run together in a search" with Search = SlowSearch { delay: 10s } {
+  run_as_written()
+  for i, keys in ["fb?", "\x1b", each("[", "]", "O"), "H", "sq"] { Stdin.after(1s * (i + 1), keys) }
+  expect main() == 0 and io.read_text("quilt-1.svg").contains("--at=0,43,3")
+}
+
+test "Esc is a key of its own, however soon the next one comes" {
+  run_as_written()
+  Stdin.after(1s, "?\x1b{each("fb", "]", "\x1b", "")}Hsq")
+  expect main() == 0 and io.read_text("quilt-1.svg").contains("--at=0,43,3")
+}
+
+test "Ctrl-C or a signal ends a search within a second, and the keys behind it do nothing"
+    with Search = SlowSearch { delay: 10s } {
+  run_as_written()
+  (is_signal, time) = (each(false, true), each(1001ms, 1500ms, 15s))
+  Stdin.after(1s, "ffsq")
+  if is_signal { Signals.after(time, :term) } else { Stdin.after(time, "\x03") }
+  start = Clock.monotonic()
+  code = main()
+  expect if is_signal { Signals.exit_signal == :term } else { code == 130 }
+  expect Clock.monotonic() - start < time + 1s
+  expect Terminal.mode is :normal and not io.exists("quilt-1.svg")
+}
+
 table Press      | key: Str {
   find           | "f"
   back           | "b"
   east           | "l"
   north          | "\x1b[A"
   zoom_in        | "+"
+  larger         | "]"
   wider          | "w"
   next           | "n"
   chart          | "s"
@@ -360,8 +463,9 @@ table Pause | time: Duration {
 
 type Typing = List<(Press, Pause)> where 3 <= it.size <= 8
 
-test "the same keys lead to the same screen and files, however fast they're typed" (
+test "the same keys lead to the same screen and files, however fast they and the searches are" (
   typing: Typing,
+  search: Pause,
 ) {
   run_as_written()
   set_time_limit(120s)
@@ -380,5 +484,5 @@ test "the same keys lead to the same screen and files, however fast they're type
 
   Stdin.after(1h, "\x1b")
   Stdin.after(2h, "q")
-  expect outcome() == unhurried
+  with Search = SlowSearch { delay: search.time } { expect outcome() == unhurried }
 }

@@ -1,6 +1,8 @@
 // What the screen shows, and what each key does.
 import big { Integer }
 import colors { ColorSupport }
+import screen_io { ScreenIo }
+import tasks
 import extra/term_ui as ui
 import extra/tui { Frame, Key, Run, Style }
 import ./app { App }
@@ -9,11 +11,15 @@ import ./notation
 import ./paint
 import ./patch { Fabric }
 import ./pattern
+import ./searching { Search }
 
 // How many cells a move covers when Shift is held.
 const stride = 8
 
 const glimpse_time = 150ms
+
+// A search that's quicker than this just gives its answer, so that the last line doesn't flicker.
+const silent_search_time = 150ms
 
 // An invented recipe's number is short enough to tell a friend.
 const seed_count = 1_000_000
@@ -51,18 +57,7 @@ table Direction | arrow: Key | letter: Char | capital: Char | east: Int | south:
 }
 
 pub fn show(edit app: App, support: ColorSupport) {
-  inks = Inks.new(app.quilt.recipe, support)
-  heading(app)
-  ui.with_size((columns, rows) => {
-    ui.canvas((edit screen) => picture(edit screen, app, inks))
-    if is_typed('v') {
-      (width, height) = paint.largest_frame(columns, rows, app.scale)
-      app.resize_frame(width, height)
-    }
-  })
-
-  piece_counts(app, inks)
-  last_line(app)
+  quilt_screen(edit app, support)
 
   ui.intercept_keys(_ => {
     app.begin_key()
@@ -71,7 +66,7 @@ pub fn show(edit app: App, support: ColorSupport) {
 
   roaming_keys(edit app)
   framing_keys(edit app)
-  if is_typed('f') { app.find_copy() }
+  if is_typed('f') { find_copy(edit app, support) }
   if is_typed('b') { app.go_back() }
   if is_typed('s') { app.save_chart() }
   if is_typed('m') { app.save_booklet() }
@@ -87,6 +82,49 @@ pub fn show(edit app: App, support: ColorSupport) {
     some(:recipe) => sheet(edit app, "Recipe", notation.write(app.quilt.recipe).trim_end(), 'r')
     none => {}
   }
+}
+
+fn quilt_screen(edit app: App, support: ColorSupport) {
+  inks = Inks.new(app.quilt.recipe, support)
+  heading(app)
+  ui.with_size((columns, rows) => {
+    ui.canvas((edit screen) => picture(edit screen, app, inks))
+    if is_typed('v') {
+      (width, height) = paint.largest_frame(columns, rows, app.scale)
+      app.resize_frame(width, height)
+    }
+  })
+
+  piece_counts(app, inks)
+  last_line(app)
+}
+
+// The view waits here for the answer, so the keys after f take effect just as if it came at once.
+fn find_copy(edit app: App, support: ColorSupport) {
+  (has_drawn, outcome) = tasks.race(() => show_searching(app, support), () => Search.find_copy(app))
+  if has_drawn { ui.repaint() }
+
+  // A search is only cut short when the program is being stopped, so the later keys are dropped.
+  if outcome is :ok(searched) { app = searched } else { ui.quit() }
+}
+
+// term_ui draws nothing while the view waits, so this keeps the screen up until it's canceled. It
+// polls the size, since waiting for a resize would hide that from term_ui. Returns whether it drew.
+fn show_searching(app: App, support: ColorSupport) -> Bool {
+  var drawn_size: (Int, Int)? = none
+  while tasks.sleep(silent_search_time) is :woke {
+    size = ScreenIo.size()
+    if drawn_size == some(size) { continue }
+    var waiting = App { ..app, notice: "Searching for a copy…" }, session = ui.Session.new(size)
+    screen = session.render((edit provider) => with ui.View = edit provider {
+      quilt_screen(edit waiting, support)
+    })
+
+    var display = tui.Display.new(tui.Modes { palette: support })
+    if ScreenIo.draw(display.draw(screen)) is :done { drawn_size = size }
+  }
+
+  drawn_size is not none
 }
 
 // The key that opened a sheet closes it too.
