@@ -236,16 +236,25 @@ fn nearest(quilt: Quilt, cover: Cover, taken: [Rect]) -> (Rect, Turns)? {
 }
 
 // Cells that look alike may divide differently, so above the frame's level they have to be exactly
-// equal. `telltale` is the cell that last failed to match. It's tried first, so that a motif that's
-// mostly background doesn't nearly match everywhere.
-type Motif { cells: Grid, is_exact: Bool, telltale: (Size, Size) = (0, 0) }
+// equal. `telltale` is the motif's cell that last failed to match, and `obstacle` is the field's.
+// They're tried first, so that a motif that's mostly background doesn't nearly match everywhere.
+type Motif {
+  cells: Grid,
+  is_exact: Bool,
+  telltale: (Size, Size) = (0, 0),
+  obstacle: (Size, Size) = (0, 0),
+}
 
 fn Motif.lies_at(edit self, field: Grid, column: Size, row: Size) -> Bool {
   if not @cell_matches(@telltale.0, @telltale.1, field, column, row) { return false }
+  (across, down) = (@obstacle.0 - column, @obstacle.1 - row)
+  is_covered = 0 <= across < @cells.width and 0 <= down < @cells.height
+  if is_covered and not @cell_matches(across, down, field, column, row) { return false }
+
   for y in 0..@cells.height {
     for x in 0..@cells.width {
       if not @cell_matches(x, y, field, column, row) {
-        @telltale = (x, y)
+        (@telltale, @obstacle) = ((x, y), (column + x, row + y))
         return false
       }
     }
