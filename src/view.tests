@@ -623,3 +623,31 @@ test "I'm told that a quilt is blank just when it is, and its recipe has several
 
   expect 30 <= told_count <= 150
 }
+
+test "f finds a copy on its side whose address is within 256 squares, though its top left isn't" {
+  set_time_limit(120s)
+  recipe = notation.parse("""
+    fabric a red Red
+    fabric b white White
+    square a = a2 a/b b b
+    triangle a = b\\a b b
+    square b = b b1 b b
+    triangle b = b b b
+    """)
+  var app = App.new([recipe], Place.new(0, 94, -60))
+  app.resize_frame(12, 144)
+  expect play(edit app, "f").text().lines()[23].trim()
+    == "Copy 1 is 70 west and 46 south, turned halfway. Press b to go back."
+  shown = play(edit app, "f").text().lines()
+  expect shown[23].trim() == "Copy 2 is 212 west and 134 south, turned right. Press b to go back."
+  expect shown[0].contains("frame 144×12 ") and shown[0].contains("level 0 at -188, 120")
+}
+
+test "a long frame round a level's one red square has no copy, though it matches on its side" {
+  set_time_limit(120s)
+  var app = App.new([notation.parse(lost_motif.replace("a b b b", "a2 b b b"))], Place.new(0, 0, 0))
+  app.resize_frame(4, 8)
+  shown = play(edit app, "f").text().lines()
+  expect shown[22].contains(" 1 Red") and shown[23].trim() == "There's no copy within 256 squares."
+  expect shown[0].contains("frame 4×8 ") and shown[0].contains("level 0 at 0, 0")
+}
