@@ -49,6 +49,30 @@ pub spec fn is_another_copy(quilt: Quilt, frame: Area, other: Area) -> Bool {
   are_apart(frame, other) and any turns in 0..4 { is_copy(quilt, frame, other, turns) }
 }
 
+// How far east and south one area's address is from another's.
+spec fn offset(from: Area, to: Area) -> (Int, Int) {
+  (
+    (to.top_left.x.value() + to.width / 2) - (from.top_left.x.value() + from.width / 2),
+    (to.top_left.y.value() + to.height / 2) - (from.top_left.y.value() + from.height / 2),
+  )
+}
+
+// The square of the distance between two areas' exact centers, in half squares.
+spec fn distance_between(a: Area, b: Area) -> Int {
+  east = (2 * b.top_left.x.value() + b.width) - (2 * a.top_left.x.value() + a.width)
+  south = (2 * b.top_left.y.value() + b.height) - (2 * a.top_left.y.value() + a.height)
+  east * east + south * south
+}
+
+// Whether `other` is a copy of `frame` within 256 squares, that overlaps neither it nor any of
+// `seen`.
+pub spec fn is_new_copy_in_reach(quilt: Quilt, frame: Area, seen: [Area], other: Area) -> Bool {
+  (east, south) = offset(frame, other)
+  max(east.abs(), south.abs()) <= 256
+    and is_another_copy(quilt, frame, other)
+    and every earlier in seen { are_apart(earlier, other) }
+}
+
 // A copy is still one when its address is worked out afresh.
 pub proof fn same_area_same_copy(quilt: Quilt, frame: Area, found: Sighting, shown: Area) {
   require is_copy(quilt, frame, found.area, found.turns) and are_apart(frame, found.area)
@@ -73,6 +97,14 @@ pub fn find(quilt: Quilt, frame: Area, seen: [Area]) -> Sighting? {
   // The distances that the user is told lead from their address to the copy's.
   claim if result is some(found) {
     is_same_place(frame.center().moved(found.east, found.south), found.area.center())
+  }
+
+  // No copy in reach is missed, or passed over for one that's further.
+  claim every other: Area {
+    if is_new_copy_in_reach(quilt, frame, seen, other) {
+      result is some(found)
+        and distance_between(frame, found.area) <= distance_between(frame, other)
+    }
   }
 
   (rect, turns) = try search(quilt, frame, seen)

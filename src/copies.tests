@@ -1,3 +1,4 @@
+import random
 import ./book
 import ./notation
 import ./place { Place }
@@ -206,4 +207,70 @@ test "what's found from the levels before is a copy, however it's turned" {
   }
 
   expect turns_seen.size == 4
+}
+
+// Returns a quilt, and where its level 0 has its only two squares of fabric s. Each comes from its
+// own chain of fabrics, so the looser search can't get from one to the other.
+fn twins(edit rng: random.Rng) -> (Quilt, List<(Int, Int)>) {
+  var rules: List<(Char, Text)> = [('a', "a2 b j z"), ('s', "z z z z"), ('z', "z z z z")]
+  for chain in ["bcdefghis".char_list(), "jklmnopqs".char_list()] {
+    for i in 1..chain.size {
+      var cells: List<Text> = ["{chain[i]}", "z", "z", "z"]
+      rng.shuffle(edit cells)
+      rules.push((chain[i - 1], cells.join(" ")))
+    }
+  }
+
+  text = rules.map(((x, cells)) => "fabric {x} red Red\nsquare {x} = {cells}\ntriangle {x} = z z z")
+  quilt = Quilt.new(notation.parse(text.join("\n")))
+  var places = List<(Int, Int)>()
+  for y, row in quilt.cells(area_at(-512, -512, 1024, 1024)).rows {
+    for x, cell in row {
+      if cell.is_all(1) { places.push((x - 512, y - 512)) }
+    }
+  }
+
+  (quilt, places)
+}
+
+// The frame holds one twin, so a copy has to hold the other, in one of just four ways.
+test "a copy within 256 squares is never missed, whatever its shape and however it's turned" {
+  set_time_limit(120s)
+  var rng = random.new(each(0..40))
+  (quilt, places) = twins(edit rng)
+  [own, twin] = places else panic("there aren't two")
+  (long, short) = (rng.between(1, 500), rng.between(1, 9))
+  (width, height) = if rng.chance(0.5) { (long, short) } else { (short, long) }
+  var x = rng.below(width), y = rng.below(height), across = width, down = height
+  corner = (own.0 - x, own.1 - y)
+  frame = area_at(corner.0, corner.1, width, height)
+
+  var distances = List<Int>()
+  for turns in 0..4 {
+    (left, top) = (twin.0 - x - corner.0, twin.1 - y - corner.1)
+    (east, south) = (left + across / 2 - width / 2, top + down / 2 - height / 2)
+    is_in_reach = max(east.abs(), south.abs()) <= 256 or max(left.abs(), top.abs()) <= 256
+    is_apart = left >= width or left <= -across or top >= height or top <= -down
+    other = picture(quilt, area_at(twin.0 - x, twin.1 - y, across, down))
+    if is_in_reach and is_apart and other == turned(picture(quilt, frame), turns) {
+      distances.push((2 * left + across - width).pow(2) + (2 * top + down - height).pow(2))
+    }
+
+    (x, y, across, down) = (down - 1 - y, x, down, across)
+  }
+
+  if distances.min() is some(least) {
+    found = find(quilt, frame, []) else panic("it missed a copy")
+    rect = Rect.from(frame, found.area) else panic("it isn't nearby")
+    expect least
+      == (2 * rect.x + rect.width - width).pow(2) + (2 * rect.y + rect.height - height).pow(2)
+  }
+}
+
+// The other is 3 east and 6 south, turned left. Its center is just as far, though its address
+// isn't.
+test "of copies whose centers are equally near, the one with fewer turns is taken" {
+  found =
+    find(Quilt.new(book.recipes()[0]), area_at(236, -96, 5, 2), []) else panic("there's no copy")
+  expect (found.east, found.south, found.turns) == (7, -3, 1)
 }
