@@ -1,6 +1,7 @@
 # Notes
 
 ## Open questions
+- Should the nearest copy go by addresses, as the 256 squares do? It goes by exact centers, because ties have to stay as they are. The two differ by half a square each way, for a copy on its side of a frame with one odd side. In Evening Star with `--frame=5x2 --at=0,238,-95`, `f` goes 7 east and 3 north, which ties with a copy 3 east and 6 south.
 - Can rule 17 let off Esc that's followed within 50 ms by `[` or `O`? A terminal begins its arrows with just those bytes, so for now they're read as the start of one key. It goes by when they were typed, and a search makes no difference.
 
 ## Rules that must always hold
@@ -21,16 +22,17 @@
 15. A booklet with nothing from a leftover is just as it was before then, byte for byte.
 16. On a terminal with 16 colors, no two fabrics of a recipe look alike, and each keeps its color wherever I roam.
 17. The same keys take me to the same place and save the same files, however fast I type them and however long a search takes, unless I stop the program.
+18. When I'm told that there's no copy, or no new one, within 256 squares, that's true, whichever way a copy is turned.
 
 ## Other rules that a user would notice
 - A copy matches by what would be sewn: the same fabric in the same shape. Which way a plain square faces doesn't count, and two triangles of one fabric match a square of it. So two copies may divide differently when you zoom in.
 - A mirror image isn't a copy.
 - A copy never overlaps the frame. Pressing `f` again also skips whatever overlaps an earlier copy, until the frame is moved, zoomed or resized, or you turn to another recipe. The next `f` then starts afresh, and `b` can't go back past it.
 - A frame that's put back just as it was before the next `f` counts as not moved.
-- The search tries every position whose top left is within 256 squares of the frame's in each direction, and takes the nearest. If there's none, it looks further, but only for copies that were divided from the same larger patches, so that one may not be the nearest. It can come back with nothing.
+- The search tries every position whose address or top left is within 256 squares of the frame's in each direction, and takes the one whose center is nearest. A tie goes to the fewest turns. If there's none, it looks further, but only for copies that were divided from the same larger patches, so that one may not be the nearest. It can come back with nothing.
 - Ctrl-C gives the keys before it a quarter of a second to take effect. Then it stops any search, and drops the keys that were waiting for it. Ctrl-Z waits its turn, like any other key.
 - There are no Alt keys. A terminal sends Alt and a letter as Esc and that letter, and they count as those two keys.
-- When a copy is turned on its side, the frame's width and height swap. The distances in its notice are from center to center, so they're the change in the address.
+- When a copy is turned on its side, the frame's width and height swap. The distances in its notice are the change in the address.
 - A quilt is blank when it's one fabric at every place on every level. Its notice comes each time that you open or turn to the recipe, and lasts until the next key. The recipe isn't refused, and `--print` says nothing of it.
 - The frame starts at 8 by 8, or as `--frame` says, just as if it had been resized by keys. It follows whole squares, and keeps its number of squares in a zoom. It can grow past the screen's edges.
 - Each side of the frame is from 1 to 500 squares. `w`, `t` and `v` stop at 500, and `--frame` refuses anything else, even with `--print`.

@@ -118,8 +118,7 @@ pub fn find(quilt: Quilt, frame: Area, seen: [Area]) -> Sighting? {
     panic("the search returned something that isn't another copy")
   }
 
-  east = rect.x + area.width / 2 - frame.width / 2
-  south = rect.y + area.height / 2 - frame.height / 2
+  (east, south) = rect.offset_from(Rect.of(frame))
   Sighting { area, turns, east, south }
 }
 
@@ -182,6 +181,18 @@ fn Rect.from(frame: Area, area: Area) -> Rect? {
   Rect { ..Rect.of(area), x, y }
 }
 
+// Returns how far this one's address is from the frame's, if it's measured from the frame's top
+// left.
+fn Rect.offset_from(self, frame: Rect) -> (Int, Int) {
+  (@x + @width / 2 - frame.width / 2, @y + @height / 2 - frame.height / 2)
+}
+
+// This is four times the square of the distance between their centers.
+fn Rect.distance_from(self, frame: Rect) -> Int {
+  (east, south) = (2 * @x + @width - frame.width, 2 * @y + @height - frame.height)
+  east * east + south * south
+}
+
 fn Rect.overlaps(self, other: Rect) -> Bool {
   @x < other.x + other.width and other.x < @x + @width and @shares_a_row(other)
 }
@@ -210,6 +221,17 @@ fn Cover.parent(self) -> Cover {
   Cover { area, unit: 2 * @unit, inside }
 }
 
+// How many cells away the top left of a copy may be. A copy on its side has its address somewhere
+// else in it, so that can be in reach when its top left isn't.
+fn Cover.margin(self) -> Size {
+  if @unit > 1 { reach } else { reach + (@area.width / 2 - @area.height / 2).abs() }
+}
+
+fn Cover.reaches(self, rect: Rect) -> Bool {
+  (east, south) = rect.offset_from(@inside)
+  @unit > 1 or max(east.abs(), south.abs()) <= reach or max(rect.x.abs(), rect.y.abs()) <= reach
+}
+
 // Returns where a copy lies from the frame's top left, and how it's turned.
 fn search(quilt: Quilt, frame: Area, seen: [Area]) -> (Rect, Turns)? {
   claim if result is some((rect, _)) {
@@ -232,10 +254,10 @@ fn search(quilt: Quilt, frame: Area, seen: [Area]) -> (Rect, Turns)? {
 fn nearest(quilt: Quilt, cover: Cover, taken: [Rect]) -> (Rect, Turns)? {
   claim is_free(result, taken)
 
-  (area, unit, frame) = (cover.area, cover.unit, cover.inside)
-  side = 2 * reach + max(area.width, area.height)
+  (area, unit, frame, margin) = (cover.area, cover.unit, cover.inside, cover.margin())
+  side = 2 * margin + max(area.width, area.height)
   field =
-    quilt.cells(Area { top_left: area.top_left.moved(-reach, -reach), width: side, height: side })
+    quilt.cells(Area { top_left: area.top_left.moved(-margin, -margin), width: side, height: side })
   cells = quilt.cells(area)
 
   var best: (Rect, Turns)? = none, best_distance = Int.max_value()
@@ -244,19 +266,16 @@ fn nearest(quilt: Quilt, cover: Cover, taken: [Rect]) -> (Rect, Turns)? {
 
     var motif = Motif { cells: cells.turned(turns), is_exact: unit > 1 }
     inside = frame.turned_in(area.width * unit, area.height * unit, turns)
-    for row in 0..=2 * reach {
-      y = (row - reach) * unit + inside.y - frame.y
+    for row in 0..2 * margin + 1 {
+      y = (row - margin) * unit + inside.y - frame.y
       in_the_way = taken.filter(other => other.shares_a_row(Rect { ..inside, y }))
-      for column in 0..=2 * reach {
-        x = (column - reach) * unit + inside.x - frame.x
-
-        // This is four times the square of the distance between their centers.
-        distance = (2 * x + inside.width - frame.width).pow(2)
-          + (2 * y + inside.height - frame.height).pow(2)
-        if distance >= best_distance { continue }
+      for column in 0..2 * margin + 1 {
+        x = (column - margin) * unit + inside.x - frame.x
+        rect = Rect { ..inside, x, y }
+        distance = rect.distance_from(frame)
+        if distance >= best_distance or not cover.reaches(rect) { continue }
 
         // The cells are compared last, since on plain cloth they'd all match at every position.
-        rect = Rect { ..inside, x, y }
         if not in_the_way.any(other => other.overlaps(rect)) and motif.lies_at(field, column, row) {
           (best, best_distance) = ((rect, turns), distance)
         }
