@@ -106,6 +106,7 @@ Proved of the quilt, for every recipe, place and frame:
 - There's no edge and no smallest piece: working out an area always ends, and never crashes unless memory runs out or the level goes below -2^63. Setting up a recipe's quilt always ends too, but it's only tested that it doesn't crash.
 - On every level, each patch divides as the recipe says. If it's turned or mirrored, its smaller patches are turned or mirrored with it. Turns go clockwise, and the mirror runs from the top left to the bottom right.
 - Opening or turning to a recipe with several fabrics gives a notice if its quilt is blank, and no other recipe gives one.
+- `f` never misses a copy within 256 squares each way, from address to address, however it's turned, unless that copy overlaps the frame or an earlier copy. It goes to the nearest of those, center to center, or to a nearer one.
 - Pressing `f` again never goes to a copy that overlaps an earlier one that it remembers. That it remembers the right ones is only tested.
 - A frame's pieces cover it with no gap, no overlap and nothing outside, each in the quilt's fabric. A square that's all one fabric is one piece.
 - A fabric's count has one square for each of the frame's squares that it fills, and one triangle for each that it half fills.
@@ -125,7 +126,7 @@ It's only tested that those sums start from your frame, your size of square and 
 Checked on every call:
 
 - Before `f` goes to a copy, it checks that the copy matches the frame patch for patch, perhaps turned, and doesn't overlap it. If that check failed, the program would crash and not show the copy. It's proved that the comparison accepts every true copy and nothing else, that `f` moves the frame nowhere but onto such a copy, and that its distances lead from your address to the copy's.
-- That the search finds a copy, and how near it is, are only tested. It can miss one. Its 256 squares are measured between top left corners, so it may even miss a turned copy of a long frame whose center is nearer than that.
+- Which of two equally near copies it takes is only tested, and so is the search beyond 256 squares, which can miss one.
 
 The compiler checks that the program's only way to write a file is to create a new one, so it never replaces one. That relies on the disk. On one with no hard links and no exclusive rename, such as some shared folders, a file that another program creates at that very moment could still be replaced.
 

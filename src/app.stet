@@ -121,6 +121,15 @@ pub fn App.find_copy(edit self) {
     every earlier in old @trail { not @finder.overlaps(earlier) }
   }
 
+  // The user only stays put if each copy in reach overlaps an earlier one.
+  claim every other: Area {
+    if identical(@finder, old @finder)
+        and copies.is_new_copy_in_reach(@quilt, @finder.frame(), [], other) {
+      old @last_copy == some(@finder.frame())
+        and any earlier in old @trail { not copies.are_apart(earlier.frame(), other) }
+    }
+  }
+
   frame = @finder.frame()
   if @last_copy != some(frame) { @trail.clear() }
   seen = List.filled_by(@trail.size, i => @trail[i].frame())

@@ -49,12 +49,11 @@ pub spec fn is_another_copy(quilt: Quilt, frame: Area, other: Area) -> Bool {
   are_apart(frame, other) and any turns in 0..4 { is_copy(quilt, frame, other, turns) }
 }
 
-// How far east and south one area's address is from another's.
-spec fn offset(from: Area, to: Area) -> (Int, Int) {
-  (
-    (to.top_left.x.value() + to.width / 2) - (from.top_left.x.value() + from.width / 2),
-    (to.top_left.y.value() + to.height / 2) - (from.top_left.y.value() + from.height / 2),
-  )
+// Whether two areas' addresses are within 256 squares of each other, in each direction.
+spec fn is_in_reach(a: Area, b: Area) -> Bool {
+  east = (b.top_left.x.value() + b.width / 2) - (a.top_left.x.value() + a.width / 2)
+  south = (b.top_left.y.value() + b.height / 2) - (a.top_left.y.value() + a.height / 2)
+  -256 <= east <= 256 and -256 <= south <= 256
 }
 
 // The square of the distance between two areas' exact centers, in half squares.
@@ -67,8 +66,7 @@ spec fn distance_between(a: Area, b: Area) -> Int {
 // Whether `other` is a copy of `frame` within 256 squares, that overlaps neither it nor any of
 // `seen`.
 pub spec fn is_new_copy_in_reach(quilt: Quilt, frame: Area, seen: [Area], other: Area) -> Bool {
-  (east, south) = offset(frame, other)
-  max(east.abs(), south.abs()) <= 256
+  is_in_reach(frame, other)
     and is_another_copy(quilt, frame, other)
     and every earlier in seen { are_apart(earlier, other) }
 }
@@ -118,6 +116,7 @@ pub fn find(quilt: Quilt, frame: Area, seen: [Area]) -> Sighting? {
     panic("the search returned something that isn't another copy")
   }
 
+  prove distance_between(frame, area) == distance_of((rect, turns), frame.width, frame.height)
   (east, south) = rect.offset_from(Rect.of(frame))
   Sighting { area, turns, east, south }
 }
@@ -203,6 +202,10 @@ fn Rect.shares_a_row(self, other: Rect) -> Bool {
 
 // Returns where this lies after turning the rectangle of `width` by `height` that it's in.
 fn Rect.turned_in(self, width: Int, height: Int, turns: Turns) -> Rect {
+  claim (result.width, result.height)
+    == if turns % 2 == 0 { (@width, @height) } else { (@height, @width) }
+  claim if (@x, @y, @width, @height) == (0, 0, width, height) { result.x == 0 and result.y == 0 }
+
   if turns == 0 { return self }
   Rect { x: height - @y - @height, y: @x, width: @height, height: @width }.turned_in(
     height,
@@ -238,11 +241,18 @@ fn search(quilt: Quilt, frame: Area, seen: [Area]) -> (Rect, Turns)? {
     every earlier in seen { rect.is_clear_of(frame, earlier) }
   }
 
+  claim every other: Area {
+    if is_new_copy_in_reach(quilt, frame, seen, other) { is_as_near(result, frame, other) }
+  }
+
   taken = seen.filter_map(area => Rect.from(frame, area)) + [Rect.of(frame)]
   var cover = Cover { area: frame, unit: 1, inside: Rect.of(frame) }
 
   // Once a cell is much larger than the frame, what's left to find isn't nearby.
   while cover.unit <= 4 * max(frame.width, frame.height) {
+    invariant cover.is_just(frame)
+      or every other: Area { not is_new_copy_in_reach(quilt, frame, seen, other) }
+
     if nearest(quilt, cover, taken) is some(found) { return found }
     cover = cover.parent()
   }
@@ -253,6 +263,7 @@ fn search(quilt: Quilt, frame: Area, seen: [Area]) -> (Rect, Turns)? {
 // Of copies that are equally near, this returns the one with the fewest turns.
 fn nearest(quilt: Quilt, cover: Cover, taken: [Rect]) -> (Rect, Turns)? {
   claim is_free(result, taken)
+  claim is_nearest_before(result, quilt, cover, taken, 4, 0, 0)
 
   (area, unit, frame, margin) = (cover.area, cover.unit, cover.inside, cover.margin())
   side = 2 * margin + max(area.width, area.height)
@@ -263,16 +274,29 @@ fn nearest(quilt: Quilt, cover: Cover, taken: [Rect]) -> (Rect, Turns)? {
   var best: (Rect, Turns)? = none, best_distance = Int.max_value()
   for turns in 0..4 {
     invariant is_free(best, taken)
+    invariant best_distance == distance_of(best, frame.width, frame.height)
+    invariant is_nearest_before(best, quilt, cover, taken, turns, -margin, -margin)
 
     var motif = Motif { cells: cells.turned(turns), is_exact: unit > 1 }
     inside = frame.turned_in(area.width * unit, area.height * unit, turns)
     for row in 0..2 * margin + 1 {
+      invariant best_distance == distance_of(best, frame.width, frame.height)
+      invariant is_nearest_before(best, quilt, cover, taken, turns, row - margin, -margin)
+
       y = (row - margin) * unit + inside.y - frame.y
       in_the_way = taken.filter(other => other.shares_a_row(Rect { ..inside, y }))
       for column in 0..2 * margin + 1 {
+        invariant best_distance == distance_of(best, frame.width, frame.height)
+        invariant is_nearest_before(best, quilt, cover, taken, turns, row - margin, column - margin)
+
+        proof a_copy_lies_in_the_field(
+          quilt, area, turns, cells, motif.cells, field, margin, column, row,
+        )
         x = (column - margin) * unit + inside.x - frame.x
         rect = Rect { ..inside, x, y }
         distance = rect.distance_from(frame)
+        prove distance == distance_of((rect, turns), frame.width, frame.height)
+        proof a_rect_is_as_far_as_its_area(area, rect, turns)
         if distance >= best_distance or not cover.reaches(rect) { continue }
 
         // The cells are compared last, since on plain cloth they'd all match at every position.
@@ -297,6 +321,8 @@ type Motif {
 }
 
 fn Motif.lies_at(edit self, field: Grid, column: Size, row: Size) -> Bool {
+  claim if not @is_exact and looks_alike_at(@cells, field, column, row) { result }
+
   if not @cell_matches(@telltale.0, @telltale.1, field, column, row) { return false }
   (across, down) = (@obstacle.0 - column, @obstacle.1 - row)
   is_covered = 0 <= across < @cells.width and 0 <= down < @cells.height

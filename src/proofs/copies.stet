@@ -62,3 +62,124 @@ spec fn Rect.is_clear_of(self, frame: Area, area: Area) -> Bool {
   south = area.top_left.y.value() - frame.top_left.y.value()
   @is_apart_from(east, south, area.width, area.height)
 }
+
+spec fn Cover.is_just(self, frame: Area) -> Bool {
+  identical(@area, frame) and @unit == 1 and @inside == Rect.of(frame)
+}
+
+spec fn distance_of(found: (Rect, Turns)?, width: Int, height: Int) -> Int {
+  (rect, _) = found else return Int.max_value()
+  (east, south) = (2 * rect.x + rect.width - width, 2 * rect.y + rect.height - height)
+  east * east + south * south
+}
+
+spec fn lies_from(frame: Area, other: Area) -> (Int, Int) {
+  (from, to) = (frame.top_left, other.top_left)
+  (to.x.value() - from.x.value(), to.y.value() - from.y.value())
+}
+
+spec fn is_as_near(found: (Rect, Turns)?, frame: Area, other: Area) -> Bool {
+  found is not none
+    and distance_of(found, frame.width, frame.height) <= distance_between(frame, other)
+}
+
+// Whether what was found on the frame's own level is as near as every free copy in reach that comes
+// before this turn, row and column.
+spec fn is_nearest_before(
+  found: (Rect, Turns)?,
+  quilt: Quilt,
+  cover: Cover,
+  taken: [Rect],
+  turns: Int,
+  y: Int,
+  x: Int,
+) -> Bool {
+  frame = cover.area
+  every other: Area {
+    every own_turns: Turns {
+      (east, south) = lies_from(frame, other)
+      is_before =
+        own_turns < turns or (own_turns == turns and (south < y or (south == y and east < x)))
+      if is_before and is_wanted(quilt, cover, taken, other, own_turns) {
+        is_as_near(found, frame, other)
+      }
+    }
+  }
+}
+
+spec fn is_wanted(quilt: Quilt, cover: Cover, taken: [Rect], other: Area, turns: Turns) -> Bool {
+  cover.is_just(cover.area)
+    and is_in_reach(cover.area, other)
+    and is_copy(quilt, cover.area, other, turns)
+    and every rect in taken { rect.is_clear_of(cover.area, other) }
+}
+
+spec fn looks_alike_at(cells: Grid, field: Grid, column: Size, row: Size) -> Bool {
+  column + cells.width <= field.width
+    and row + cells.height <= field.height
+    and every y in 0..cells.height {
+      every x in 0..cells.width { cells.rows[y][x].looks_like(field.rows[row + y][column + x]) }
+    }
+}
+
+proof fn a_copy_lies_in_the_field(
+  quilt: Quilt,
+  frame: Area,
+  turns: Turns,
+  motif: Grid,
+  turned: Grid,
+  field: Grid,
+  margin: Size,
+  column: Size,
+  row: Size,
+) {
+  spec left = frame.top_left.x.value() - margin
+  spec top = frame.top_left.y.value() - margin
+
+  require has_cells_of(quilt, motif, frame) and quilt.shows(field, frame.top_left.level, left, top)
+  require column + turned.width <= field.width and row + turned.height <= field.height
+  require (turned.width, turned.height)
+    == if turns % 2 == 0 { (motif.width, motif.height) } else { (motif.height, motif.width) }
+  require every x in 0..motif.width {
+    every y in 0..motif.height {
+      (to_x, to_y) = turned_position(x, y, motif.width, motif.height, turns)
+      turned.rows[to_y][to_x] == motif.rows[y][x].placed(Pose { turns })
+    }
+  }
+
+  claim every other: Area {
+    if is_copy(quilt, frame, other, turns)
+        and other.top_left.x.value() == left + column
+        and other.top_left.y.value() == top + row {
+      looks_alike_at(turned, field, column, row)
+    }
+  } by {
+    prove every y in 0..turned.height {
+      every x in 0..turned.width {
+        turned.rows[y][x].looks_like(field.rows[row + y][column + x])
+      }
+    } by {
+      (from_x, from_y) = turned_position(x, y, turned.width, turned.height, (4 - turns) % 4)
+      prove turned_position(from_x, from_y, frame.width, frame.height, turns) == (x, y)
+      prove 0 <= from_x < frame.width and 0 <= from_y < frame.height
+      prove field.rows[row + y][column + x] == cell_in(quilt, other, x, y)
+
+      turned_cells_look_alike(motif.rows[from_y][from_x], field.rows[row + y][column + x], turns)
+    }
+  }
+}
+
+proof fn a_rect_is_as_far_as_its_area(frame: Area, rect: Rect, turns: Turns) {
+  spec distance = distance_of((rect, turns), frame.width, frame.height)
+  claim every other: Area {
+    if lies_from(frame, other) == (rect.x, rect.y)
+        and (other.width, other.height) == (rect.width, rect.height)
+        and is_in_reach(frame, other) {
+      distance == distance_between(frame, other) and distance < Int.max_value()
+    }
+  } by {
+    (east, south) = (2 * rect.x + rect.width - frame.width, 2 * rect.y + rect.height - frame.height)
+    prove if -513 <= east <= 513 { east * east <= 513 * 513 }
+    prove if -513 <= south <= 513 { south * south <= 513 * 513 }
+  }
+}
