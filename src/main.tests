@@ -1,4 +1,5 @@
 // These tests run the real main on a fake terminal. Time is simulated, so waiting takes no time.
+import sim
 import sockets { FakeSignals }
 import system { FakeDisk, FakeEnv, FakeLog, FakeStdin, FakeStdout }
 import unix { FakeTerminal }
@@ -426,6 +427,26 @@ test "Ctrl-C or a signal ends a search within a second, and the keys behind it d
   expect if is_signal { Signals.exit_signal == :term } else { code == 130 }
   expect Clock.monotonic() - start < time + 1s
   expect Terminal.mode is :normal and not io.exists("quilt-1.svg")
+}
+
+// No input is known to fail the check of a copy, so this panics as that would.
+type BrokenSearch { delay: Duration }
+
+BrokenSearch is Search {
+  fn find_copy(self, _app: App) -> Search.find_copy {
+    if tasks.sleep(@delay) is :woke { panic("that isn't another copy") } else { :canceled }
+  }
+}
+
+test "a failed check of a copy leaves the frame where it is, and says so each time" {
+  run_as_written()
+  sim.allow_panics(2)
+  for i, key in ["f", "f", "q"] { Stdin.after(10s * (i + 1), key) }
+  screens = with Search = BrokenSearch { delay: each(0s, 2s) } { screens_after([5s, 10s, 10s]) }
+  for screen in screens[1..] {
+    expect screen.runs()[..23] == screens[0].runs()[..23]
+    expect last_line(screen) == "A bug stopped the last change. Details are shown when you quit."
+  }
 }
 
 table Press      | key: Str {

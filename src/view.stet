@@ -11,7 +11,7 @@ import ./notation
 import ./paint
 import ./patch { Fabric }
 import ./pattern
-import ./searching { Search }
+import ./searching
 
 // How many cells a move covers when Shift is held.
 const stride = 8
@@ -101,16 +101,15 @@ fn quilt_screen(edit app: App, support: ColorSupport) {
 
 // The view waits here for the answer, so the keys after f take effect just as if it came at once.
 fn find_copy(edit app: App, support: ColorSupport) {
-  (has_drawn, outcome) = tasks.race(() => show_searching(app, support), () => Search.find_copy(app))
-  if has_drawn { ui.repaint() }
+  (_, searched) = tasks.race(() => show_searching(app, support), () => searching.find_copy(app))
 
   // A search is only cut short when the program is being stopped, so the later keys are dropped.
-  if outcome is :ok(searched) { app = searched } else { ui.quit() }
+  if searched is some(next) { app = next } else { ui.quit() }
 }
 
 // term_ui draws nothing while the view waits, so this keeps the screen up until it's canceled. It
-// polls the size, since waiting for a resize would hide that from term_ui. Returns whether it drew.
-fn show_searching(app: App, support: ColorSupport) -> Bool {
+// polls the size, since waiting for a resize would hide that from term_ui.
+fn show_searching(app: App, support: ColorSupport) {
   var drawn_size: (Int, Int)? = none
   while tasks.sleep(silent_search_time) is :woke {
     size = ScreenIo.size()
@@ -122,9 +121,8 @@ fn show_searching(app: App, support: ColorSupport) -> Bool {
 
     var display = tui.Display.new(tui.Modes { palette: support })
     if ScreenIo.draw(display.draw(screen)) is :done { drawn_size = size }
+    ui.repaint()
   }
-
-  drawn_size is not none
 }
 
 // The key that opened a sheet closes it too.
