@@ -125,7 +125,7 @@ It's only tested that those sums start from your frame, your size of square and 
 
 Checked on every call:
 
-- Before `f` goes to a copy, it checks that the copy matches the frame patch for patch, perhaps turned, and doesn't overlap it. If that check failed, the program would crash and not show the copy. It's proved that the comparison accepts every true copy and nothing else, that `f` moves the frame nowhere but onto such a copy, and that its distances lead from your address to the copy's.
+- Before `f` goes to a copy, it checks that the copy matches the frame patch for patch, perhaps turned, and doesn't overlap it. If that check failed, the frame would stay put, and the last line would say that a bug stopped the change. The program would carry on, and `q` would print the details and exit with 0. It's proved that the comparison accepts every true copy and nothing else, that `f` moves the frame nowhere but onto such a copy, and that its distances lead from your address to the copy's.
 - Which of two equally near copies it takes is only tested, and so is the search beyond 256 squares, which can miss one.
 
 The compiler checks that the program's only way to write a file is to create a new one, so it never replaces one. That relies on the disk. On one with no hard links and no exclusive rename, such as some shared folders, a file that another program creates at that very moment could still be replaced.
