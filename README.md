@@ -133,7 +133,7 @@ The compiler checks that the program's only way to write a file is to create a n
 Only tested:
 
 - **The chart.** Tests read it back with its positions on the page, and check each piece's color and letter, the numbers under each heading, the swatches, that it fits the page, and that its recipe and options lead back to the same chart. They estimate the width of text, and use no real font.
-- **The booklet.** Tests read it back, and buy, cut and pair as it says, at every size of square. They compare its sections with the chart, measure their letters, and check that its recipe and options lead back to the same bytes. That the cover's picture and a section's sheet fit the paper is worked out from their sizes, with an estimate for text. No test opens it in a browser.
+- **The booklet.** Tests read it back, and buy, cut and pair as it says, at every size of square. Its instructions for the leftover have to be there whenever a square comes from one. Tests also compare its sections with the chart, measure their letters, and check that its recipe and options lead back to the same bytes. That the cover's picture and a section's sheet fit the paper is worked out from their sizes, with an estimate for text. No test opens it in a browser.
 - **Saving,** by several members at once, and when the disk or the power fails.
 - **The screen.** Its colors, counts and swatches are compared with the chart's, and a copy's picture with the distance and turn in its notice. After a random route, it has to show what a fresh start at that address does.
 - **Typing during a search.** Random keys have to give the same screen and files at any pace, with quick searches and slow ones. A script checks that the built program says that it's searching, and ends at Ctrl-C, within a second.

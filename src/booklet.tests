@@ -176,12 +176,27 @@ test "a fabric with no plain strip left has no row for one, but its section list
   expect pages[4].all("ul")[0].texts("li") == ["8 Indigo", "2 Cheddar"]
 }
 
-test "a note under the table says which leftover is meant, and to trim it" {
-  cuts = sheets(evening_star(), framed(2, 12, 37, 10), SquareSize { quarters: 7 })[2]
+// Checks that the cutting says how to use a leftover just if its table takes a square from one.
+fn check_leftover_note(cuts: Passage) {
   (_, some(below)) = cuts.source.cut_text("</table>") else panic("the cutting has no table")
   note = Passage { source: below }.texts("p")[0]
-  expect note.starts_with("The leftover is the rest of that fabric's last strip for units.")
-  expect note.ends_with("trim each to 2¼ inches square.")
+  if cuts.rows().first_where(row => row[2] == "Plain, from the leftover") is some(row) {
+    expect note.starts_with("The leftover is the rest of that fabric's last strip for units.")
+    expect note.ends_with("trim each to {row[3].trim_suffix(" in")} inches square.")
+  } else {
+    expect not cuts.words().contains("leftover")
+  }
+}
+
+test "a note under the table says which leftover is meant, and to trim it, even for one square" {
+  (finder, square, name, size, count) = each(
+    (framed(2, 12, 37, 10), SquareSize { quarters: 7 }, "Cheddar", "2¼ in", "2"),
+    (framed(20, 20), three_inches, "Indigo", "3½ in", "1"),
+  )
+  cuts = sheets(evening_star(), finder, square)[2]
+  expect cuts.rows().filter(row => row[2].contains("leftover"))
+    == [["", name, "Plain, from the leftover", size, "0", count]]
+  check_leftover_note(cuts)
 }
 
 test "four plain squares keep their strip" {
@@ -417,6 +432,8 @@ fn follow(pages: [Passage], recipe: Recipe, side: F64, columns: Int, rows: Int) 
   for name, _ in inches {
     check_leftover(pages[2].rows().filter(row => row[1] == name), side)
   }
+
+  check_leftover_note(pages[2])
 
   // Pair the squares for units, which uses them all.
   var made = plain, spare = Map<Text, Int>()
