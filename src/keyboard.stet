@@ -30,7 +30,10 @@ pub fn listen() {
         parser.push([byte])
         follows_escape = byte == escape_code[0]
       }
-      :timed_out => parser.flush()
+      :timed_out => {
+        parser.flush()
+        follows_escape = false
+      }
       :closed | :canceled | :malformed => break
     }
 

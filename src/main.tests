@@ -416,6 +416,15 @@ test "Esc is a key of its own, however soon the next one comes" {
   expect main() == 0 and io.read_text("quilt-1.svg").contains("--at=0,43,3")
 }
 
+test "Esc only closes a sheet, however late the next key comes" {
+  run_as_written()
+  Stdin.after(1s, "?\x1b")
+  Stdin.after(1s + each(0s, 20ms, 60ms, 2s), "lh")
+  Stdin.after(9s, "q")
+  screens = screens_after([500ms, 5s])
+  expect screens[1].runs() == screens[0].runs()
+}
+
 test "Ctrl-C or a signal ends a search within a second, and the keys behind it do nothing"
     with Search = SlowSearch { delay: 10s } {
   run_as_written()
@@ -466,13 +475,14 @@ table Press      | key: Str {
   paste          | "\x1b[200~f\x03l\x1b[201~"
 }
 
-// Runs the program to its end. Returns its last screen, and takes away the files that it saved.
+// Runs the program for an hour. Returns what it shows then, and takes away the files that it saved.
 fn outcome() -> (List<List<tui.Run>>, List<(Text, Text)>) {
   Stdout.out = []
-  expect main() == 0
+  Stdin.after(2h, "qq")  // The first may only close a sheet.
+  screen = screens_after([1h])[0]
   files = io.list_names(".").map(name => (name, io.read_text("./{name}")))
   for (name, _) in files { io.remove("./{name}") }
-  (shown().runs(), files)
+  (screen.runs(), files)
 }
 
 table Pause | time: Duration {
@@ -493,8 +503,6 @@ test "the same keys lead to the same screen and files, however fast they and the
   set_arguments("--frame=3x2")
   (Terminal.columns, Terminal.rows) = (60, 6)
   for i, (press, _) in typing { Stdin.after(1m * (i + 1), press.key) }
-  Stdin.after(1h, "\x1b")
-  Stdin.after(2h, "q")
   unhurried = outcome()
 
   var time = 1s
@@ -503,7 +511,5 @@ test "the same keys lead to the same screen and files, however fast they and the
     Stdin.after(time, press.key)
   }
 
-  Stdin.after(1h, "\x1b")
-  Stdin.after(2h, "q")
   with Search = SlowSearch { delay: search.time } { expect outcome() == unhurried }
 }
