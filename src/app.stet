@@ -121,12 +121,14 @@ pub fn App.find_copy(edit self) {
     every earlier in old @trail { not @finder.overlaps(earlier) }
   }
 
-  // The user only stays put if each copy in reach overlaps an earlier one.
+  // The user ends up at least as near as each copy in reach, unless that overlaps an earlier one.
+  spec start = (old @finder).frame()
   claim every other: Area {
-    if identical(@finder, old @finder)
-        and copies.is_new_copy_in_reach(@quilt, @finder.frame(), [], other) {
-      old @last_copy == some(@finder.frame())
-        and any earlier in old @trail { not copies.are_apart(earlier.frame(), other) }
+    was_seen = old @last_copy == some(start)
+      and any earlier in old @trail { not copies.are_apart(earlier.frame(), other) }
+    if copies.is_new_copy_in_reach(@quilt, start, [], other) and not was_seen {
+      not identical(@finder, old @finder)
+        and copies.distance_between(start, @finder.frame()) <= copies.distance_between(start, other)
     }
   }
 

@@ -57,7 +57,7 @@ spec fn is_in_reach(a: Area, b: Area) -> Bool {
 }
 
 // The square of the distance between two areas' exact centers, in half squares.
-spec fn distance_between(a: Area, b: Area) -> Int {
+pub spec fn distance_between(a: Area, b: Area) -> Int {
   east = (2 * b.top_left.x.value() + b.width) - (2 * a.top_left.x.value() + a.width)
   south = (2 * b.top_left.y.value() + b.height) - (2 * a.top_left.y.value() + a.height)
   east * east + south * south
