@@ -167,6 +167,13 @@ fn wait_for_a_slow_search() {
     answer = "Copy 1 is 762 east and 120 south, turned halfway. Press b to go back."
     wait_for(terminal, edit screen, answer, limit: 2m)
   })
+
+  run(slow_search(), 80, 24, (terminal, edit screen) => {
+    terminal.add("fb".bytes)
+    wait_for(terminal, edit screen, "Searching for a copy…", limit: 1s)
+    wait_for(terminal, edit screen, "arrows roam", limit: 2m)
+    wait_for(terminal, edit screen, "level 0 at 302, -401")
+  })
 }
 
 fn interrupt(program: exec.Command, keys: Str, after: Duration) {
