@@ -29,7 +29,7 @@
 - A mirror image isn't a copy.
 - A copy never overlaps the frame. Pressing `f` again also skips whatever overlaps an earlier copy, until the frame is moved, zoomed or resized, or you turn to another recipe. The next `f` then starts afresh, and `b` can't go back past it.
 - A frame that's put back just as it was before the next `f` counts as not moved.
-- The search tries every position whose address or top left is within 256 squares of the frame's in each direction, and takes the one whose center is nearest. A tie goes to the fewest turns. If there's none, it looks further, but only for copies that were divided from the same larger patches, so that one may not be the nearest. It can come back with nothing.
+- The search tries every position whose address or top left is within 256 squares of the frame's in each direction, and takes the one whose center is nearest. A tie goes to the fewest turns. If there's no copy there, it looks further, but only for copies that were divided from the same larger patches, so that one may not be the nearest. It can come back with nothing.
 - Ctrl-C gives the keys before it a quarter of a second to take effect. Then it stops any search, and drops the keys that were waiting for it. Ctrl-Z waits its turn, like any other key.
 - There are no Alt keys. A terminal sends Alt and a letter as Esc and that letter, and they count as those two keys.
 - When a copy is turned on its side, the frame's width and height swap. The distances in its notice are the change in the address.

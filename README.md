@@ -2,7 +2,7 @@
 
 A toy quilt for the terminal. It has no edge, and every patch is made of smaller patches forever. Roam it, zoom in on a star that nobody planned, find that star again nearby, and save it as a chart, or as a booklet to shop, cut and sew from.
 
-Build it with `stet build -o quilt`. It looks best in a large terminal with full color. On one with 16 colors, they're only roughly the recipe's: each fabric gets a basic color of its own, so one of two similar fabrics may look quite different. Check the chart before you sew.
+Build it with `stet build -o quilt`. It looks best in a large terminal with full color. On one with 16 colors, they're only roughly the recipe's: each of up to eight fabrics gets a basic color of its own, so one of two similar fabrics may look quite different. Check the chart before you sew.
 
     ./quilt                        # opens the first of six recipes
     ./quilt --invent 2027          # starts with an invented one, by its number
