@@ -199,6 +199,22 @@ test "a note under the table says which leftover is meant, and to trim it, even 
   check_leftover_note(cuts)
 }
 
+test "two fabrics that take squares from a leftover share one note about it" {
+  pages = sheets(evening_star(), framed(15, 15))
+  expect pages[1].rows()[..3]
+    == [["", "Indigo", "1⅛ yards"], ["", "Muslin", "½ yard"], ["", "Cheddar", "1⅛ yards"]]
+  expect pages[2].rows() == [
+    ["", "Indigo", "Plain squares", "3½ in", "6", "66"],
+    ["", "Indigo", "Units", "3⅞ in", "4", "36"],
+    ["", "Indigo", "Plain, from the leftover", "3½ in", "0", "3"],
+    ["", "Muslin", "Units", "3⅞ in", "4", "32"],
+    ["", "Cheddar", "Plain squares", "3½ in", "3", "33"],
+    ["", "Cheddar", "Units", "3⅞ in", "6", "52"],
+    ["", "Cheddar", "Plain, from the leftover", "3½ in", "0", "3"],
+  ]
+  expect pages[2].words().count("The leftover is the rest") == 1
+}
+
 test "four plain squares keep their strip" {
   expect sums_for(sheets(evening_star(), framed(4, 4)), "Cheddar")[..2]
     == ["¼ yard", "Plain squares | 3½ in | 1 | 4"]

@@ -328,6 +328,25 @@ test "with 16 colors, swatches and patches are roughly the recipe's colors" {
   expect Set.of(patches) == Set.of(swatches)
 }
 
+test "with 16 colors, eight fabrics get basic colors, and nine get shades and letters" {
+  run_as_written()
+  letters = each("defgh", "defghi")
+  extras = letters.char_list()
+    .map(x => "fabric {x} red Extra\nsquare {x} = a a a a\ntriangle {x} = a a a\n")
+  io.save("ours.txt", notation.write(book.recipes()[0]) + extras.join(""))
+  set_arguments("ours.txt --at=0,51,3")
+  Env.vars["TERM"] = "xterm"
+  Stdin.after(1s, "q")
+  expect main() == 0
+  if letters == "defgh" {
+    swatches = shown().runs()[22].filter(run => run.text == "██")
+    expect swatches.map(run => run.style.color) == [:blue, :white, :yellow]
+  } else {
+    expect shown().text().lines()[22].trim_end()
+      == " 112 pieces: [ ] 16 Indigo  [█] 48 Muslin  [░] 48 Cheddar"
+  }
+}
+
 // The real search, after a delay.
 type SlowSearch { delay: Duration }
 
@@ -423,6 +442,26 @@ test "Esc only closes a sheet, however late the next key comes" {
   Stdin.after(9s, "q")
   screens = screens_after([500ms, 5s])
   expect screens[1].runs() == screens[0].runs()
+}
+
+test "a paste clears the notice as any key does, and its text does nothing" {
+  run_as_written()
+  Stdin.after(1s, ">")
+  Stdin.after(3s, "\x1b[200~{each("fffl", "")}\x1b[201~")
+  Stdin.after(9s, "q")
+  screens = screens_after([2s, 5s])
+  expect last_line(screens[0]) == "Each square finishes at 3¼ in."
+  expect screens[1].text().lines()[0].contains("frame 8×8 (26×26 in)  level 0 at 51, 3")
+  expect screens[1].runs()[..23] == screens[0].runs()[..23]
+  expect last_line(screens[1]).starts_with("arrows roam")
+}
+
+test "Esc and [ or O begin one key if they come within 50 ms, and are two keys if they don't" {
+  run_as_written()
+  (pause, address) = each((20ms, "0,50,3"), (60ms, "0,51,3"))
+  Stdin.after(1s, "\x1b")
+  Stdin.after(1s + pause, "{each("[", "O")}Dsq")
+  expect main() == 0 and io.read_text("quilt-1.svg").contains("--at={address}")
 }
 
 test "Ctrl-C or a signal ends a search within a second, and the keys behind it do nothing"

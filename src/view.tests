@@ -78,6 +78,12 @@ test "the quilt fills a screen of any size, at any scale" {
   }
 }
 
+test "] and [ stop at the largest and smallest scales" {
+  var app = App.new(book.recipes())
+  start = play(edit app, "").runs()
+  expect play(edit app, each("]".repeat(20) + "[".repeat(6), "[".repeat(5) + "]")).runs() == start
+}
+
 test "the frame grows and shrinks, but never to nothing" {
   expect screen_after("").contains("frame 8×8") and screen_after("wwT").contains("frame 10×7")
   expect screen_after("WT".repeat(20)).contains("frame 1×1")
@@ -142,6 +148,12 @@ test "the pieces in the frame are counted as the user goes" {
   line = screen_after(each("", "WT", "v")).lines()[22]
   numbers = line.words().filter_map(word => word.to_int())
   expect line.contains("pieces:") and line.contains("Indigo") and numbers[0] == numbers[1..].sum()
+}
+
+test "counts that don't fit on their line end in an ellipsis" {
+  var app = App.new(book.recipes())
+  expect play(edit app, "", (40, 24)).text().lines()[22]
+    == " 112 pieces: ██ 16 Indigo  ██ 48 Muslin…"
 }
 
 test "s saves the frame, and says so until the next key" {
@@ -213,6 +225,24 @@ test "f doesn't repeat itself far from home, where an address doesn't fit in an 
   expect covered.size == 5 * 64
 }
 
+test "a frame that's put back before the next f counts as not moved" {
+  var app = App.new(book.recipes())
+  shown = play(edit app, each("flhf", "fwWf")).text().lines()
+  expect shown[23].trim() == "Copy 2 is 48 north. Press b to go back."
+  expect shown[0].contains("level 0 at 35, -29")
+}
+
+test "f starts afresh once the frame is moved, and b can't go back past that" {
+  var app = App.new(book.recipes())
+  found = play(edit app, "flf").text().lines()
+  expect found[23].trim() == "Copy 1 is 15 east and 15 north, turned right. Press b to go back."
+  expect found[0].contains("level 0 at 51, 4")
+  expect play(edit app, "b").text().lines()[0].contains("level 0 at 36, 19")
+  stuck = play(edit app, "b").text().lines()
+  expect stuck[0].contains("level 0 at 36, 19")
+  expect stuck[23].trim() == "There's no earlier copy to go back to."
+}
+
 test "f after b goes on from there, and f shows a hidden frame" {
   expect picture_after("fffbbf") == picture_after("ff")
   expect picture_after(" f") == picture_after("f")
@@ -250,6 +280,15 @@ test "? lists the keys, and r shows the recipe" {
   expect screen_after("?").contains("m                   make it into a booklet")
   expect screen_after("r").contains("fabric a #1f3a5f Indigo")
   expect picture_after(each("??", "?\x1b", "?l\r", "rr", "rq")) == picture_after("")
+}
+
+test "a list of keys that's too tall for the screen scrolls with Page Down and Page Up" {
+  (down, up) = ("\x1b[6~".repeat(5), "\x1b[5~".repeat(5))
+  (keys, first, last) =
+    each(("", "arrows", "space"), (down, "f", "q"), (down + up, "arrows", "space"))
+  screen = frame_after("?{keys}", (80, 12)).text()
+  listed = all_keys.lines().filter(line => not line.is_empty() and screen.contains(line))
+  expect listed[0].starts_with("{first} ") and listed[listed.size - 1].starts_with("{last} ")
 }
 
 test "a zoom first shows the coarser patches at twice the size" {
@@ -641,6 +680,12 @@ test "f finds a copy on its side whose address is within 256 squares, though its
   shown = play(edit app, "f").text().lines()
   expect shown[23].trim() == "Copy 2 is 212 west and 134 south, turned right. Press b to go back."
   expect shown[0].contains("frame 144×12 ") and shown[0].contains("level 0 at -188, 120")
+
+  // No new copy is within 256 squares of that one, so the next comes from the looser search.
+  further = play(edit app, "f").text().lines()
+  expect further[23].trim()
+    == "Copy 3 is 562 west and 358 south, turned halfway. Press b to go back."
+  expect further[0].contains("frame 144×12 ") and further[0].contains("level 0 at -750, 478")
 }
 
 test "a long frame round a level's one red square has no copy, though it matches on its side" {
