@@ -1,10 +1,10 @@
 // The state of the interface, and what the user can do to it.
 import ./booklet
 import ./chart
-import ./copies { Sighting }
+import ./copies { Sighting, distance_between }
 import ./invent
 import ./measures { FinishedSize, SquareSize }
-import ./place { Area, Place }
+import ./place { Area, Place, are_apart }
 import ./quilt { Quilt }
 import ./recipe { Recipe }
 import ./viewfinder { Viewfinder }
@@ -118,17 +118,18 @@ pub fn App.find_copy(edit self) {
 
   // If the frame is still on the latest copy, the next one overlaps none that came before.
   claim if not identical(@finder, old @finder) and old @last_copy == some((old @finder).frame()) {
-    every earlier in old @trail { not @finder.overlaps(earlier) }
+    every earlier in old @trail { are_apart(earlier.outline(), @finder.outline()) }
   }
 
   // The user ends up at least as near as each copy in reach, unless that overlaps an earlier one.
   spec start = (old @finder).frame()
   claim every other: Area {
     was_seen = old @last_copy == some(start)
-      and any earlier in old @trail { not copies.are_apart(earlier.frame(), other) }
+      and any earlier in old @trail { not are_apart(earlier.outline(), other.outline()) }
     if copies.is_new_copy_in_reach(@quilt, start, [], other) and not was_seen {
       not identical(@finder, old @finder)
-        and copies.distance_between(start, @finder.frame()) <= copies.distance_between(start, other)
+        and distance_between(start.outline(), @finder.outline())
+          <= distance_between(start.outline(), other.outline())
     }
   }
 

@@ -7,7 +7,7 @@ part proofs/copies
 
 import ./grid { Grid, turned_position }
 import ./patch { Cell, Pose, Side, Turns, turning_carries_fabrics }
-import ./place { Area, Span, is_same_place }
+import ./place { Area, Outline, Span, are_apart, is_same_place }
 import ./quilt { Quilt }
 
 // How many cells to look in each direction, on each level.
@@ -38,42 +38,37 @@ spec fn cell_in(quilt: Quilt, area: Area, x: Int, y: Int) -> Cell {
   quilt.cell_at(area.top_left.level, area.top_left.x.value() + x, area.top_left.y.value() + y)
 }
 
-pub spec fn are_apart(a: Area, b: Area) -> Bool {
-  east = b.top_left.x.value() - a.top_left.x.value()
-  south = b.top_left.y.value() - a.top_left.y.value()
-  east >= a.width or -east >= b.width or south >= a.height or -south >= b.height
-}
-
 // Whether `other` is a copy of `frame`, turned in any way, that doesn't overlap it.
 pub spec fn is_another_copy(quilt: Quilt, frame: Area, other: Area) -> Bool {
-  are_apart(frame, other) and any turns in 0..4 { is_copy(quilt, frame, other, turns) }
+  are_apart(frame.outline(), other.outline())
+    and any turns in 0..4 { is_copy(quilt, frame, other, turns) }
 }
 
-// Whether two areas' addresses are within 256 squares of each other, in each direction.
-spec fn is_in_reach(a: Area, b: Area) -> Bool {
-  east = (b.top_left.x.value() + b.width / 2) - (a.top_left.x.value() + a.width / 2)
-  south = (b.top_left.y.value() + b.height / 2) - (a.top_left.y.value() + a.height / 2)
-  -256 <= east <= 256 and -256 <= south <= 256
+// Whether two rectangles' addresses are within 256 squares of each other, in each direction.
+spec fn is_in_reach(a: Outline, b: Outline) -> Bool {
+  -256 <= (b.left + b.width / 2) - (a.left + a.width / 2) <= 256
+    and -256 <= (b.top + b.height / 2) - (a.top + a.height / 2) <= 256
 }
 
-// The square of the distance between two areas' exact centers, in half squares.
-pub spec fn distance_between(a: Area, b: Area) -> Int {
-  east = (2 * b.top_left.x.value() + b.width) - (2 * a.top_left.x.value() + a.width)
-  south = (2 * b.top_left.y.value() + b.height) - (2 * a.top_left.y.value() + a.height)
+// The square of the distance between two rectangles' exact centers, in half squares.
+pub spec fn distance_between(a: Outline, b: Outline) -> Int {
+  east = (2 * b.left + b.width) - (2 * a.left + a.width)
+  south = (2 * b.top + b.height) - (2 * a.top + a.height)
   east * east + south * south
 }
 
 // Whether `other` is a copy of `frame` within 256 squares, that overlaps neither it nor any of
 // `seen`.
 pub spec fn is_new_copy_in_reach(quilt: Quilt, frame: Area, seen: [Area], other: Area) -> Bool {
-  is_in_reach(frame, other)
+  is_in_reach(frame.outline(), other.outline())
     and is_another_copy(quilt, frame, other)
-    and every earlier in seen { are_apart(earlier, other) }
+    and every earlier in seen { are_apart(earlier.outline(), other.outline()) }
 }
 
 // A copy is still one when its address is worked out afresh.
 pub proof fn same_area_same_copy(quilt: Quilt, frame: Area, found: Sighting, shown: Area) {
-  require is_copy(quilt, frame, found.area, found.turns) and are_apart(frame, found.area)
+  require is_copy(quilt, frame, found.area, found.turns)
+    and are_apart(frame.outline(), found.area.outline())
   require is_same_place(shown.top_left, found.area.top_left)
   require shown.width == found.area.width and shown.height == found.area.height
 
@@ -85,11 +80,12 @@ pub proof fn same_area_same_copy(quilt: Quilt, frame: Area, found: Sighting, sho
 // Returns a nearby copy that overlaps neither the frame nor any of `seen`, which are on its level.
 pub fn find(quilt: Quilt, frame: Area, seen: [Area]) -> Sighting? {
   claim if result is some(found) {
-    is_copy(quilt, frame, found.area, found.turns) and are_apart(frame, found.area)
+    is_copy(quilt, frame, found.area, found.turns)
+      and are_apart(frame.outline(), found.area.outline())
   }
 
   claim if result is some(found) {
-    every earlier in seen { are_apart(earlier, found.area) }
+    every earlier in seen { are_apart(earlier.outline(), found.area.outline()) }
   }
 
   // The distances that the user is told lead from their address to the copy's.
@@ -101,7 +97,8 @@ pub fn find(quilt: Quilt, frame: Area, seen: [Area]) -> Sighting? {
   claim every other: Area {
     if is_new_copy_in_reach(quilt, frame, seen, other) {
       result is some(found)
-        and distance_between(frame, found.area) <= distance_between(frame, other)
+        and distance_between(frame.outline(), found.area.outline())
+          <= distance_between(frame.outline(), other.outline())
     }
   }
 
@@ -116,7 +113,8 @@ pub fn find(quilt: Quilt, frame: Area, seen: [Area]) -> Sighting? {
     panic("the search returned something that isn't another copy")
   }
 
-  prove distance_between(frame, area) == distance_of((rect, turns), frame.width, frame.height)
+  prove distance_between(frame.outline(), area.outline())
+    == distance_of((rect, turns), frame.width, frame.height)
   (east, south) = rect.offset_from(Rect.of(frame))
   Sighting { area, turns, east, south }
 }
@@ -167,12 +165,11 @@ fn Rect.of(area: Area) -> Rect { Rect { x: 0, y: 0, width: area.width, height: a
 
 // Returns where an area lies from the frame, or none if it's too far off for any search to meet.
 fn Rect.from(frame: Area, area: Area) -> Rect? {
-  spec east = area.top_left.x.value() - frame.top_left.x.value()
-  spec south = area.top_left.y.value() - frame.top_left.y.value()
+  spec seen = outline_from(frame, area)
   claim if result is some(rect) {
-    rect.x == east and rect.y == south and rect.width == area.width and rect.height == area.height
+    rect.outline() == seen
   } else {
-    max(east.abs(), south.abs()) > Int.max_value()
+    max(seen.left.abs(), seen.top.abs()) > Int.max_value()
   }
 
   x = try area.top_left.x.sub(frame.top_left.x).to_int()
@@ -238,7 +235,7 @@ fn Cover.reaches(self, rect: Rect) -> Bool {
 // Returns where a copy lies from the frame's top left, and how it's turned.
 fn search(quilt: Quilt, frame: Area, seen: [Area]) -> (Rect, Turns)? {
   claim if result is some((rect, _)) {
-    every earlier in seen { rect.is_clear_of(frame, earlier) }
+    every earlier in seen { are_apart(outline_from(frame, earlier), rect.outline()) }
   }
 
   claim every other: Area {

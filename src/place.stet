@@ -94,6 +94,21 @@ pub fn Area.parent(self) -> (Area, Corner) {
   (Area { top_left, width, height }, start)
 }
 
+// Where a rectangle lies on its level, in the exact numbers that claims use.
+pub spec data Outline { left: Int, top: Int, width: Int, height: Int }
+
+pub spec fn Area.outline(self) -> Outline {
+  Outline { left: @top_left.x.value(), top: @top_left.y.value(), width: @width, height: @height }
+}
+
+// Whether two rectangles have no square in common.
+pub spec fn are_apart(a: Outline, b: Outline) -> Bool {
+  b.left >= a.left + a.width
+    or a.left >= b.left + b.width
+    or b.top >= a.top + a.height
+    or a.top >= b.top + b.height
+}
+
 test "a place is the parent of its quarters" (level: i32, x: Int, y: Int, quarter: Corner) {
   place = Place.new(level, x, y)
   expect place.child(quarter).parent() == (place, quarter)

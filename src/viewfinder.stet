@@ -1,6 +1,6 @@
 // Where the user is in the quilt, and what they have framed.
 import ./patch { Corner }
-import ./place { Area, Place, is_same_place }
+import ./place { Area, Outline, Place, is_same_place }
 
 const max_side = 500
 
@@ -44,11 +44,14 @@ pub fn Viewfinder.frame(self) -> Area {
   Area { top_left: @center.moved(-(@width / 2), -(@height / 2)), width: @width, height: @height }
 }
 
-// Whether two frames on one level share a square.
-pub spec fn Viewfinder.overlaps(self, other: Viewfinder) -> Bool {
-  east = (other.center.x.value() - other.width / 2) - (@center.x.value() - @width / 2)
-  south = (other.center.y.value() - other.height / 2) - (@center.y.value() - @height / 2)
-  -other.width < east < @width and -other.height < south < @height
+// Where the frame lies, worked out from the address and not by `frame`.
+pub spec fn Viewfinder.outline(self) -> Outline {
+  Outline {
+    left: @center.x.value() - @width / 2,
+    top: @center.y.value() - @height / 2,
+    width: @width,
+    height: @height,
+  }
 }
 
 // Moves the view so that this area is framed.

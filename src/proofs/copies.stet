@@ -43,24 +43,22 @@ proof fn turned_cells_look_alike(cell: Cell, other: Cell, turns: Turns) {
   claim other.looks_like(cell.placed(Pose { turns }))
 }
 
+// The search measures every Rect from the frame's top left, so this is an area as it sees it.
+spec fn outline_from(frame: Area, area: Area) -> Outline {
+  (own, origin) = (area.outline(), frame.outline())
+  Outline { ..own, left: own.left - origin.left, top: own.top - origin.top }
+}
+
+spec fn Rect.outline(self) -> Outline {
+  Outline { left: @x, top: @y, width: @width, height: @height }
+}
+
 // Whether what was found, if anything, overlaps nothing that's taken. It's also too near to meet an
 // area that's too far off to be measured.
 spec fn is_free(found: (Rect, Turns)?, taken: [Rect]) -> Bool {
   (rect, _) = found else return true
-  max(rect.x.abs(), rect.y.abs()) <= 1 << 62 and every other in taken {
-    rect.is_apart_from(other.x, other.y, other.width, other.height)
-  }
-}
-
-spec fn Rect.is_apart_from(self, x: Int, y: Int, width: Int, height: Int) -> Bool {
-  @x >= x + width or x >= @x + @width or @y >= y + height or y >= @y + @height
-}
-
-// This rectangle is measured from the frame's top left.
-spec fn Rect.is_clear_of(self, frame: Area, area: Area) -> Bool {
-  east = area.top_left.x.value() - frame.top_left.x.value()
-  south = area.top_left.y.value() - frame.top_left.y.value()
-  @is_apart_from(east, south, area.width, area.height)
+  max(rect.x.abs(), rect.y.abs()) <= 1 << 62
+    and every other in taken { are_apart(other.outline(), rect.outline()) }
 }
 
 spec fn Cover.is_just(self, frame: Area) -> Bool {
@@ -69,18 +67,13 @@ spec fn Cover.is_just(self, frame: Area) -> Bool {
 
 spec fn distance_of(found: (Rect, Turns)?, width: Int, height: Int) -> Int {
   (rect, _) = found else return Int.max_value()
-  (east, south) = (2 * rect.x + rect.width - width, 2 * rect.y + rect.height - height)
-  east * east + south * south
-}
-
-spec fn lies_from(frame: Area, other: Area) -> (Int, Int) {
-  (from, to) = (frame.top_left, other.top_left)
-  (to.x.value() - from.x.value(), to.y.value() - from.y.value())
+  distance_between(Outline { left: 0, top: 0, width, height }, rect.outline())
 }
 
 spec fn is_as_near(found: (Rect, Turns)?, frame: Area, other: Area) -> Bool {
   found is not none
-    and distance_of(found, frame.width, frame.height) <= distance_between(frame, other)
+    and distance_of(found, frame.width, frame.height)
+      <= distance_between(frame.outline(), other.outline())
 }
 
 // Whether what was found on the frame's own level is as near as every free copy in reach that comes
@@ -97,7 +90,7 @@ spec fn is_nearest_before(
   frame = cover.area
   every other: Area {
     every own_turns: Turns {
-      (east, south) = lies_from(frame, other)
+      (east, south) = (outline_from(frame, other).left, outline_from(frame, other).top)
       is_before =
         own_turns < turns or (own_turns == turns and (south < y or (south == y and east < x)))
       if is_before and is_wanted(quilt, cover, taken, other, own_turns) {
@@ -109,9 +102,9 @@ spec fn is_nearest_before(
 
 spec fn is_wanted(quilt: Quilt, cover: Cover, taken: [Rect], other: Area, turns: Turns) -> Bool {
   cover.is_just(cover.area)
-    and is_in_reach(cover.area, other)
+    and is_in_reach(cover.area.outline(), other.outline())
     and is_copy(quilt, cover.area, other, turns)
-    and every rect in taken { rect.is_clear_of(cover.area, other) }
+    and every rect in taken { are_apart(rect.outline(), outline_from(cover.area, other)) }
 }
 
 spec fn looks_alike_at(cells: Grid, field: Grid, column: Size, row: Size) -> Bool {
@@ -172,10 +165,9 @@ proof fn a_copy_lies_in_the_field(
 proof fn a_rect_is_as_far_as_its_area(frame: Area, rect: Rect, turns: Turns) {
   spec distance = distance_of((rect, turns), frame.width, frame.height)
   claim every other: Area {
-    if lies_from(frame, other) == (rect.x, rect.y)
-        and (other.width, other.height) == (rect.width, rect.height)
-        and is_in_reach(frame, other) {
-      distance == distance_between(frame, other) and distance < Int.max_value()
+    if outline_from(frame, other) == rect.outline()
+        and is_in_reach(frame.outline(), other.outline()) {
+      distance == distance_between(frame.outline(), other.outline()) and distance < Int.max_value()
     }
   } by {
     (east, south) = (2 * rect.x + rect.width - frame.width, 2 * rect.y + rect.height - frame.height)
