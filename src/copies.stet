@@ -129,7 +129,7 @@ fn matches(quilt: Quilt, frame: Area, other: Area, turns: Turns) -> Bool {
   if not found.looks_like(turned) {
     prove not is_copy(quilt, frame, other, turns) by {
       if is_copy(quilt, frame, other, turns) {
-        a_copy_looks_alike(quilt, frame, other, turns, motif, turned, found)
+        a_copy_looks_alike(quilt, frame, other, turns, motif, turned, found, 0, 0)
       }
     }
 
@@ -286,9 +286,20 @@ fn nearest(quilt: Quilt, cover: Cover, taken: [Rect]) -> (Rect, Turns)? {
         invariant best_distance == distance_of(best, frame.width, frame.height)
         invariant is_nearest_before(best, quilt, cover, taken, turns, row - margin, column - margin)
 
-        proof a_copy_lies_in_the_field(
-          quilt, area, turns, cells, motif.cells, field, margin, column, row,
-        )
+        prove every other: Area {
+          seen = outline_from(area, other)
+          if is_copy(quilt, area, other, turns)
+              and (seen.left, seen.top) == (column - margin, row - margin) {
+            looks_alike_at(motif.cells, field, column, row)
+          }
+        } by {
+          seen = outline_from(area, other)
+          if is_copy(quilt, area, other, turns)
+              and (seen.left, seen.top) == (column - margin, row - margin) {
+            a_copy_looks_alike(quilt, area, other, turns, cells, motif.cells, field, column, row)
+          }
+        }
+
         x = (column - margin) * unit + inside.x - frame.x
         rect = Rect { ..inside, x, y }
         distance = rect.distance_from(frame)

@@ -27,16 +27,20 @@ pub spec fn turned_position(x: Int, y: Int, width: Int, height: Int, turns: Turn
   }
 }
 
-// Returns this grid after it's turned clockwise.
-pub fn Grid.turned(self, turns: Turns) -> Grid {
-  claim (result.width, result.height)
-    == if turns % 2 == 0 { (@width, @height) } else { (@height, @width) }
-  claim every x in 0..@width {
-    every y in 0..@height {
-      (to_x, to_y) = turned_position(x, y, @width, @height, turns)
-      result.rows[to_y][to_x] == @rows[y][x].placed(Pose { turns })
+// Whether this is another grid after it's turned clockwise.
+pub spec fn Grid.is_turn_of(self, other: Grid, turns: Turns) -> Bool {
+  (width, height) = (other.width, other.height)
+  (@width, @height) == (if turns % 2 == 0 { (width, height) } else { (height, width) })
+    and every x in 0..width {
+      every y in 0..height {
+        (to_x, to_y) = turned_position(x, y, width, height, turns)
+        @rows[to_y][to_x] == other.rows[y][x].placed(Pose { turns })
+      }
     }
-  }
+}
+
+pub fn Grid.turned(self, turns: Turns) -> Grid {
+  claim result.is_turn_of(self, turns)
 
   (width, height) = if turns % 2 == 0 { (@width, @height) } else { (@height, @width) }
   Grid.filled_by(width, height, (x, y) => {

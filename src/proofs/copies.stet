@@ -1,6 +1,7 @@
 // Steps in the proofs about copies.
 part of copies
 
+// A grid of the quilt's cells that holds a copy looks like the turned motif there.
 proof fn a_copy_looks_alike(
   quilt: Quilt,
   frame: Area,
@@ -8,27 +9,33 @@ proof fn a_copy_looks_alike(
   turns: Turns,
   motif: Grid,
   turned: Grid,
-  found: Grid,
+  field: Grid,
+  column: Size,
+  row: Size,
 ) {
   require is_copy(quilt, frame, other, turns)
-  require has_cells_of(quilt, motif, frame) and has_cells_of(quilt, found, other)
-  require turned.width == found.width and turned.height == found.height
-  require every x in 0..motif.width {
-    every y in 0..motif.height {
-      (to_x, to_y) = turned_position(x, y, motif.width, motif.height, turns)
-      turned.rows[to_y][to_x] == motif.rows[y][x].placed(Pose { turns })
-    }
-  }
+  require has_cells_of(quilt, motif, frame) and turned.is_turn_of(motif, turns)
+  require quilt.shows(
+    field,
+    frame.top_left.level,
+    other.outline().left - column,
+    other.outline().top - row,
+  )
+  require column + turned.width <= field.width and row + turned.height <= field.height
 
-  claim every y in 0..found.height {
-    every x in 0..found.width { found.rows[y][x].looks_like(turned.rows[y][x]) }
+  claim looks_alike_at(turned, field, column, row)
+
+  prove every y in 0..turned.height {
+    every x in 0..turned.width {
+      turned.rows[y][x].looks_like(field.rows[row + y][column + x])
+    }
   } by {
-    (from_x, from_y) = turned_position(x, y, found.width, found.height, (4 - turns) % 4)
+    (from_x, from_y) = turned_position(x, y, turned.width, turned.height, (4 - turns) % 4)
     prove turned_position(from_x, from_y, frame.width, frame.height, turns) == (x, y)
     prove 0 <= from_x < frame.width and 0 <= from_y < frame.height
-    prove found.rows[y][x] == cell_in(quilt, other, x, y)
+    prove field.rows[row + y][column + x] == cell_in(quilt, other, x, y)
 
-    turned_cells_look_alike(motif.rows[from_y][from_x], found.rows[y][x], turns)
+    turned_cells_look_alike(motif.rows[from_y][from_x], field.rows[row + y][column + x], turns)
   }
 }
 
@@ -113,53 +120,6 @@ spec fn looks_alike_at(cells: Grid, field: Grid, column: Size, row: Size) -> Boo
     and every y in 0..cells.height {
       every x in 0..cells.width { cells.rows[y][x].looks_like(field.rows[row + y][column + x]) }
     }
-}
-
-proof fn a_copy_lies_in_the_field(
-  quilt: Quilt,
-  frame: Area,
-  turns: Turns,
-  motif: Grid,
-  turned: Grid,
-  field: Grid,
-  margin: Size,
-  column: Size,
-  row: Size,
-) {
-  spec left = frame.top_left.x.value() - margin
-  spec top = frame.top_left.y.value() - margin
-
-  require has_cells_of(quilt, motif, frame) and quilt.shows(field, frame.top_left.level, left, top)
-  require column + turned.width <= field.width and row + turned.height <= field.height
-  require (turned.width, turned.height)
-    == if turns % 2 == 0 { (motif.width, motif.height) } else { (motif.height, motif.width) }
-  require every x in 0..motif.width {
-    every y in 0..motif.height {
-      (to_x, to_y) = turned_position(x, y, motif.width, motif.height, turns)
-      turned.rows[to_y][to_x] == motif.rows[y][x].placed(Pose { turns })
-    }
-  }
-
-  claim every other: Area {
-    if is_copy(quilt, frame, other, turns)
-        and other.top_left.x.value() == left + column
-        and other.top_left.y.value() == top + row {
-      looks_alike_at(turned, field, column, row)
-    }
-  } by {
-    prove every y in 0..turned.height {
-      every x in 0..turned.width {
-        turned.rows[y][x].looks_like(field.rows[row + y][column + x])
-      }
-    } by {
-      (from_x, from_y) = turned_position(x, y, turned.width, turned.height, (4 - turns) % 4)
-      prove turned_position(from_x, from_y, frame.width, frame.height, turns) == (x, y)
-      prove 0 <= from_x < frame.width and 0 <= from_y < frame.height
-      prove field.rows[row + y][column + x] == cell_in(quilt, other, x, y)
-
-      turned_cells_look_alike(motif.rows[from_y][from_x], field.rows[row + y][column + x], turns)
-    }
-  }
 }
 
 proof fn a_rect_is_as_far_as_its_area(frame: Area, rect: Rect, turns: Turns) {
