@@ -1,8 +1,8 @@
 // Finds another copy of a framed motif.
 //
-// It first looks at every position within `reach`. A large motif may not come again so soon, so it
-// then looks for the cells that the motif was divided from, one level up at a time. Equal cells
-// divide equally, and each level sees twice as far for the same work.
+// The exact search looks at every position within `reach`. A large motif may not come again so
+// soon, so the looser search then looks for the cells that the motif was divided from, one level up
+// at a time. Equal cells divide equally, and each level sees twice as far for the same work.
 part proofs/copies
 
 import ./grid { Grid, turned_position }
@@ -211,25 +211,50 @@ fn Rect.turned_in(self, width: Int, height: Int, turns: Turns) -> Rect {
   )
 }
 
+// The exact search is on the frame's own level, and misses no copy in reach. The looser one is on
+// the levels before, and only meets copies that were divided from the same cells as the frame.
+type Pass = exact | looser
+
+// How many cells away the top left of a copy of `area` may be. A copy on its side has its address
+// somewhere else in it, so that can be in reach when its top left isn't.
+fn Pass.margin(self, area: Area) -> Size {
+  match self {
+    :exact => reach + (area.width / 2 - area.height / 2).abs()
+    :looser => reach
+  }
+}
+
+// Cells that look alike may divide differently, so on the levels before they have to be equal.
+fn Pass.accepts(self, own: Cell, other: Cell) -> Bool {
+  match self {
+    :exact => own.looks_like(other)
+    :looser => own == other
+  }
+}
+
 // The cells that hold the frame, on its own level or one before. Each is `unit` of the frame's
 // cells wide, and `inside` is where the frame lies among them.
-type Cover { area: Area, unit: Int, inside: Rect }
+type Cover { area: Area, unit: Int, inside: Rect, pass: Pass }
+
+fn Cover.of(frame: Area) -> Cover {
+  Cover { area: frame, unit: 1, inside: Rect.of(frame), pass: :exact }
+}
 
 fn Cover.parent(self) -> Cover {
   (area, start) = @area.parent()
   inside = Rect { ..@inside, x: @inside.x + start.column * @unit, y: @inside.y + start.row * @unit }
-  Cover { area, unit: 2 * @unit, inside }
+  Cover { area, unit: 2 * @unit, inside, pass: :looser }
 }
 
-// How many cells away the top left of a copy may be. A copy on its side has its address somewhere
-// else in it, so that can be in reach when its top left isn't.
-fn Cover.margin(self) -> Size {
-  if @unit > 1 { reach } else { reach + (@area.width / 2 - @area.height / 2).abs() }
-}
+fn is_within_reach(east: Int, south: Int) -> Bool { max(east.abs(), south.abs()) <= reach }
 
-fn Cover.reaches(self, rect: Rect) -> Bool {
-  (east, south) = rect.offset_from(@inside)
-  @unit > 1 or max(east.abs(), south.abs()) <= reach or max(rect.x.abs(), rect.y.abs()) <= reach
+// Whether to try `rect`, whose top left is this many of the cover's cells away. What's promised is
+// that no copy is missed whose address is in reach. One whose top left is in reach counts too. The
+// looser search has no other measure, and without it the exact one would skip some copies on their
+// side, which would change where f goes.
+fn Cover.reaches(self, east: Int, south: Int, rect: Rect) -> Bool {
+  address = rect.offset_from(@inside)
+  is_within_reach(east, south) or is_within_reach(address.0, address.1)
 }
 
 // Returns where a copy lies from the frame's top left, and how it's turned.
@@ -243,7 +268,7 @@ fn search(quilt: Quilt, frame: Area, seen: [Area]) -> (Rect, Turns)? {
   }
 
   taken = seen.filter_map(area => Rect.from(frame, area)) + [Rect.of(frame)]
-  var cover = Cover { area: frame, unit: 1, inside: Rect.of(frame) }
+  var cover = Cover.of(frame)
 
   // Once a cell is much larger than the frame, what's left to find isn't nearby.
   while cover.unit <= 4 * max(frame.width, frame.height) {
@@ -262,7 +287,8 @@ fn nearest(quilt: Quilt, cover: Cover, taken: [Rect]) -> (Rect, Turns)? {
   claim is_free(result, taken)
   claim is_nearest_before(result, quilt, cover, taken, 4, 0, 0)
 
-  (area, unit, frame, margin) = (cover.area, cover.unit, cover.inside, cover.margin())
+  (area, unit, frame, margin) =
+    (cover.area, cover.unit, cover.inside, cover.pass.margin(cover.area))
   side = 2 * margin + max(area.width, area.height)
   field =
     quilt.cells(Area { top_left: area.top_left.moved(-margin, -margin), width: side, height: side })
@@ -274,7 +300,7 @@ fn nearest(quilt: Quilt, cover: Cover, taken: [Rect]) -> (Rect, Turns)? {
     invariant best_distance == distance_of(best, frame.width, frame.height)
     invariant is_nearest_before(best, quilt, cover, taken, turns, -margin, -margin)
 
-    var motif = Motif { cells: cells.turned(turns), is_exact: unit > 1 }
+    var motif = Motif { cells: cells.turned(turns), pass: cover.pass }
     inside = frame.turned_in(area.width * unit, area.height * unit, turns)
     for row in 0..2 * margin + 1 {
       invariant best_distance == distance_of(best, frame.width, frame.height)
@@ -305,7 +331,9 @@ fn nearest(quilt: Quilt, cover: Cover, taken: [Rect]) -> (Rect, Turns)? {
         distance = rect.distance_from(frame)
         prove distance == distance_of((rect, turns), frame.width, frame.height)
         proof a_rect_is_as_far_as_its_area(area, rect, turns)
-        if distance >= best_distance or not cover.reaches(rect) { continue }
+        if distance >= best_distance or not cover.reaches(column - margin, row - margin, rect) {
+          continue
+        }
 
         // The cells are compared last, since on plain cloth they'd all match at every position.
         if not in_the_way.any(other => other.overlaps(rect)) and motif.lies_at(field, column, row) {
@@ -318,18 +346,17 @@ fn nearest(quilt: Quilt, cover: Cover, taken: [Rect]) -> (Rect, Turns)? {
   best
 }
 
-// Cells that look alike may divide differently, so above the frame's level they have to be exactly
-// equal. `telltale` is the motif's cell that last failed to match, and `obstacle` is the field's.
-// They're tried first, so that a motif that's mostly background doesn't nearly match everywhere.
+// `telltale` is the motif's cell that last failed to match, and `obstacle` is the field's. They're
+// tried first, so that a motif that's mostly background doesn't nearly match everywhere.
 type Motif {
   cells: Grid,
-  is_exact: Bool,
+  pass: Pass,
   telltale: (Size, Size) = (0, 0),
   obstacle: (Size, Size) = (0, 0),
 }
 
 fn Motif.lies_at(edit self, field: Grid, column: Size, row: Size) -> Bool {
-  claim if not @is_exact and looks_alike_at(@cells, field, column, row) { result }
+  claim if @pass is :exact and looks_alike_at(@cells, field, column, row) { result }
 
   if not @cell_matches(@telltale.0, @telltale.1, field, column, row) { return false }
   (across, down) = (@obstacle.0 - column, @obstacle.1 - row)
@@ -349,6 +376,5 @@ fn Motif.lies_at(edit self, field: Grid, column: Size, row: Size) -> Bool {
 }
 
 fn Motif.cell_matches(self, x: Size, y: Size, field: Grid, column: Size, row: Size) -> Bool {
-  (own, other) = (@cells.at(x, y), field.at(column + x, row + y))
-  if @is_exact { own == other } else { own.looks_like(other) }
+  @pass.accepts(@cells.at(x, y), field.at(column + x, row + y))
 }

@@ -175,7 +175,7 @@ fn lattice() -> (Quilt, Area) {
 test "the search reaches 256 squares each way on the frame's own level" {
   set_time_limit(120s)
   (quilt, frame) = lattice()
-  cover = Cover { area: frame, unit: 1, inside: Rect.of(frame) }
+  cover = Cover.of(frame)
   var taken: List<Rect> = [Rect.of(frame)]
   for _ in 0..8 {
     (rect, _) = nearest(quilt, cover, taken) else panic("there's no copy")
@@ -198,7 +198,7 @@ test "what's found from the levels before is a copy, however it's turned" {
   var turns_seen = Set<Int>()
   for seed in 0..12 {
     (quilt, frame) = (any_quilt(seed), area_at(seed * 37, -seed, 3 + seed % 3, 2 + seed % 5))
-    var cover = Cover { area: frame, unit: 1, inside: Rect.of(frame) }
+    var cover = Cover.of(frame)
     for _ in 0..=seed % 2 { cover = cover.parent() }
     (rect, turns) = nearest(quilt, cover, [Rect.of(frame)]) else panic("there's no copy")
     found = area_at(seed * 37 + rect.x, rect.y - seed, rect.width, rect.height)

@@ -69,7 +69,7 @@ spec fn is_free(found: (Rect, Turns)?, taken: [Rect]) -> Bool {
 }
 
 spec fn Cover.is_just(self, frame: Area) -> Bool {
-  identical(@area, frame) and @unit == 1 and @inside == Rect.of(frame)
+  identical(@area, frame) and @unit == 1 and @inside == Rect.of(frame) and @pass is :exact
 }
 
 spec fn distance_of(found: (Rect, Turns)?, width: Int, height: Int) -> Int {
