@@ -144,6 +144,7 @@ pub fn App.find_copy(edit self) {
   @trail.push(@finder)
   @finder.reframe(found.area)
   proof copies.same_area_same_copy(@quilt, frame, found, @finder.frame())
+  prove @finder.outline() == found.area.outline()
   @last_copy = found.area
   @shows_frame = true
   @notice = "Copy {@trail.size} is {directions(found)}. Press b to go back."

@@ -102,21 +102,14 @@ pub fn find(quilt: Quilt, frame: Area, seen: [Area]) -> Sighting? {
     }
   }
 
-  (rect, turns) = try search(quilt, frame, seen)
-  area = Area {
-    top_left: frame.top_left.moved(rect.x, rect.y),
-    width: rect.width,
-    height: rect.height,
-  }
-
-  if rect.overlaps(Rect.of(frame)) or not matches(quilt, frame, area, turns) {
+  candidate = try search(quilt, frame, seen)
+  found = candidate.sighted_from(frame)
+  if candidate.rect.overlaps(Rect.of(frame)) or not matches(quilt, frame, found.area, found.turns) {
     panic("the search returned something that isn't another copy")
   }
 
-  prove distance_between(frame.outline(), area.outline())
-    == distance_of((rect, turns), frame.width, frame.height)
-  (east, south) = rect.offset_from(Rect.of(frame))
-  Sighting { area, turns, east, south }
+  prove distance_between(frame.outline(), found.area.outline()) == candidate.distance
+  found
 }
 
 fn matches(quilt: Quilt, frame: Area, other: Area, turns: Turns) -> Bool {
@@ -158,7 +151,7 @@ fn matches(quilt: Quilt, frame: Area, other: Area, turns: Turns) -> Bool {
   true
 }
 
-// A rectangle that's near enough to measure in Ints.
+// A rectangle that's near enough to measure in Ints, usually from the frame's top left.
 type Rect { x: Int, y: Int, width: Span, height: Span }
 
 fn Rect.of(area: Area) -> Rect { Rect { x: 0, y: 0, width: area.width, height: area.height } }
@@ -211,6 +204,16 @@ fn Rect.turned_in(self, width: Int, height: Int, turns: Turns) -> Rect {
   )
 }
 
+// Somewhere that the turned frame could lie. `distance` is as `Rect.distance_from` gives it.
+type Candidate { rect: Rect, turns: Turns, distance: Int }
+
+fn Candidate.sighted_from(self, frame: Area) -> Sighting {
+  top_left = frame.top_left.moved(@rect.x, @rect.y)
+  area = Area { top_left, width: @rect.width, height: @rect.height }
+  (east, south) = @rect.offset_from(Rect.of(frame))
+  Sighting { area, turns: @turns, east, south }
+}
+
 // The exact search is on the frame's own level, and misses no copy in reach. The looser one is on
 // the levels before, and only meets copies that were divided from the same cells as the frame.
 type Pass = exact | looser
@@ -253,18 +256,23 @@ fn is_within_reach(east: Int, south: Int) -> Bool { max(east.abs(), south.abs())
 // looser search has no other measure, and without it the exact one would skip some copies on their
 // side, which would change where f goes.
 fn Cover.reaches(self, east: Int, south: Int, rect: Rect) -> Bool {
+  if is_within_reach(east, south) { return true }
   address = rect.offset_from(@inside)
-  is_within_reach(east, south) or is_within_reach(address.0, address.1)
+  is_within_reach(address.0, address.1)
 }
 
-// Returns where a copy lies from the frame's top left, and how it's turned.
-fn search(quilt: Quilt, frame: Area, seen: [Area]) -> (Rect, Turns)? {
-  claim if result is some((rect, _)) {
-    every earlier in seen { are_apart(outline_from(frame, earlier), rect.outline()) }
+fn search(quilt: Quilt, frame: Area, seen: [Area]) -> Candidate? {
+  claim is_measured(result, frame.width, frame.height)
+  claim if result is some(found) {
+    every earlier in seen {
+      are_apart(outline_from(frame, earlier), found.rect.outline())
+    }
   }
 
   claim every other: Area {
-    if is_new_copy_in_reach(quilt, frame, seen, other) { is_as_near(result, frame, other) }
+    if is_new_copy_in_reach(quilt, frame, seen, other) {
+      is_within(result, distance_between(frame.outline(), other.outline()))
+    }
   }
 
   taken = seen.filter_map(area => Rect.from(frame, area)) + [Rect.of(frame)]
@@ -282,77 +290,97 @@ fn search(quilt: Quilt, frame: Area, seen: [Area]) -> (Rect, Turns)? {
   none
 }
 
-// Of copies that are equally near, this returns the one with the fewest turns.
-fn nearest(quilt: Quilt, cover: Cover, taken: [Rect]) -> (Rect, Turns)? {
-  claim is_free(result, taken)
-  claim is_nearest_before(result, quilt, cover, taken, 4, 0, 0)
+// Searches one level. Of copies that are equally near, it returns the one with the fewest turns.
+fn nearest(quilt: Quilt, cover: Cover, taken: [Rect]) -> Candidate? {
+  claim is_allowed(result, cover, taken)
+  claim beats_copies_before(result, quilt, cover, taken, 4)
 
-  (area, unit, frame, margin) =
-    (cover.area, cover.unit, cover.inside, cover.pass.margin(cover.area))
-  side = 2 * margin + max(area.width, area.height)
-  field =
-    quilt.cells(Area { top_left: area.top_left.moved(-margin, -margin), width: side, height: side })
-  cells = quilt.cells(area)
-
-  var best: (Rect, Turns)? = none, best_distance = Int.max_value()
+  (field, cells) = (Field.new(quilt, cover), quilt.cells(cover.area))
+  var best: Candidate? = none
   for turns in 0..4 {
-    invariant is_free(best, taken)
-    invariant best_distance == distance_of(best, frame.width, frame.height)
-    invariant is_nearest_before(best, quilt, cover, taken, turns, -margin, -margin)
+    invariant is_allowed(best, cover, taken)
+    invariant beats_copies_before(best, quilt, cover, taken, turns)
 
-    var motif = Motif { cells: cells.turned(turns), pass: cover.pass }
-    inside = frame.turned_in(area.width * unit, area.height * unit, turns)
-    for row in 0..2 * margin + 1 {
-      invariant best_distance == distance_of(best, frame.width, frame.height)
-      invariant is_nearest_before(best, quilt, cover, taken, turns, row - margin, -margin)
-
-      y = (row - margin) * unit + inside.y - frame.y
-      in_the_way = taken.filter(other => other.shares_a_row(Rect { ..inside, y }))
-      for column in 0..2 * margin + 1 {
-        invariant best_distance == distance_of(best, frame.width, frame.height)
-        invariant is_nearest_before(best, quilt, cover, taken, turns, row - margin, column - margin)
-
-        prove every other: Area {
-          seen = outline_from(area, other)
-          if is_copy(quilt, area, other, turns)
-              and (seen.left, seen.top) == (column - margin, row - margin) {
-            looks_alike_at(motif.cells, field, column, row)
-          }
-        } by {
-          seen = outline_from(area, other)
-          if is_copy(quilt, area, other, turns)
-              and (seen.left, seen.top) == (column - margin, row - margin) {
-            a_copy_looks_alike(quilt, area, other, turns, cells, motif.cells, field, column, row)
-          }
-        }
-
-        x = (column - margin) * unit + inside.x - frame.x
-        rect = Rect { ..inside, x, y }
-        distance = rect.distance_from(frame)
-        prove distance == distance_of((rect, turns), frame.width, frame.height)
-        proof a_rect_is_as_far_as_its_area(area, rect, turns)
-        if distance >= best_distance or not cover.reaches(column - margin, row - margin, rect) {
-          continue
-        }
-
-        // The cells are compared last, since on plain cloth they'd all match at every position.
-        if not in_the_way.any(other => other.overlaps(rect)) and motif.lies_at(field, column, row) {
-          (best, best_distance) = ((rect, turns), distance)
-        }
-      }
-    }
+    var motif = Motif.new(cover, cells, turns)
+    field.sweep(edit motif, taken, edit best)
+    proof a_sweep_meets_every_copy(quilt, field, cells, motif.cells, turns, taken)
   }
 
   best
 }
 
+// The cells that one level's search looks through. They go on for `margin` cells past each side of
+// the cover, however it's turned.
+type Field { cover: Cover, margin: Size, cells: Grid }
+
+fn Field.new(quilt: Quilt, cover: Cover) -> Field {
+  claim identical(result.cover, cover) and result.is_around_its_cover(quilt)
+
+  (area, margin) = (cover.area, cover.pass.margin(cover.area))
+  side = 2 * margin + max(area.width, area.height)
+  around = Area { top_left: area.top_left.moved(-margin, -margin), width: side, height: side }
+  Field { cover, margin, cells: quilt.cells(around) }
+}
+
+// Tries the motif at every position, and keeps the nearest that's free and matches. A tie goes to
+// the one that was met first.
+fn Field.sweep(self, edit motif: Motif, taken: [Rect], edit best: Candidate?) {
+  proved require is_allowed(best, @cover, taken) and motif.is_for(@cover)
+
+  claim is_allowed(best, @cover, taken) and is_no_further(best, old best)
+  claim @is_swept_before(best, motif.cells, taken, @margin + 1, -@margin)
+
+  for south in -@margin..@margin + 1 {
+    invariant is_allowed(best, @cover, taken) and is_no_further(best, old best)
+    invariant @is_swept_before(best, motif.cells, taken, south, -@margin)
+
+    @sweep_row(edit motif, south, taken, edit best)
+  }
+}
+
+fn Field.sweep_row(self, edit motif: Motif, south: Int, taken: [Rect], edit best: Candidate?) {
+  proved require is_allowed(best, @cover, taken) and motif.is_for(@cover)
+  proved require @is_swept_before(best, motif.cells, taken, south, -@margin)
+
+  claim is_allowed(best, @cover, taken) and is_no_further(best, old best)
+  claim @is_swept_before(best, motif.cells, taken, south + 1, -@margin)
+
+  y = motif.rect.y + south * @cover.unit
+  in_the_way = taken.filter(other => other.shares_a_row(Rect { ..motif.rect, y }))
+  for east in -@margin..@margin + 1 {
+    invariant is_allowed(best, @cover, taken) and is_no_further(best, old best)
+    invariant @is_swept_before(best, motif.cells, taken, south, east)
+
+    rect = Rect { ..motif.rect, x: motif.rect.x + east * @cover.unit, y }
+    if best is some(rival) and rect.distance_from(@cover.inside) >= rival.distance { continue }
+    if not @cover.reaches(east, south, rect) { continue }
+
+    // The cells are compared last, since on plain cloth they'd all match at every position.
+    is_blocked = in_the_way.any(other => other.overlaps(rect))
+    if not is_blocked and motif.lies_at(@cells, @margin + east, @margin + south) {
+      best = Candidate { rect, turns: motif.turns, distance: rect.distance_from(@cover.inside) }
+    }
+  }
+}
+
+// A cover's cells after `turns`. If they're laid at the cover's top left, the frame lies at `rect`.
+//
 // `telltale` is the motif's cell that last failed to match, and `obstacle` is the field's. They're
 // tried first, so that a motif that's mostly background doesn't nearly match everywhere.
 type Motif {
   cells: Grid,
+  turns: Turns,
+  rect: Rect,
   pass: Pass,
   telltale: (Size, Size) = (0, 0),
   obstacle: (Size, Size) = (0, 0),
+}
+
+fn Motif.new(cover: Cover, cells: Grid, turns: Turns) -> Motif {
+  (area, inside) = (cover.area, cover.inside)
+  turned = inside.turned_in(area.width * cover.unit, area.height * cover.unit, turns)
+  rect = Rect { ..turned, x: turned.x - inside.x, y: turned.y - inside.y }
+  Motif { cells: cells.turned(turns), turns, rect, pass: cover.pass }
 }
 
 fn Motif.lies_at(edit self, field: Grid, column: Size, row: Size) -> Bool {

@@ -178,8 +178,8 @@ test "the search reaches 256 squares each way on the frame's own level" {
   cover = Cover.of(frame)
   var taken: List<Rect> = [Rect.of(frame)]
   for _ in 0..8 {
-    (rect, _) = nearest(quilt, cover, taken) else panic("there's no copy")
-    taken.push(rect)
+    candidate = nearest(quilt, cover, taken) else panic("there's no copy")
+    taken.push(candidate.rect)
   }
 
   offsets = taken.map(rect => (rect.x, rect.y))
@@ -200,7 +200,8 @@ test "what's found from the levels before is a copy, however it's turned" {
     (quilt, frame) = (any_quilt(seed), area_at(seed * 37, -seed, 3 + seed % 3, 2 + seed % 5))
     var cover = Cover.of(frame)
     for _ in 0..=seed % 2 { cover = cover.parent() }
-    (rect, turns) = nearest(quilt, cover, [Rect.of(frame)]) else panic("there's no copy")
+    candidate = nearest(quilt, cover, [Rect.of(frame)]) else panic("there's no copy")
+    (rect, turns) = (candidate.rect, candidate.turns)
     found = area_at(seed * 37 + rect.x, rect.y - seed, rect.width, rect.height)
     expect picture(quilt, found) == turned(picture(quilt, frame), turns)
     turns_seen.add(turns)

@@ -60,78 +60,148 @@ spec fn Rect.outline(self) -> Outline {
   Outline { left: @x, top: @y, width: @width, height: @height }
 }
 
-// Whether what was found, if anything, overlaps nothing that's taken. It's also too near to meet an
-// area that's too far off to be measured.
-spec fn is_free(found: (Rect, Turns)?, taken: [Rect]) -> Bool {
-  (rect, _) = found else return true
-  max(rect.x.abs(), rect.y.abs()) <= 1 << 62
-    and every other in taken { are_apart(other.outline(), rect.outline()) }
-}
-
+// Whether this is the cover that the exact search starts from.
 spec fn Cover.is_just(self, frame: Area) -> Bool {
   identical(@area, frame) and @unit == 1 and @inside == Rect.of(frame) and @pass is :exact
 }
 
-spec fn distance_of(found: (Rect, Turns)?, width: Int, height: Int) -> Int {
-  (rect, _) = found else return Int.max_value()
-  distance_between(Outline { left: 0, top: 0, width, height }, rect.outline())
+// Whether what was found, if anything, has its true distance from a frame of this size.
+spec fn is_measured(found: Candidate?, width: Int, height: Int) -> Bool {
+  candidate = found else return true
+  frame = Outline { left: 0, top: 0, width, height }
+  candidate.distance == distance_between(frame, candidate.rect.outline())
 }
 
-spec fn is_as_near(found: (Rect, Turns)?, frame: Area, other: Area) -> Bool {
-  found is not none
-    and distance_of(found, frame.width, frame.height)
-      <= distance_between(frame.outline(), other.outline())
+// Whether what was found, if anything, is measured and overlaps nothing that's taken. It's also too
+// near to meet an area that `Rect.from` left out for being too far off.
+spec fn is_allowed(found: Candidate?, cover: Cover, taken: [Rect]) -> Bool {
+  candidate = found else return true
+  rect = candidate.rect
+  is_measured(found, cover.inside.width, cover.inside.height)
+    and is_free(rect.outline(), taken)
+    and max(rect.x.abs(), rect.y.abs()) <= 1 << 62
 }
 
-// Whether what was found on the frame's own level is as near as every free copy in reach that comes
-// before this turn, row and column.
-spec fn is_nearest_before(
-  found: (Rect, Turns)?,
+spec fn is_free(outline: Outline, taken: [Rect]) -> Bool {
+  every rect in taken { are_apart(rect.outline(), outline) }
+}
+
+spec fn is_within(found: Candidate?, distance: Int) -> Bool {
+  found is some(candidate) and candidate.distance <= distance
+}
+
+spec fn is_no_further(found: Candidate?, before: Candidate?) -> Bool {
+  rival = before else return true
+  is_within(found, rival.distance)
+}
+
+// Whether `other` is a copy with these turns that the exact search mustn't miss.
+spec fn is_wanted(quilt: Quilt, cover: Cover, taken: [Rect], other: Area, turns: Turns) -> Bool {
+  frame = cover.area
+  cover.is_just(frame)
+    and is_in_reach(frame.outline(), other.outline())
+    and is_copy(quilt, frame, other, turns)
+    and is_free(outline_from(frame, other), taken)
+}
+
+// Whether what was found is as near as every wanted copy with fewer turns than this.
+spec fn beats_copies_before(
+  found: Candidate?,
   quilt: Quilt,
   cover: Cover,
   taken: [Rect],
   turns: Int,
-  y: Int,
-  x: Int,
 ) -> Bool {
-  frame = cover.area
   every other: Area {
     every own_turns: Turns {
-      (east, south) = (outline_from(frame, other).left, outline_from(frame, other).top)
-      is_before =
-        own_turns < turns or (own_turns == turns and (south < y or (south == y and east < x)))
-      if is_before and is_wanted(quilt, cover, taken, other, own_turns) {
-        is_as_near(found, frame, other)
+      if own_turns < turns and is_wanted(quilt, cover, taken, other, own_turns) {
+        is_within(found, distance_between(cover.area.outline(), other.outline()))
       }
     }
   }
 }
 
-spec fn is_wanted(quilt: Quilt, cover: Cover, taken: [Rect], other: Area, turns: Turns) -> Bool {
-  cover.is_just(cover.area)
-    and is_in_reach(cover.area.outline(), other.outline())
-    and is_copy(quilt, cover.area, other, turns)
-    and every rect in taken { are_apart(rect.outline(), outline_from(cover.area, other)) }
+// A sweep knows only of grids, and nothing of the quilt. The rest of this file says what it finds
+// in those terms, and then that every wanted copy is one of those.
+
+spec fn Field.is_around_its_cover(self, quilt: Quilt) -> Bool {
+  area = @cover.area
+  side = 2 * @margin + max(area.width, area.height)
+  @margin == @cover.pass.margin(area)
+    and @cells.width == side
+    and @cells.height == side
+    and quilt.shows(
+      @cells,
+      area.top_left.level,
+      area.outline().left - @margin,
+      area.outline().top - @margin,
+    )
 }
 
-spec fn looks_alike_at(cells: Grid, field: Grid, column: Size, row: Size) -> Bool {
-  column + cells.width <= field.width
-    and row + cells.height <= field.height
+spec fn Motif.is_for(self, cover: Cover) -> Bool {
+  if cover.is_just(cover.area) {
+    @pass is :exact
+      and @rect.outline() == Outline { left: 0, top: 0, width: @cells.width, height: @cells.height }
+  } else {
+    true
+  }
+}
+
+spec fn looks_alike_at(cells: Grid, field: Grid, column: Int, row: Int) -> Bool {
+  0 <= column <= field.width - cells.width
+    and 0 <= row <= field.height - cells.height
     and every y in 0..cells.height {
       every x in 0..cells.width { cells.rows[y][x].looks_like(field.rows[row + y][column + x]) }
     }
 }
 
-proof fn a_rect_is_as_far_as_its_area(frame: Area, rect: Rect, turns: Turns) {
-  spec distance = distance_of((rect, turns), frame.width, frame.height)
+// Whether the exact search's field has a motif at `spot`, in reach and free.
+spec fn Field.offers(self, motif: Grid, taken: [Rect], spot: Outline) -> Bool {
+  @cover.is_just(@cover.area)
+    and (spot.width, spot.height) == (motif.width, motif.height)
+    and max(spot.left.abs(), spot.top.abs()) <= @margin
+    and is_in_reach(@cover.inside.outline(), spot)
+    and is_free(spot, taken)
+    and looks_alike_at(motif, @cells, @margin + spot.left, @margin + spot.top)
+}
+
+// Whether what was found is as near as all that the field offers before this row and column.
+spec fn Field.is_swept_before(
+  self,
+  found: Candidate?,
+  motif: Grid,
+  taken: [Rect],
+  south: Int,
+  east: Int,
+) -> Bool {
+  every spot: Outline {
+    is_before = spot.top < south or (spot.top == south and spot.left < east)
+    if is_before and @offers(motif, taken, spot) {
+      is_within(found, distance_between(@cover.inside.outline(), spot))
+    }
+  }
+}
+
+proof fn a_sweep_meets_every_copy(
+  quilt: Quilt,
+  field: Field,
+  motif: Grid,
+  turned: Grid,
+  turns: Turns,
+  taken: [Rect],
+) {
+  spec frame = field.cover.area
+
+  require field.is_around_its_cover(quilt)
+  require has_cells_of(quilt, motif, frame) and turned.is_turn_of(motif, turns)
+
   claim every other: Area {
-    if outline_from(frame, other) == rect.outline()
-        and is_in_reach(frame.outline(), other.outline()) {
-      distance == distance_between(frame.outline(), other.outline()) and distance < Int.max_value()
+    if is_wanted(quilt, field.cover, taken, other, turns) {
+      field.offers(turned, taken, outline_from(frame, other))
     }
   } by {
-    (east, south) = (2 * rect.x + rect.width - frame.width, 2 * rect.y + rect.height - frame.height)
-    prove if -513 <= east <= 513 { east * east <= 513 * 513 }
-    prove if -513 <= south <= 513 { south * south <= 513 * 513 }
+    spot = outline_from(frame, other)
+    (column, row) = (field.margin + spot.left, field.margin + spot.top)
+    a_copy_looks_alike(quilt, frame, other, turns, motif, turned, field.cells, column, row)
   }
 }
