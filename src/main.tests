@@ -351,8 +351,8 @@ test "with 16 colors, eight fabrics get basic colors, and nine get shades and le
 type SlowSearch { delay: Duration }
 
 SlowSearch is Search {
-  fn find_copy(self, app: App) -> Search.find_copy {
-    if tasks.sleep(@delay) is :woke { Search.find_copy(app) } else { :canceled }
+  fn run(self, app: App) -> Search.run {
+    if tasks.sleep(@delay) is :woke { Search.run(app) } else { :canceled }
   }
 }
 
@@ -481,7 +481,7 @@ test "Ctrl-C or a signal ends a search within a second, and the keys behind it d
 type BrokenSearch { delay: Duration }
 
 BrokenSearch is Search {
-  fn find_copy(self, _app: App) -> Search.find_copy {
+  fn run(self, _app: App) -> Search.run {
     if tasks.sleep(@delay) is :woke { panic("that isn't another copy") } else { :canceled }
   }
 }

@@ -1,16 +1,11 @@
-// What the screen shows, and what each key does.
-import big { Integer }
+// What each key does, and the sheets that open over the quilt.
 import colors { ColorSupport }
-import screen_io { ScreenIo }
-import tasks
 import extra/term_ui as ui
-import extra/tui { Frame, Key, Run, Style }
+import extra/tui { Key }
 import ./app { App }
-import ./inks { Inks }
 import ./notation
 import ./paint
-import ./patch { Fabric }
-import ./pattern
+import ./screen { draw_screen }
 import ./searching
 
 // How many cells a move covers when Shift is held.
@@ -18,13 +13,8 @@ const stride = 8
 
 const glimpse_time = 150ms
 
-// A search that's quicker than this just gives its answer, so that the last line doesn't flicker.
-const silent_search_time = 150ms
-
 // An invented recipe's number is short enough to tell a friend.
 const seed_count = 1_000_000
-
-const main_keys = "arrows roam  +/- zoom  f find  s chart  m booklet  i invent  ? keys  q quit"
 
 const all_keys = """
   arrows or h j k l   roam, and go further with Shift
@@ -57,7 +47,7 @@ table Direction | arrow: Key | letter: Char | capital: Char | east: Int | south:
 }
 
 pub fn show(edit app: App, support: ColorSupport) {
-  quilt_screen(edit app, support)
+  room = draw_screen(app, support)
 
   ui.intercept_keys(_ => {
     app.begin_key()
@@ -65,8 +55,8 @@ pub fn show(edit app: App, support: ColorSupport) {
   })
 
   roaming_keys(edit app)
-  framing_keys(edit app)
-  if is_typed('f') { find_copy(edit app, support) }
+  framing_keys(edit app, room)
+  if is_typed('f') { searching.wait_for_copy(edit app, support) }
   if is_typed('b') { app.go_back() }
   if is_typed('s') { app.save_chart() }
   if is_typed('m') { app.save_booklet() }
@@ -81,47 +71,6 @@ pub fn show(edit app: App, support: ColorSupport) {
     some(:keys) => sheet(edit app, "Keys", all_keys, '?')
     some(:recipe) => sheet(edit app, "Recipe", notation.write(app.quilt.recipe).trim_end(), 'r')
     none => {}
-  }
-}
-
-fn quilt_screen(edit app: App, support: ColorSupport) {
-  inks = Inks.new(app.quilt.recipe, support)
-  heading(app)
-  ui.with_size((columns, rows) => {
-    ui.canvas((edit screen) => picture(edit screen, app, inks))
-    if is_typed('v') {
-      (width, height) = paint.largest_frame(columns, rows, app.scale)
-      app.resize_frame(width, height)
-    }
-  })
-
-  piece_counts(app, inks)
-  last_line(app)
-}
-
-// The view waits here for the answer, so the keys after f take effect just as if it came at once.
-fn find_copy(edit app: App, support: ColorSupport) {
-  (_, searched) = tasks.race(() => show_searching(app, support), () => searching.find_copy(app))
-
-  // A search is only cut short when the program is being stopped, so the later keys are dropped.
-  if searched is some(next) { app = next } else { ui.quit() }
-}
-
-// term_ui draws nothing while the view waits, so this keeps the screen up until it's canceled. It
-// polls the size, since waiting for a resize would hide that from term_ui.
-fn show_searching(app: App, support: ColorSupport) {
-  var drawn_size: (Int, Int)? = none
-  while tasks.sleep(silent_search_time) is :woke {
-    size = ScreenIo.size()
-    if drawn_size == some(size) { continue }
-    var waiting = App { ..app, notice: "Searching for a copy…" }, session = ui.Session.new(size)
-    screen = session.render((edit provider) => with ui.View = edit provider {
-      quilt_screen(edit waiting, support)
-    })
-
-    var display = tui.Display.new(tui.Modes { palette: support })
-    if ScreenIo.draw(display.draw(screen)) is :done { drawn_size = size }
-    ui.repaint()
   }
 }
 
@@ -159,63 +108,19 @@ fn roaming_keys(edit app: App) {
   if is_typed('o') { app.go_home() }
 }
 
-fn framing_keys(edit app: App) {
+// `room` is the columns and rows that the quilt has on the screen.
+fn framing_keys(edit app: App, room: (Size, Size)) {
   (width, height) = (app.finder.width, app.finder.height)
   if is_typed('w') { app.resize_frame(width + 1, height) }
   if is_typed('W') { app.resize_frame(width - 1, height) }
   if is_typed('t') { app.resize_frame(width, height + 1) }
   if is_typed('T') { app.resize_frame(width, height - 1) }
+  if is_typed('v') {
+    (widest, tallest) = paint.largest_frame(room.0, room.1, app.scale)
+    app.resize_frame(widest, tallest)
+  }
+
   if is_typed('>') { app.change_square(1) }
   if is_typed('<') { app.change_square(-1) }
   if is_typed(' ') { app.shows_frame = not app.shows_frame }
-}
-
-fn picture(edit screen: Frame, app: App, inks: Inks) {
-  if app.glimpse is some(coarser) {
-    paint.paint_quilt(edit screen, app.quilt, coarser, 2 * app.scale, inks)
-  } else {
-    paint.paint_quilt(edit screen, app.quilt, app.finder.center, app.scale, inks)
-  }
-
-  if app.shows_frame {
-    paint.paint_frame(edit screen, app.finder.width, app.finder.height, app.scale)
-  }
-}
-
-fn heading(app: App) {
-  center = app.finder.center
-  ui.row(gap: 2, padding: (1, 0), () => {
-    ui.label(app.quilt.recipe.name, style: Style { bold: true }, width: :fill)
-    ui.label("frame {app.finder.width}×{app.finder.height} ({app.finished_size()})")
-    ui.label("level {center.level} at {shortened(center.x)}, {shortened(center.y)}")
-  })
-}
-
-// Says what it would take to sew the frame.
-fn piece_counts(app: App, inks: Inks) {
-  pieces = pattern.cut(app.quilt.cells(app.finder.frame()))
-  var runs: List<Run> = [Run { text: " {pieces.size.with_noun("piece", "pieces")}: " }]
-  for fabric, cloth in app.quilt.recipe.cloths {
-    count = pattern.count(pieces, Fabric(fabric))
-    if count.squares + count.triangles == 0 { continue }
-    runs.push(inks.swatch(Fabric(fabric)))
-    runs.push(Run { text: " {count.squares + count.triangles} {cloth.name}  " })
-  }
-
-  ui.styled_text(runs, wraps: false)
-}
-
-fn last_line(app: App) {
-  if app.notice.is_empty() {
-    ui.label(" {main_keys}", style: Style { dim: true })
-  } else {
-    ui.label(" {app.notice}", style: Style { bold: true })
-  }
-}
-
-// A long number shows just its last digits, which are the ones that change as the user moves.
-fn shortened(number: Integer) -> Text {
-  if number.to_int() is some(small) and -1_000_000_000 < small < 1_000_000_000 { return "{small}" }
-  division = number.abs().div_rem_floor(Integer.from_int(1_000_000)) else panic("a million isn't 0")
-  "{if number.negative { "-" } else { "" }}…{division.remainder.decimal().pad_start(6, '0')}"
 }

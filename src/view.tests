@@ -5,11 +5,12 @@ import ./book
 import ./chart
 import ./invent
 import ./measures { SquareSize }
-import ./patch { Corner, Side }
+import ./patch { Corner, Fabric, Side }
 import ./place { Area, Place }
 import ./printout { Point, Printout, bounds_of }
 import ./quilt { Quilt }
 import ./samples { any_quilt, sparse_recipe }
+import ./screen { main_keys }
 
 with Fs, Disk, FileInfo, FileControl = FakeDisk.new()
 
@@ -575,12 +576,6 @@ test "each key does what the list of keys says" {
 
 test "a zoom keeps the frame's number of squares, and each recipe keeps its own frame" {
   expect screen_after(each("wT+", "wT--", "wTo", "wTnWWtp")).contains("frame 9×7")
-}
-
-test "a far address is shortened to its last digits" {
-  expect shortened(Integer.from_int(-999_999_999)) == "-999999999"
-  expect shortened(Integer.from_int(1_000_000_042)) == "…000042"
-  expect shortened(Integer.from_int(-7_000_654_321)) == "-…654321"
 }
 
 // The red square is in a corner of the one before, but never in the opposite corner of the next.
