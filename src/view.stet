@@ -8,6 +8,8 @@ import ./paint
 import ./screen { draw_screen }
 import ./searching
 
+pub const find_key: u8 = 'f'
+
 // How many cells a move covers when Shift is held.
 const stride = 8
 
@@ -56,7 +58,7 @@ pub fn show(edit app: App, support: ColorSupport) {
 
   roaming_keys(edit app)
   framing_keys(edit app, room)
-  if is_typed('f') { searching.wait_for_copy(edit app, support) }
+  if is_typed(Char(find_key)) { searching.wait_for_copy(edit app, support) }
   if is_typed('b') { app.go_back() }
   if is_typed('s') { app.save_chart() }
   if is_typed('m') { app.save_booklet() }
