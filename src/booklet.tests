@@ -4,10 +4,10 @@ import random
 import system { FakeDisk }
 import tasks
 import ./book
+import ./booklet_reader { Passage, letter_on, sheets_of, way_back_to }
 import ./chart
+import ./chart_reader { Printout, bounds_of }
 import ./place { Place, Span }
-import ./printout { Bounds, Point, Printout, Shape, bounds_of }
-import ./reading { Passage, letter_on, sheets_of, way_back_to }
 import ./samples { any_quilt, scrappy_recipe }
 
 with Fs, Disk, FileInfo, FileControl = FakeDisk.new()
@@ -31,12 +31,6 @@ fn sheets(quilt: Quilt, finder: Viewfinder, square: SquareSize = three_inches) -
   sheets_of(write(quilt, finder, square))
 }
 
-// Returns a point's position in squares, from the top left of a picture's pieces.
-fn in_squares(point: Point, bounds: Bounds, columns: Int) -> (F64, F64) {
-  side = (bounds.right - bounds.left) / F64(columns)
-  ((point.x - bounds.left) / side, (point.y - bounds.top) / side)
-}
-
 fn whole(number: F64) -> Int {
   expect (number - number.round()).abs() < 1e-6
   number.round().to_int() else panic("it's on the page")
@@ -46,10 +40,10 @@ fn whole(number: F64) -> Int {
 type Placed = (List<(Int, Int)>, Text)
 
 fn placed(picture: Printout, columns: Int, left: Int = 0, top: Int = 0) -> List<Placed> {
-  bounds = bounds_of(picture.pieces)
+  ruler = picture.ruler(columns)
   picture.pieces.map(piece => {
-    corners = piece.points.map(point => in_squares(point, bounds, columns))
-    (corners.map(((x, y)) => (left + whole(x), top + whole(y))), piece.fill)
+    corners = piece.points.map(point => ruler.in_squares(point))
+    (corners.map(at => (left + whole(at.x), top + whole(at.y))), piece.fill)
   })
 }
 
@@ -68,12 +62,12 @@ test "the cover has the name, the finished size, and the chart's pieces" {
 
 test "the cover outlines each section, and has its number inside" {
   picture = sheets(evening_star(), framed(13, 25))[0].pictures()[0]
-  bounds = bounds_of(picture.pieces)
+  ruler = picture.ruler(13)
   corners = picture.swatches.map(
     outline => [0, 2]
       .map(corner => {
-        (x, y) = in_squares(outline.points[corner], bounds, 13)
-        "{whole(x)},{whole(y)}"
+        at = ruler.in_squares(outline.points[corner])
+        "{whole(at.x)},{whole(at.y)}"
       })
       .join(" to ")
   )
@@ -299,9 +293,10 @@ fn in_frame(picture: Printout) -> List<Placed> {
   beside = picture.labels.filter(label => label.at.x < bounds.left)
   left = (above[0].text.to_int() else panic("it's a number")) - 1
   top = (beside[0].text.to_int() else panic("it's a number")) - 1
-  expect above.map(label => (label.text, in_squares(label.at, bounds, above.size).0.floor()))
+  ruler = picture.ruler(above.size)
+  expect above.map(label => (label.text, ruler.in_squares(label.at).x.floor()))
     == List.filled_by(above.size, x => ("{left + x + 1}", F64(x)))
-  expect beside.map(label => (label.text, in_squares(label.at, bounds, above.size).1.floor()))
+  expect beside.map(label => (label.text, ruler.in_squares(label.at).y.floor()))
     == List.filled_by(beside.size, y => ("{top + y + 1}", F64(y)))
   placed(picture, above.size, left, top)
 }

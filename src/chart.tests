@@ -3,9 +3,9 @@ import colors
 import file_details
 import system { FakeDisk }
 import tasks
+import ./chart_reader { Label, Printout, bounds_of }
 import ./patch { Side }
 import ./place { Place, Span }
-import ./printout { Label, Point, Printout, bounds_of }
 import ./samples { any_quilt }
 
 with Fs, Disk, FileInfo, FileControl = FakeDisk.new()
@@ -23,13 +23,6 @@ fn printed(quilt: Quilt, finder: Viewfinder) -> Printout { Printout.read(draw(qu
 // The scale is written in decimal, so positions on the page are only as exact as floats are.
 fn is_near(a: F64, b: F64) -> Bool { (a - b).abs() < 1e-6 }
 
-// Returns a point of the diagram, counting in cells from its top left.
-fn spot(page: Printout, columns: Int, x: F64, y: F64) -> Point {
-  bounds = bounds_of(page.pieces)
-  cell = (bounds.right - bounds.left) / F64(columns)
-  Point { x: bounds.left + cell * x, y: bounds.top + cell * y }
-}
-
 test "the chart's pieces cover the frame once, in the quilt's colors" (
   seed: Int,
   width: Small,
@@ -37,24 +30,22 @@ test "the chart's pieces cover the frame once, in the quilt's colors" (
 ) {
   (quilt, finder) = (any_quilt(seed), framed(width, height, seed))
   page = printed(quilt, finder)
-  expect is_near(bounds_of(page.pieces).bottom, spot(page, width, 0.0, F64(height)).y)
+  ruler = page.ruler(width)
+  expect is_near(bounds_of(page.pieces).bottom, ruler.on_page(0.0, F64(height)).y)
 
   // Every corner of a piece is a corner of a cell, so a point in each wedge tells the rest.
-  corner = spot(page, width, 0.0, 0.0)
-  cell_side = spot(page, width, 1.0, 0.0).x - corner.x
   for point in page.pieces.flat_map(piece => piece.points) {
-    (x, y) = ((point.x - corner.x) / cell_side, (point.y - corner.y) / cell_side)
-    expect is_near(x, x.round()) and is_near(y, y.round())
+    at = ruler.in_squares(point)
+    expect is_near(at.x, at.x.round()) and is_near(at.y, at.y.round())
   }
 
   wedges = [(Side.top, 0.5, 0.08), (:right, 0.92, 0.5), (:bottom, 0.5, 0.92), (:left, 0.08, 0.5)]
   for y, row in quilt.cells(finder.frame()).rows {
     for x, cell in row {
       for (side, east, south) in wedges {
-        point = spot(page, width, F64(x) + east, F64(y) + south)
-        fills =
-          page.pieces.filter(piece => piece.holds(point)).map(piece => colors.parse(piece.fill))
-        expect fills == [some(quilt.recipe.cloth(cell.fabric_on(side)).color)]
+        fills = page.fills_at(ruler.on_page(F64(x) + east, F64(y) + south))
+        expect fills.map(fill => colors.parse(fill))
+          == [some(quilt.recipe.cloth(cell.fabric_on(side)).color)]
       }
     }
   }
@@ -87,13 +78,12 @@ test "a letter is white on dark cloth, and black on light" {
 
 test "the columns and rows are numbered from 1" (width: Small, height: Small) {
   page = printed(any_quilt(1), framed(width, height))
-  corner = spot(page, width, 0.0, 0.0)
-  cell = spot(page, width, 1.0, 0.0).x - corner.x
-  above = page.labels.filter(label => label.at.y < corner.y)
-  beside = page.labels.filter(label => label.at.x < corner.x)
-  expect above.map(label => (label.text, ((label.at.x - corner.x) / cell).floor()))
+  ruler = page.ruler(width)
+  above = page.labels.filter(label => label.at.y < ruler.corner.y)
+  beside = page.labels.filter(label => label.at.x < ruler.corner.x)
+  expect above.map(label => (label.text, ruler.in_squares(label.at).x.floor()))
     == List.filled_by(width, x => ("{x + 1}", F64(x)))
-  expect beside.map(label => (label.text, ((label.at.y - corner.y) / cell).floor()))
+  expect beside.map(label => (label.text, ruler.in_squares(label.at).y.floor()))
     == List.filled_by(height, y => ("{y + 1}", F64(y)))
 }
 

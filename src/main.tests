@@ -4,8 +4,8 @@ import sockets { FakeSignals }
 import system { FakeDisk, FakeEnv, FakeLog, FakeStdin, FakeStdout }
 import unix { FakeTerminal }
 import extra/tui
-import ./printout { Printout }
-import ./reading { way_back_to }
+import ./booklet_reader { way_back_to }
+import ./chart_reader { Printout }
 import ./searching { Search }
 
 with Env = FakeEnv.new(),

@@ -3,11 +3,11 @@ import io
 import system { FakeDisk }
 import ./book
 import ./chart
+import ./chart_reader { Printout }
 import ./invent
 import ./measures { SquareSize }
 import ./patch { Corner, Fabric, Side }
 import ./place { Area, Place }
-import ./printout { Point, Printout, bounds_of }
 import ./quilt { Quilt }
 import ./samples { any_quilt, sparse_recipe }
 import ./screen { main_keys }
@@ -345,16 +345,10 @@ fn inside_border(screen: tui.Frame) -> Sight {
 }
 
 fn on_chart(page: Printout, width: Small, height: Small) -> Sight {
-  bounds = bounds_of(page.pieces)
-  side = (bounds.right - bounds.left) / F64(width)
+  ruler = page.ruler(width)
   wedges: List<(F64, F64)> = [(0.5, 0.1), (0.9, 0.5), (0.5, 0.9), (0.1, 0.5)]
   List.filled_by(height, y => List.filled_by(width, x => wedges.flat_map(((east, south)) => {
-    point = Point {
-      x: bounds.left + side * (F64(x) + east),
-      y: bounds.top + side * (F64(y) + south),
-    }
-
-    page.pieces.filter(piece => piece.holds(point)).map(piece => piece.fill)
+    page.fills_at(ruler.on_page(F64(x) + east, F64(y) + south))
   })))
 }
 

@@ -1,4 +1,5 @@
-// Reads a chart as it would be printed, so that tests can ask what's where on the page.
+// Reads a chart as it would be printed, so that tests can ask what's where on the page. It
+// also reads the pictures in a booklet.
 
 pub data Point { x: F64, y: F64 }
 
@@ -148,6 +149,28 @@ pub fn bounds_of(shapes: [Shape]) -> Bounds {
   }
 
   bounds
+}
+
+// Measures a diagram in squares, from the top left of its pieces. `side` is one square's.
+pub data Ruler { corner: Point, side: F64 }
+
+pub fn Printout.ruler(self, columns: Int) -> Ruler {
+  bounds = bounds_of(@pieces)
+  side = (bounds.right - bounds.left) / F64(columns)
+  Ruler { corner: Point { x: bounds.left, y: bounds.top }, side }
+}
+
+pub fn Ruler.on_page(self, x: F64, y: F64) -> Point {
+  Point { x: @corner.x + @side * x, y: @corner.y + @side * y }
+}
+
+pub fn Ruler.in_squares(self, point: Point) -> Point {
+  Point { x: (point.x - @corner.x) / @side, y: (point.y - @corner.y) / @side }
+}
+
+// Returns the color of each piece that holds a point.
+pub fn Printout.fills_at(self, point: Point) -> List<Text> {
+  @pieces.filter(piece => piece.holds(point)).map(piece => piece.fill)
 }
 
 // Returns the text that's under a heading of the table, in the row that starts with `title`.

@@ -1,6 +1,6 @@
 // Reads a booklet back, so that tests can ask what it tells a quilter.
 import html
-import ./printout { Printout, Shape }
+import ./chart_reader { Printout, Shape }
 
 // Returns each element with this tag, from just after the tag's name. None may hold another.
 fn elements(source: Str, tag: Str) -> List<Text> {
