@@ -3,29 +3,16 @@ import crc
 import random
 import system { FakeDisk }
 import tasks
-import ./book
 import ./booklet_reader { Passage, letter_on, sheets_of, way_back_to }
 import ./chart
 import ./chart_reader { Printout, bounds_of }
-import ./place { Place, Span }
-import ./samples { any_quilt, scrappy_recipe }
+import ./place { Place }
+import ./samples { all_red, any_quilt, evening_star, framed, scrappy_recipe }
 
 with Fs, Disk, FileInfo, FileControl = FakeDisk.new()
 
 const one_inch = SquareSize { quarters: 4 }
 const three_inches = SquareSize { quarters: 12 }
-
-fn framed(width: Span, height: Span, x: Int = 51, y: Int = 3) -> Viewfinder {
-  var finder = Viewfinder.new(Place.new(0, x, y))
-  finder.resize(width, height)
-  finder
-}
-
-fn evening_star() -> Quilt { Quilt.new(book.recipes()[0]) }
-
-fn all_red() -> Quilt {
-  Quilt.new(notation.parse("fabric a red Red\nsquare a = a a a a\ntriangle a = a a a"))
-}
 
 fn sheets(quilt: Quilt, finder: Viewfinder, square: SquareSize = three_inches) -> List<Passage> {
   sheets_of(write(quilt, finder, square))
@@ -164,7 +151,7 @@ test "a strip is left out even if I buy no less for it" {
 }
 
 test "a fabric with no plain strip left has no row for one, but its section lists the squares" {
-  pages = sheets(evening_star(), framed(2, 12, 37, 10), SquareSize { quarters: 7 })
+  pages = sheets(evening_star(), framed(2, 12, Place.new(0, 37, 10)), SquareSize { quarters: 7 })
   expect sums_for(pages, "Cheddar")
     == ["⅛ yard", "Units | 2⅝ in | 1 | 8", "Plain, from the leftover | 2¼ in | 0 | 2"]
   expect pages[4].all("ul")[0].texts("li") == ["8 Indigo", "2 Cheddar"]
@@ -184,7 +171,7 @@ fn check_leftover_note(cuts: Passage) {
 
 test "a note under the table says which leftover is meant, and to trim it, even for one square" {
   (finder, square, name, size, count) = each(
-    (framed(2, 12, 37, 10), SquareSize { quarters: 7 }, "Cheddar", "2¼ in", "2"),
+    (framed(2, 12, Place.new(0, 37, 10)), SquareSize { quarters: 7 }, "Cheddar", "2¼ in", "2"),
     (framed(20, 20), three_inches, "Indigo", "3½ in", "1"),
   )
   cuts = sheets(evening_star(), finder, square)[2]
@@ -237,7 +224,7 @@ test "a booklet with nothing from a leftover has the bytes that it always had" {
 }
 
 test "a fabric that isn't in the frame is in neither the shopping list nor the cutting" {
-  pages = sheets(evening_star(), framed(1, 1, 49))
+  pages = sheets(evening_star(), framed(1, 1, Place.new(0, 49, 3)))
   expect pages[1].rows()[..2] == [["", "Muslin", "⅛ yard"], ["", "Cheddar", "⅛ yard"]]
   expect not pages[1].words().contains("Indigo") and not pages[2].words().contains("Indigo")
 }
@@ -504,8 +491,7 @@ test "a section with too many kinds of square for their names lists them by lett
 
 test "the booklet says how to come back, however long the address is" {
   center = Place { ..Place.new(-2, 0, -9), x: Integer.from_int(14).shl(each(0, 900)) }
-  var finder = Viewfinder.new(center)
-  finder.resize(2, 12)
+  finder = framed(2, 12, center)
   (recipe, options) = way_back_to(write(any_quilt(5), finder, SquareSize { quarters: 7 }))
   expect notation.parse(recipe) == any_quilt(5).recipe
   expect options == "--square=1.75 --frame=2x12 --at={center}"

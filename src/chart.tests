@@ -5,18 +5,12 @@ import system { FakeDisk }
 import tasks
 import ./chart_reader { Label, Printout, bounds_of }
 import ./patch { Side }
-import ./place { Place, Span }
-import ./samples { any_quilt }
+import ./place { Place }
+import ./samples { any_quilt, framed }
 
 with Fs, Disk, FileInfo, FileControl = FakeDisk.new()
 
 type Small = Int where 1 <= it <= 7
-
-fn framed(width: Span, height: Span, x: Int = 0) -> Viewfinder {
-  var finder = Viewfinder.new(Place.new(3, x, 9))
-  finder.resize(width, height)
-  finder
-}
 
 fn printed(quilt: Quilt, finder: Viewfinder) -> Printout { Printout.read(draw(quilt, finder)) }
 
@@ -28,7 +22,7 @@ test "the chart's pieces cover the frame once, in the quilt's colors" (
   width: Small,
   height: Small,
 ) {
-  (quilt, finder) = (any_quilt(seed), framed(width, height, seed))
+  (quilt, finder) = (any_quilt(seed), framed(width, height, Place.new(3, seed, 9)))
   page = printed(quilt, finder)
   ruler = page.ruler(width)
   expect is_near(bounds_of(page.pieces).bottom, ruler.on_page(0.0, F64(height)).y)
@@ -53,7 +47,7 @@ test "the chart's pieces cover the frame once, in the quilt's colors" (
 
 test "each piece has its fabric's letter on it" (seed: Int, width: Small, height: Small) {
   quilt = any_quilt(seed)
-  page = printed(quilt, framed(width, height, seed))
+  page = printed(quilt, framed(width, height, Place.new(3, seed, 9)))
   for cloth in quilt.recipe.cloths {
     for piece in page.pieces.filter(piece => piece.fill == cloth.hex()) {
       on_it = page.labels.filter(label => piece.holds(label.at))
@@ -93,7 +87,7 @@ test "the table counts the pieces that are drawn, each under its heading" (
   height: Small,
 ) {
   quilt = any_quilt(seed)
-  page = printed(quilt, framed(width, height, seed))
+  page = printed(quilt, framed(width, height, Place.new(3, seed, 9)))
   for cloth in quilt.recipe.cloths {
     title = "{cloth.letter}: {cloth.name}"
     own = page.pieces.filter(piece => piece.fill == cloth.hex())
@@ -209,10 +203,8 @@ test "if the disk or the power fails, older charts are kept, and none is left ha
 test "the chart says how to come back, however long the address is" {
   (quilt, center) =
     (any_quilt(5), Place { ..Place.new(-2, 0, -9), x: Integer.from_int(14).shl(each(0, 900)) })
-  var finder = Viewfinder.new(center)
   (width, height) = each((8, 8), (500, 1), (2, 12))
-  finder.resize(width, height)
-  page = printed(quilt, finder)
+  page = printed(quilt, framed(width, height, center))
   expect page.lines.all(line => line.size >= 11.0)
   (recipe, options) = page.way_back()
   expect notation.parse(recipe) == quilt.recipe

@@ -2,7 +2,7 @@ import random
 import ./book
 import ./notation
 import ./place { Place }
-import ./samples { any_quilt }
+import ./samples { all_red, any_quilt, evening_star, lone_square }
 
 type Small = Int where 1 <= it <= 5
 
@@ -57,7 +57,7 @@ test "a copy matches, and the model knows of none that's nearer" {
 
 test "a motif that's larger than the reach is found from the levels before" {
   set_time_limit(120s)
-  (quilt, frame) = (Quilt.new(book.recipes()[0]), area_at(each(5, -1000, 77), 41, 300, 270))
+  (quilt, frame) = (evening_star(), area_at(each(5, -1000, 77), 41, 300, 270))
   found = find(quilt, frame, []) else panic("there's no copy")
   expect max(found.east.abs(), found.south.abs()) > reach
   expect picture(quilt, found.area) == turned(picture(quilt, frame), found.turns)
@@ -72,7 +72,7 @@ test "each recipe in the book has a copy of a block, and of a screenful" {
 }
 
 test "a mirror image isn't a copy" {
-  quilt = Quilt.new(book.recipes()[0])
+  quilt = evening_star()
   frame = Area { top_left: quilt.home().moved(-2, -2), width: 4, height: 4 }
   mirrored = picture(quilt, frame)
     .map(row => row.reversed().map(cell => [cell[0], cell[3], cell[2], cell[1]]))
@@ -99,8 +99,7 @@ fn places_in(area: Area) -> List<Place> {
 
 test "copies that were seen aren't found again, and nor is one that overlaps them" {
   set_time_limit(120s)
-  (quilt, frame) =
-    (Quilt.new(each(book.recipes()[0], notation.parse(plain_cloth))), area_at(0, 0, 3, 2))
+  (quilt, frame) = (each(evening_star(), all_red()), area_at(0, 0, 3, 2))
   var seen = List<Area>()
   for _ in 0..6 {
     found = find(quilt, frame, seen) else panic("there's no copy")
@@ -112,18 +111,8 @@ test "copies that were seen aren't found again, and nor is one that overlaps the
   }
 }
 
-// Each red square holds one smaller one, so the whole quilt has just one on each level.
-const lone_square = """
-  fabric a red Red
-  fabric b white Background
-  square a = a2 b b b
-  triangle a = b b b
-  square b = b b b b
-  triangle b = b b b
-  """
-
 test "a motif that's one of a kind has no copy, though it matches itself when turned" {
-  quilt = Quilt.new(notation.parse(lone_square))
+  quilt = lone_square()
   expect picture(quilt, area_at(0, 0, 1, 1)) == [[[0, 0, 0, 0]]]
   expect find(quilt, area_at(-1, -1, 3, 3), []) is none
 }
@@ -142,11 +131,8 @@ test "the last check accepts just what the model does" (
     == (picture(quilt, other) == turned(picture(quilt, frame), turns))
 }
 
-const plain_cloth = "fabric a red Red\nsquare a = a a a a\ntriangle a = a a a"
-
 test "of copies that are equally near, one that isn't turned is taken, even if it touches the frame" {
-  found = find(Quilt.new(notation.parse(plain_cloth)), area_at(0, 0, 2, 2), [])
-    else panic("there's no copy")
+  found = find(all_red(), area_at(0, 0, 2, 2), []) else panic("there's no copy")
   expect found.turns == 0 and found.east.abs() + found.south.abs() == 2
 }
 
@@ -271,7 +257,6 @@ test "a copy within 256 squares is never missed, whatever its shape and however 
 // The other is 3 east and 6 south, turned left. Its center is just as far, though its address
 // isn't.
 test "of copies whose centers are equally near, the one with fewer turns is taken" {
-  found =
-    find(Quilt.new(book.recipes()[0]), area_at(236, -96, 5, 2), []) else panic("there's no copy")
+  found = find(evening_star(), area_at(236, -96, 5, 2), []) else panic("there's no copy")
   expect (found.east, found.south, found.turns) == (7, -3, 1)
 }

@@ -1,9 +1,8 @@
 import ./book
-import ./notation
-import ./samples { any_quilt }
+import ./samples { all_red, any_quilt }
 
 test "plain cloth has nothing to admire" {
-  plain = notation.parse("fabric a red Red\nsquare a = a a a a\ntriangle a = a a a")
+  plain = all_red().recipe
   expect review(plain) == Review {
     scarcest_fabric: 100,
     triangles: 0,

@@ -2,16 +2,19 @@ import extra/tui
 import ./book
 import ./notation
 
-test "every fabric has an ink of its own, on any terminal" {
+// Returns a recipe with a fabric of each of these colors. They take `letters` in turn.
+fn dyed(dyes: [Text], letters: Str = "abcdefghijklmnopqrstuvwxyz") -> Recipe {
   var text = ""
-  for i in 0..each(1, 4, 8, 9, 26) {
-    letter = Char(u8('a' + i))
-    text.add(
-      "fabric {letter} #0000{i.hex(2)} Blue\nsquare {letter} = a a a a\ntriangle {letter} = a a a\n"
-    )
+  for i, dye in dyes {
+    letter = Char(letters[i])
+    text.add("fabric {letter} {dye} Dyed\nsquare {letter} = a a a a\ntriangle {letter} = a a a\n")
   }
 
-  recipe = notation.parse(text)
+  notation.parse(text)
+}
+
+test "every fabric has an ink of its own, on any terminal" {
+  recipe = dyed(List.filled_by(each(1, 4, 8, 9, 26), i => "#0000{i.hex(2)}"))
   inks = Inks.new(recipe, each(:plain, :no_color, :ansi16, :true_color))
   for one in 0..recipe.cloths.size {
     for other in 0..one {
@@ -21,22 +24,8 @@ test "every fabric has an ink of its own, on any terminal" {
 }
 
 test "without colors, a fabric that has no shade is shown by its letter" {
-  var text = ""
-  for letter in ["f", "e", "d", "c", "b", "a"] {
-    text.add("fabric {letter} red Red\nsquare {letter} = a a a a\ntriangle {letter} = a a a\n")
-  }
-
-  expect Inks.new(notation.parse(text), :no_color) == :marks([" ", "█", "░", "▒", "b", "a"])
-}
-
-fn dyed(dyes: [Text]) -> Recipe {
-  var text = ""
-  for i, dye in dyes {
-    letter = Char(u8('a' + i))
-    text.add("fabric {letter} {dye} Dyed\nsquare {letter} = a a a a\ntriangle {letter} = a a a\n")
-  }
-
-  notation.parse(text)
+  recipe = dyed(List.filled(6, Text("red")), letters: "fedcba")
+  expect Inks.new(recipe, :no_color) == :marks([" ", "█", "░", "▒", "b", "a"])
 }
 
 // Returns what a terminal is sent for the swatches of fabrics that have these colors.

@@ -6,6 +6,7 @@ import unix { FakeTerminal }
 import extra/tui
 import ./booklet_reader { way_back_to }
 import ./chart_reader { Printout }
+import ./samples { all_red_text, lost_motif_text }
 import ./searching { Search }
 
 with Env = FakeEnv.new(),
@@ -42,7 +43,7 @@ test "it says so if there's no terminal" {
   expect main() == 1 and Log.lines.any(line => line.contains("can't use the terminal"))
 }
 
-const plain = "name Ours\nfabric a #ff0000 Red\nsquare a = a a a a\ntriangle a = a a a\n"
+const plain = "name Ours\n{all_red_text}"
 
 test "it opens a recipe at an address" {
   run_as_written()
@@ -62,19 +63,9 @@ test "--print needs no terminal" {
 
 test "a blank quilt opens with a notice and can be saved, and --print says nothing of it" {
   run_as_written()
-  blank = """
-    name Mine
-    fabric a #cc2222 Red
-    fabric b #ffffff White
-    square a = a b b b
-    triangle a = b b b
-    square b = b b b b
-    triangle b = b b b
-
-    """
-  io.save("ours.txt", blank)
+  io.save("ours.txt", lost_motif_text)
   Env.arguments = ["--print", "ours.txt"]
-  expect main() == 0 and Stdout.out == blank.bytes and Log.lines.is_empty()
+  expect main() == 0 and Stdout.out == lost_motif_text.bytes and Log.lines.is_empty()
 
   Env.arguments = ["ours.txt"]
   Stdin.after(1s, "sq")

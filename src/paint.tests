@@ -1,6 +1,5 @@
 import ./patch { Patch }
-import ./samples { any_quilt }
-import ./viewfinder { Viewfinder }
+import ./samples { any_quilt, framed }
 
 const red = Patch { fabric: 0 }
 const white = Patch { fabric: 1 }
@@ -75,19 +74,18 @@ test "the border encloses exactly the cells of the frame" (
   margin: Small,
 ) {
   (quilt, inks) = (any_quilt(seed), Inks.colors([:red, :green, :blue, :yellow]))
-  var finder = Viewfinder.new(Place.new(1, seed, -5))
+  finder = framed(width, height, Place.new(1, seed, -5))
   var screen = Frame.new((40 + margin, 20 + margin))
-  finder.resize(width, height)
   paint_quilt(edit screen, quilt, finder.center, scale, inks)
   paint_frame(edit screen, width, height, scale)
 
-  (shown, framed) = (characters(screen), quilt.cells(finder.frame()))
+  (shown, inside) = (characters(screen), quilt.cells(finder.frame()))
   top = shown.find_where(line => line.any(c => c.0 == "┏")) else panic("there's no border")
   left = shown[top].find_where(c => c.0 == "┏") else panic("it was just found")
   expect shown[top + height * scale + 1][left + width * 2 * scale + 1].0 == "┛"
   for row in 0..height * scale {
     for column in 0..width * 2 * scale {
-      cell = framed.at(column / (2 * scale), row / scale)
+      cell = inside.at(column / (2 * scale), row / scale)
       (glyph, style) = character(cell, column % (2 * scale), row % scale, scale, inks)
       expect shown[top + 1 + row][left + 1 + column] == (Text(glyph), style)
     }

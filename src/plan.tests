@@ -1,18 +1,12 @@
-import ./book
-import ./notation
 import ./place { Place, Span }
 import ./quilt { Quilt }
-import ./recipe { Recipe }
-import ./viewfinder { Viewfinder }
+import ./samples { all_red, evening_star, framed }
 
-fn plan_of(recipe: Recipe, inches: Str, width: Span, height: Span, x: Int, y: Int) -> Plan {
-  var finder = Viewfinder.new(Place.new(0, x, y))
-  finder.resize(width, height)
+fn plan_of(quilt: Quilt, inches: Str, width: Span, height: Span, x: Int, y: Int) -> Plan {
+  frame = framed(width, height, Place.new(0, x, y)).frame()
   square = SquareSize.read(inches) else panic("it's a size")
-  Plan.new(Quilt.new(recipe).cells(finder.frame()), recipe.cloths.size, square)
+  Plan.new(quilt.cells(frame), quilt.recipe.cloths.size, square)
 }
-
-fn evening_star() -> Recipe { book.recipes()[0] }
 
 fn Plan.cutting(self) -> List<Text> {
   @purchases.map(purchase => {
@@ -56,8 +50,7 @@ test "a fabric that's in two odd pairs has a square for each spare" {
 }
 
 test "a quilt of one fabric has no units" {
-  red = notation.parse("fabric a red Red\nsquare a = a a a a\ntriangle a = a a a")
-  (exact, over) = (plan_of(red, "2", 16, 18, 0, 0), plan_of(red, "2", 17, 17, 0, 0))
+  (exact, over) = (plan_of(all_red(), "2", 16, 18, 0, 0), plan_of(all_red(), "2", 17, 17, 0, 0))
   expect exact.pairs.is_empty() and exact.cutting() == ["288 of 2½ from 18, 0 of 2⅞ from 0"]
   expect exact.yards().starts_with("1⅜ 1⅜ ")
   expect over.purchases[0].plain.strips == 19 and over.yards().starts_with("1½ 2⅝ ")

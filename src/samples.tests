@@ -1,10 +1,45 @@
-// Quilts for tests.
+// Quilts and frames for tests.
 import colors
 import random
+import ./book
 import ./notation
 import ./patch { Cell, Fabric, Patch, Pose }
+import ./place { Place, Span }
 import ./quilt { Quilt }
 import ./recipe { Cloth, Recipe, Rule, TriangleRule }
+import ./viewfinder { Viewfinder }
+
+pub fn evening_star() -> Quilt { Quilt.new(book.recipes()[0]) }
+
+// The frame is at Evening Star's home, unless `center` says where.
+pub fn framed(width: Span, height: Span, center: Place? = none) -> Viewfinder {
+  var finder = Viewfinder.new(center else Place.new(0, 51, 3))
+  finder.resize(width, height)
+  finder
+}
+
+// This is in a file so that test/run.stet can have it too.
+pub const all_red_text: Str = embed "../test/all-red.txt"
+
+pub fn all_red() -> Quilt { Quilt.new(notation.parse(all_red_text)) }
+
+// This quilt is blank. Its red square is in a corner of the one before, but never in the opposite
+// corner of the next.
+pub const lost_motif_text = """
+  name Mine
+  fabric a #cc2222 Red
+  fabric b #ffffff White
+  square a = a b b b
+  triangle a = b b b
+  square b = b b b b
+  triangle b = b b b
+
+  """
+
+// A half turn keeps that red square, so this quilt has just one on each level, at 0, 0.
+pub fn lone_square() -> Quilt {
+  Quilt.new(notation.parse(lost_motif_text.replace("square a = a ", "square a = a2 ")))
+}
 
 // The letters aren't in order, so that one can't be mistaken for its fabric's position.
 const dyes: [(Char, colors.Color); 4] = [

@@ -9,7 +9,7 @@ import ./measures { SquareSize }
 import ./patch { Corner, Fabric, Side }
 import ./place { Area, Place }
 import ./quilt { Quilt }
-import ./samples { any_quilt, sparse_recipe }
+import ./samples { all_red_text, any_quilt, lone_square, lost_motif_text, sparse_recipe }
 import ./screen { main_keys }
 
 with Fs, Disk, FileInfo, FileControl = FakeDisk.new()
@@ -303,8 +303,7 @@ test "a zoom works at the largest scale" {
 }
 
 test "f says so if there's no copy, and stays where it is" {
-  lone = "fabric a red R\nfabric b tan T\nsquare a = a2 b b b\nsquare b = b b b b\ntriangle a = b b b\ntriangle b = b b b"
-  var app = App.new([notation.parse(lone)], Place.new(0, 0, 0))
+  var app = App.new([lone_square().recipe], Place.new(0, 0, 0))
   app.find_copy()
   expect app.notice == "There's no copy within 256 squares."
     and app.finder.center == Place.new(0, 0, 0)
@@ -572,17 +571,6 @@ test "a zoom keeps the frame's number of squares, and each recipe keeps its own 
   expect screen_after(each("wT+", "wT--", "wTo", "wTnWWtp")).contains("frame 9×7")
 }
 
-// The red square is in a corner of the one before, but never in the opposite corner of the next.
-const lost_motif = """
-  name Mine
-  fabric a #cc2222 Red
-  fabric b #ffffff White
-  square a = a b b b
-  triangle a = b b b
-  square b = b b b b
-  triangle b = b b b
-  """
-
 const all_white = "This recipe makes a blank quilt. It's all White."
 
 // Returns the screen's last line after some keys, in a book that starts with this recipe.
@@ -592,13 +580,13 @@ fn last_line_of(recipe: Str, keys: Str, start: Place? = none) -> Text {
 }
 
 test "a blank quilt says so when it's opened or turned to, until the next key" {
-  expect last_line_of(lost_motif, each("", "np", "lpn")) == all_white
-  expect last_line_of(lost_motif, each("l", "x", "n", "npl", "??")) == main_keys
+  expect last_line_of(lost_motif_text, each("", "np", "lpn")) == all_white
+  expect last_line_of(lost_motif_text, each("l", "x", "n", "npl", "??")) == main_keys
 }
 
 test "a quilt with one red square on each level isn't blank, even where the view is all white" {
   start: Place? = each(none, some(Place.new(0, 1000, 1000)))
-  expect last_line_of(lost_motif.replace("a b b b", "a2 b b b"), "", start) == main_keys
+  expect last_line_of(notation.write(lone_square().recipe), "", start) == main_keys
 }
 
 test "each change that README.md suggests keeps a quilt from being blank" {
@@ -607,12 +595,11 @@ test "each change that README.md suggests keeps a quilt from being blank" {
     ("square a = a b b b", "square a = a2 b b b"),
     ("square b = b b b b", "square b = b b a b"),
   )
-  expect last_line_of(lost_motif.replace(rule, changed), "") == main_keys
+  expect last_line_of(lost_motif_text.replace(rule, changed), "") == main_keys
 }
 
 test "a recipe with only one fabric gets no notice" {
-  plain = "fabric a red Red\nsquare a = a a a a\ntriangle a = a a a"
-  expect last_line_of(plain, each("", "np")) == main_keys
+  expect last_line_of(all_red_text, each("", "np")) == main_keys
 }
 
 // A plain model. It takes cells from near and far on many levels, and divides them until no new
@@ -679,7 +666,7 @@ test "f finds a copy on its side whose address is within 256 squares, though its
 
 test "a long frame round a level's one red square has no copy, though it matches on its side" {
   set_time_limit(120s)
-  var app = App.new([notation.parse(lost_motif.replace("a b b b", "a2 b b b"))], Place.new(0, 0, 0))
+  var app = App.new([lone_square().recipe], Place.new(0, 0, 0))
   app.resize_frame(4, 8)
   shown = play(edit app, "f").text().lines()
   expect shown[22].contains(" 1 Red") and shown[23].trim() == "There's no copy within 256 squares."

@@ -7,6 +7,8 @@ import settings
 import tasks
 import extra/tui
 
+const all_red: Str = embed "all-red.txt"
+
 // Plays the program's output on `screen`, which is a terminal emulator, until that shows `text`.
 fn wait_for(terminal: net.Conn, edit screen: tui.Pane, text: Str, limit: Duration = 20s) {
   tasks.limit_waits(limit, () => {
@@ -200,8 +202,7 @@ fn main() {
   roam_and_save(380, 100, depth: 0, width: 188, height: 95)
 
   // Here the frame matches itself at every position that overlaps it.
-  plain = "fabric a red Red\nsquare a = a a a a\ntriangle a = a a a"
-  roam_and_save(600, 200, depth: 0, width: 298, height: 195, recipe: plain)
+  roam_and_save(600, 200, depth: 0, width: 298, height: 195, recipe: all_red)
   reopen_the_largest_chart()
   reopen_the_largest_booklet()
   wait_for_a_slow_search()
