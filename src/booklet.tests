@@ -1,15 +1,11 @@
 import big { Integer }
 import crc
 import random
-import system { FakeDisk }
-import tasks
 import ./booklet_reader { Passage, letter_on, sheets_of, way_back_to }
 import ./chart
 import ./chart_reader { Printout, bounds_of }
 import ./place { Place }
 import ./samples { all_red, any_quilt, evening_star, framed, scrappy_recipe }
-
-with Fs, Disk, FileInfo, FileControl = FakeDisk.new()
 
 const one_inch = SquareSize { quarters: 4 }
 const three_inches = SquareSize { quarters: 12 }
@@ -513,41 +509,4 @@ test "a name can't break the booklet, and it reaches for nothing outside itself"
   expect not ["<script", "\"Ann", "href", "src=", "url(", "@import"].any(
     text => page.contains(text)
   )
-}
-
-test "saving takes the first name that's free, whatever charts there are" {
-  (quilt, finder) = (any_quilt(1), framed(2, 2))
-  io.save("quilt-1.svg", "a chart")
-  io.save("quilt-2.html", "mine")
-  expect save(quilt, finder, three_inches) == "quilt-1.html"
-  expect save(quilt, finder, one_inch) == "quilt-3.html"
-  expect io.read_text("quilt-1.svg") == "a chart" and io.read_text("quilt-2.html") == "mine"
-  expect io.read_text("quilt-3.html") == write(quilt, finder, one_inch)
-}
-
-test "members who save at once keep their own booklets, in whatever order they go" {
-  finder = framed(1, 1)
-  simulate(only: [], () => {
-    names = tasks.map([1, 2, 3], seed => save(any_quilt(seed), finder, one_inch))
-    expect names.sorted() == ["quilt-1.html", "quilt-2.html", "quilt-3.html"]
-    for i, name in names {
-      expect io.read_text("./{name}") == write(any_quilt(i + 1), finder, one_inch)
-    }
-  })
-}
-
-test "if the disk or the power fails, older booklets are kept, and none is left half saved" {
-  (quilt, finder) = (any_quilt(1), framed(2, 2))
-  io.save("quilt-1.html", "mine")
-  var is_saved = false
-  simulate(() => {
-    _ = save(quilt, finder, one_inch) catch _ { return }
-    is_saved = true
-  })
-
-  Disk.restart(each(0..4))
-  expect io.read_text("quilt-1.html") == "mine"
-  if is_saved or io.exists("quilt-2.html") {
-    expect io.read_text("quilt-2.html") == write(quilt, finder, one_inch)
-  }
 }

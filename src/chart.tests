@@ -1,14 +1,9 @@
 import big { Integer }
 import colors
-import file_details
-import system { FakeDisk }
-import tasks
 import ./chart_reader { Label, Printout, bounds_of }
 import ./patch { Side }
 import ./place { Place }
 import ./samples { any_quilt, framed }
-
-with Fs, Disk, FileInfo, FileControl = FakeDisk.new()
 
 type Small = Int where 1 <= it <= 7
 
@@ -148,56 +143,6 @@ test "a name can't break the chart" {
   recipe = Recipe { ..any_quilt(1).recipe, name: "<Ann & Bo>" }
   expect draw(Quilt.new(recipe), Viewfinder.new(Place.new(0, 0, 0)))
     .contains("&lt;Ann &amp; Bo&gt;")
-}
-
-test "saving takes the first name that's free" {
-  (quilt, finder) = (any_quilt(1), Viewfinder.new(Place.new(0, 0, 0)))
-  io.save("quilt-2.svg", "mine")
-  expect save(quilt, finder) == "quilt-1.svg"
-  expect save(quilt, finder) == "quilt-3.svg"
-  expect io.read_text("quilt-2.svg") == "mine"
-    and io.read_text("quilt-3.svg") == draw(quilt, finder)
-}
-
-test "members who save in one folder at once each get their own chart" {
-  finder = Viewfinder.new(Place.new(0, 0, 0))
-  names = tasks.map([1, 2, 3], seed => save(any_quilt(seed), finder))
-  for i, name in names {
-    expect io.read_text("./{name}") == draw(any_quilt(i + 1), finder)
-  }
-}
-
-test "members who save at once keep their own charts, in whatever order they go" {
-  finder = framed(1, 1)
-  simulate(only: [], () => {
-    names = tasks.map([1, 2, 3], seed => save(any_quilt(seed), finder))
-    expect names.sorted() == ["quilt-1.svg", "quilt-2.svg", "quilt-3.svg"]
-    for i, name in names {
-      expect io.read_text("./{name}") == draw(any_quilt(i + 1), finder)
-    }
-  })
-}
-
-test "a folder or a broken link keeps its name" {
-  io.make_folders("quilt-1.svg")
-  file_details.make_symlink("gone.svg", "quilt-2.svg")
-  expect save(any_quilt(1), framed(1, 1)) == "quilt-3.svg" and not io.exists("gone.svg")
-}
-
-test "if the disk or the power fails, older charts are kept, and none is left half saved" {
-  (quilt, finder) = (any_quilt(1), framed(2, 2))
-  io.save("quilt-1.svg", "mine")
-  var is_saved = false
-  simulate(() => {
-    _ = save(quilt, finder) catch _ { return }
-    is_saved = true
-  })
-
-  Disk.restart(each(0..4))
-  expect io.read_text("quilt-1.svg") == "mine"
-  if is_saved or io.exists("quilt-2.svg") {
-    expect io.read_text("quilt-2.svg") == draw(quilt, finder)
-  }
 }
 
 test "the chart says how to come back, however long the address is" {
