@@ -8,6 +8,7 @@ import ./invent
 import ./measures { SquareSize }
 import ./patch { Corner, Fabric, Side }
 import ./place { Area, Place }
+import ./presses { Press }
 import ./quilt { Quilt }
 import ./samples { all_red_text, any_quilt, lone_square, lost_motif_text, sparse_recipe }
 import ./screen { main_keys }
@@ -507,23 +508,8 @@ test "f says so when every copy has been seen, and b still goes back" {
   expect app.finder.center == start
 }
 
-table Press | key: Str {
-  east      | "l"
-  far_north | "K"
-  zoom_in   | "+"
-  zoom_out  | "-"
-  larger    | "]"
-  smaller   | "["
-  home      | "o"
-  wider     | "w"
-  shorter   | "T"
-  find      | "f"
-  back      | "b"
-  next      | "n"
-  previous  | "p"
-}
-
-type Route = List<Press> where it.size <= 10
+type RoutePress = Press where it.is_on_routes
+type Route = List<RoutePress> where it.size <= 10
 
 // This would catch anything that's kept from one key to the next, and goes stale.
 test "after any keys, the screen is what a newcomer to that address sees" (route: Route) {

@@ -146,7 +146,8 @@ fn reopen_the_largest_booklet() {
   if io.read_text("quilt-2.html") != first { panic("the way back led to another booklet") }
 }
 
-// This frame is mostly background, so finding its first copy takes many seconds.
+// This frame is mostly background, so finding its first copy takes about a second. That's long
+// enough for the last line to say that it's searching.
 fn slow_search() -> exec.Command {
   io.save(
     "slow.txt",
