@@ -105,9 +105,7 @@ pub fn App.change_square(edit self, quarters: Int) {
   @notice = "Each square finishes at {measures.written(@square.side())} in."
 }
 
-pub fn App.finished_size(self) -> FinishedSize {
-  FinishedSize.new(@finder.width, @finder.height, @square)
-}
+pub fn App.finished_size(self) -> FinishedSize { @finder.size.finished(@square) }
 
 // Asking again goes on to a copy that the user hasn't seen, instead of back to the first.
 pub fn App.find_copy(edit self) {

@@ -14,7 +14,7 @@ import ./quilt { Quilt }
 import ./recipe { Recipe }
 import ./saving
 import ./section_sheet
-import ./viewfinder { FrameSize, Viewfinder }
+import ./viewfinder { Viewfinder }
 import ./yardage { Cut }
 
 pub const max_inches = 144
@@ -36,7 +36,7 @@ pub fn save(quilt: Quilt, finder: Viewfinder, square: SquareSize) -> Text {
 }
 
 pub fn write(quilt: Quilt, finder: Viewfinder, square: SquareSize) -> Text {
-  require has_room_for(FinishedSize.new(finder.width, finder.height, square))
+  require has_room_for(finder.size.finished(square))
 
   (recipe, frame) = (quilt.recipe, quilt.cells(finder.frame()))
   plan = Plan.new(frame, recipe.cloths.size, square)
@@ -205,14 +205,13 @@ fn unit_steps(recipe: Recipe, example: Pair, square: SquareSize) -> Html {
 }
 
 fn way_back(recipe: Recipe, finder: Viewfinder, square: SquareSize) -> Html {
-  frame = FrameSize { width: finder.width, height: finder.height }
   sheet(
     "The way back",
     """
       <p>To make this booklet again, or to roam on from here, save this recipe in a file:</p>
       <pre>{notation.write(recipe).trim_end()}</pre>
       <p>Then open that file in the Endless Quilt with these options, and press <b>m</b>:</p>
-      <pre>--square={square} --frame={frame} --at={finder.center}</pre>
+      <pre>--square={square} {finder.options()}</pre>
       <p class="aside">A line that's too long for the page goes on below. Type it as one.</p>
       """,
   )

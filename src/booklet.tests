@@ -31,7 +31,7 @@ fn placed(picture: Printout, columns: Int, left: Int = 0, top: Int = 0) -> List<
 }
 
 fn on_chart(quilt: Quilt, finder: Viewfinder) -> List<Placed> {
-  placed(Printout.read(chart.draw(quilt, finder)), finder.width)
+  placed(Printout.read(chart.draw(quilt, finder)), finder.size.width)
 }
 
 test "the cover has the name, the finished size, and the chart's pieces" {

@@ -9,7 +9,7 @@ import ./pattern { Piece }
 import ./quilt { Quilt }
 import ./recipe { Recipe }
 import ./saving
-import ./viewfinder { FrameSize, Viewfinder }
+import ./viewfinder { Viewfinder }
 
 const page_width = 800
 const margin = 40
@@ -52,8 +52,7 @@ pub fn draw(quilt: Quilt, finder: Viewfinder) -> Text {
   page.add_line("To come back here, save this recipe in a file:")
   for line in notation.write(recipe).lines() { page.add_small_print(line) }
   page.add_line("Then open that file with these options:")
-  size = FrameSize { width: finder.width, height: finder.height }
-  page.add_options("--frame={size} --at={finder.center}")
+  page.add_options(finder.options())
 
   height = page.bottom + margin
   svg: Html = """

@@ -34,15 +34,15 @@ fn picture(edit screen: Frame, app: App, inks: Inks) {
   }
 
   if app.shows_frame {
-    paint.paint_frame(edit screen, app.finder.width, app.finder.height, app.scale)
+    paint.paint_frame(edit screen, app.finder.size.width, app.finder.size.height, app.scale)
   }
 }
 
 fn heading(app: App) {
-  center = app.finder.center
+  (center, size) = (app.finder.center, app.finder.size)
   ui.row(gap: 2, padding: (1, 0), () => {
     ui.label(app.quilt.recipe.name, style: Style { bold: true }, width: :fill)
-    ui.label("frame {app.finder.width}×{app.finder.height} ({app.finished_size()})")
+    ui.label("frame {size.width}×{size.height} ({app.finished_size()})")
     ui.label("level {center.level} at {shortened(center.x)}, {shortened(center.y)}")
   })
 }

@@ -112,7 +112,7 @@ fn roaming_keys(edit app: App) {
 
 // `room` is the columns and rows that the quilt has on the screen.
 fn framing_keys(edit app: App, room: (Size, Size)) {
-  (width, height) = (app.finder.width, app.finder.height)
+  (width, height) = (app.finder.size.width, app.finder.size.height)
   if is_typed('w') { app.resize_frame(width + 1, height) }
   if is_typed('W') { app.resize_frame(width - 1, height) }
   if is_typed('t') { app.resize_frame(width, height + 1) }

@@ -72,7 +72,7 @@ test "after any keys, the screen is what a newcomer to that address sees" (route
   page =
     (route.count(press => press is :next) - route.count(press => press is :previous)).floor_mod(3)
   var newcomer = App { ..App.new([recipes[page]], app.finder.center), scale: app.scale }
-  newcomer.resize_frame(app.finder.width, app.finder.height)
+  newcomer.resize_frame(app.finder.size.width, app.finder.size.height)
   expect screen.runs()[..15] == play(edit newcomer, "", (60, 16)).runs()[..15]
 }
 

@@ -1,4 +1,5 @@
 // Where the user is in the quilt, and what they have framed.
+import ./measures { FinishedSize, SquareSize }
 import ./patch { Corner }
 import ./place { Area, Outline, Place, is_same_place }
 
@@ -8,6 +9,10 @@ const max_side = 500
 type FrameSide = Int where 1 <= it <= max_side
 
 pub data FrameSize { width: FrameSide, height: FrameSide }
+
+pub fn FrameSize.finished(self, square: SquareSize) -> FinishedSize {
+  FinishedSize.new(@width, @height, square)
+}
 
 // A frame's size is written as WxH.
 pub FrameSize is Shown {
@@ -26,33 +31,36 @@ pub FrameSize is FromText {
   }
 }
 
-// The view is centered on the top left corner of `center`. `way_back` has the quarters that zooming
-// out has left, so that zooming in again returns to the very same place.
+// The view is centered on the top left corner of `center`. `zoomed_from` has the quarters that
+// zooming out has left, so that zooming in again returns to the very same place.
 pub type Viewfinder {
   pub readonly center: Place,
-  pub readonly width: FrameSide = 8,
-  pub readonly height: FrameSide = 8,
-  way_back: List<Corner> = [],
+  pub readonly size: FrameSize = FrameSize { width: 8, height: 8 },
+  zoomed_from: List<Corner> = [],
 }
 
 pub fn Viewfinder.new(take center: Place) -> Viewfinder { Viewfinder { center } }
 
 pub fn Viewfinder.frame(self) -> Area {
   claim is_same_place(result.center(), @center)
-  claim result.width == @width and result.height == @height
+  claim result.width == @size.width and result.height == @size.height
 
-  Area { top_left: @center.moved(-(@width / 2), -(@height / 2)), width: @width, height: @height }
+  (width, height) = (@size.width, @size.height)
+  Area { top_left: @center.moved(-(width / 2), -(height / 2)), width, height }
 }
 
 // Where the frame lies, worked out from the address and not by `frame`.
 pub spec fn Viewfinder.outline(self) -> Outline {
   Outline {
-    left: @center.x.value() - @width / 2,
-    top: @center.y.value() - @height / 2,
-    width: @width,
-    height: @height,
+    left: @center.x.value() - @size.width / 2,
+    top: @center.y.value() - @size.height / 2,
+    width: @size.width,
+    height: @size.height,
   }
 }
+
+// Returns the options that open the program with this frame.
+pub fn Viewfinder.options(self) -> Text { "--frame={@size} --at={@center}" }
 
 // Moves the view so that this area is framed.
 pub fn Viewfinder.reframe(edit self, area: Area) {
@@ -62,26 +70,26 @@ pub fn Viewfinder.reframe(edit self, area: Area) {
   claim @frame().width == area.width and @frame().height == area.height
 
   @go_to(area.center())
-  (@width, @height) = (area.width, area.height)
+  @size = FrameSize { width: area.width, height: area.height }
 }
 
 // Each side stops at the largest that's allowed. Does nothing if the frame would be empty.
 pub fn Viewfinder.resize(edit self, width: Int, height: Int) {
   if width >= 1 and height >= 1 {
-    (@width, @height) = (min(width, max_side), min(height, max_side))
+    @size = FrameSize { width: min(width, max_side), height: min(height, max_side) }
   }
 }
 
-pub fn Viewfinder.go_to(edit self, take center: Place) { (@center, @way_back) = (center, []) }
+pub fn Viewfinder.go_to(edit self, take center: Place) { (@center, @zoomed_from) = (center, []) }
 
 pub fn Viewfinder.move(edit self, east: Int, south: Int) { @center = @center.moved(east, south) }
 
-pub fn Viewfinder.zoom_in(edit self) { @center = @center.child(@way_back.pop() else :top_left) }
+pub fn Viewfinder.zoom_in(edit self) { @center = @center.child(@zoomed_from.pop() else :top_left) }
 
 pub fn Viewfinder.zoom_out(edit self) {
   (parent, quarter) = @center.parent()
   @center = parent
-  @way_back.push(quarter)
+  @zoomed_from.push(quarter)
 }
 
 // A zoom goes to a quarter of the user's place, or to the place that it's a quarter of. Zooming out
@@ -101,6 +109,6 @@ pub fn zooming_is_undone(finder: Viewfinder) -> ProofOnly<Bool> {
       and is_same_place(in_first.center, finder.center)
       and is_same_place(coarser, finder.center.parent().0)
       and is_same_place(finer.parent().0, finder.center)
-      and out_first.way_back == finder.way_back
+      and out_first.zoomed_from == finder.zoomed_from
   )
 }
