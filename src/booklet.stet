@@ -114,12 +114,9 @@ fn cutting(recipe: Recipe, plan: Plan) -> Html {
   var rows = List<Html>()
   for purchase in plan.purchases {
     fabric = fabric_cells(recipe, purchase.fabric)
-    if purchase.plain.squares > 0 { rows.push(cut_row(fabric, "Plain squares", purchase.plain)) }
-    if purchase.for_units.squares > 0 { rows.push(cut_row(fabric, "Units", purchase.for_units)) }
-    if purchase.from_leftover > 0 {
-      trimmed = Cut { side: purchase.plain.side, squares: purchase.from_leftover, strips: 0 }
-      rows.push(cut_row(fabric, "Plain, from the leftover", trimmed))
-    }
+    rows.push(cut_row(fabric, "Plain squares", purchase.plain))
+    rows.push(cut_row(fabric, "Units", purchase.for_units))
+    rows.push(cut_row(fabric, "Plain, from the leftover", purchase.from_leftover))
   }
 
   (backing, binding) = (plan.backing, plan.binding)
@@ -141,15 +138,17 @@ fn cutting(recipe: Recipe, plan: Plan) -> Html {
 }
 
 fn cut_row(fabric: Html, purpose: Str, cut: Cut) -> Html {
+  if cut.squares == 0 { return "" }
   "<tr>{fabric}<td>{purpose}</td><td>{written(cut.side)} in</td><td>{cut.strips}</td><td>{cut.squares}</td></tr>\n"
 }
 
 fn leftover_note(plan: Plan) -> Html {
-  purchase = plan.purchases.first_where(purchase => purchase.from_leftover > 0) else return ""
+  purchase =
+    plan.purchases.first_where(purchase => purchase.from_leftover.squares > 0) else return ""
   """
     <p>The leftover is the rest of that fabric's last strip for units. Cut as many squares for units as you can
     from each strip before you begin the next, and stop when you have enough. Then cut the plain squares from
-    the leftover, and trim each to {written(purchase.plain.side)} inches square.</p>
+    the leftover, and trim each to {written(purchase.from_leftover.side)} inches square.</p>
 
     """
 }

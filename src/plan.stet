@@ -18,12 +18,13 @@ pub fn plain_cut_size(square: SquareSize) -> Eighths { square.side() + plain_all
 
 pub fn unit_cut_size(square: SquareSize) -> Eighths { square.side() + unit_allowance }
 
-// What to buy of one fabric, and what to cut from it. One of the cuts may have no squares.
+// What to buy of one fabric, and what to cut from it. Any of the cuts may have no squares.
 pub data Purchase {
   fabric: Fabric,
   plain: Cut,
   for_units: Cut,
-  from_leftover: Size,  // more plain squares, trimmed from the rest of the last strip for units
+  // More plain squares. They come from the rest of the last strip for units, and need no strips.
+  from_leftover: Cut,
   yards: Eighths,
 }
 
@@ -57,19 +58,21 @@ spec fn Purchase.room_in_leftover(self) -> Int {
 // fewer and it has room for them. No others ever do.
 spec fn Purchase.trims_the_last_few(self) -> Bool {
   if not (0 < @plain.side <= 40 * 8) { return false }
-  squares = @plain.squares + @from_leftover
+  squares = @plain.squares + @from_leftover.squares
   last = if squares == 0 { 0 } else { (squares - 1) % (40 * 8 / @plain.side) + 1 }
-  @from_leftover == if last <= 3 and last <= @room_in_leftover() { last } else { 0 }
+  @from_leftover.squares == if last <= 3 and last <= @room_in_leftover() { last } else { 0 }
 }
 
 // Whether this is just what the sections take of its fabric. A quarter is two eighths.
 spec fn Purchase.supplies(self, sections: [Section], pairs: [Pair], square: SquareSize) -> Bool {
   @plain.side == 2 * square.quarters + 4
-    and @plain.squares + @from_leftover == needs.squares_needed(sections, @fabric)
+    and @plain.squares + @from_leftover.squares == needs.squares_needed(sections, @fabric)
     and @plain.has_just_enough()
     and @for_units.side == 2 * square.quarters + 7
     and @for_units.squares == squares_paired(pairs, @fabric)
     and @for_units.has_just_enough()
+    and @from_leftover.side == @plain.side
+    and @from_leftover.strips == 0
     and @trims_the_last_few()
     and yardage.is_bought_for(
       @yards,
@@ -97,8 +100,8 @@ spec fn buys_the_fabrics(
 // strip with them were cut off first.
 spec fn Purchase.never_runs_short(self) -> Bool {
   (side, strips) = (@for_units.side, @for_units.strips)
-  rest = 40 * 8 - @from_leftover * @plain.side
-  (strips > 0 or @from_leftover == 0)
+  rest = 40 * 8 - @from_leftover.squares * @plain.side
+  (strips > 0 or @from_leftover.squares == 0)
     and side > 0
     and rest >= 0
     and @for_units.squares <= (strips - 1) * (40 * 8 / side) + rest / side
@@ -107,7 +110,7 @@ spec fn Purchase.never_runs_short(self) -> Bool {
 // Whether this is no more than would be bought if every plain square came from a plain strip.
 spec fn Purchase.costs_no_more(self) -> Bool {
   if not (0 < @plain.side <= 40 * 8) { return false }
-  strips = (@plain.squares + @from_leftover).ceil_div(40 * 8 / @plain.side)
+  strips = (@plain.squares + @from_leftover.squares).ceil_div(40 * 8 / @plain.side)
   length = strips * @plain.side + @for_units.strips * @for_units.side
   every yards: Int {
     if yardage.is_bought_for(yards, length) { @yards <= yards }
@@ -171,8 +174,8 @@ fn Purchase.new(
   all_plain = Cut.new(plain_cut_size(square), needs.plain_squares(sections, fabric))
   paired = pairs.sum(pair => if pair.has(fabric) { pair.batches() } else { 0 })
   for_units = Cut.new(unit_cut_size(square), paired)
-  from_leftover = squares_from_leftover(all_plain, for_units)
-  plain = Cut.new(all_plain.side, all_plain.squares - from_leftover)
+  from_leftover = cut_from_leftover(all_plain, for_units)
+  plain = Cut.new(all_plain.side, all_plain.squares - from_leftover.squares)
   Purchase {
     fabric,
     plain,
@@ -182,8 +185,9 @@ fn Purchase.new(
   }
 }
 
-// Returns all the squares of the last plain strip, or 0 if that strip has to stay.
-fn squares_from_leftover(plain: Cut, for_units: Cut) -> Size {
+// Takes all the squares of the last plain strip, or none if that strip has to stay.
+fn cut_from_leftover(plain: Cut, for_units: Cut) -> Cut {
   last = plain.squares_on_last_strip()
-  if last <= max_from_leftover and last * plain.side <= for_units.leftover() { last } else { 0 }
+  is_trimmed = last <= max_from_leftover and last * plain.side <= for_units.leftover()
+  Cut { side: plain.side, squares: if is_trimmed { last } else { 0 }, strips: 0 }
 }

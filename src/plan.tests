@@ -13,7 +13,8 @@ fn Plan.cutting(self) -> List<Text> {
     cuts = [purchase.plain, purchase.for_units]
       .map(cut => "{cut.squares} of {measures.written(cut.side)} from {cut.strips}")
       .join(", ")
-    if purchase.from_leftover == 0 { cuts } else { "{cuts}, {purchase.from_leftover} trimmed" }
+    count = purchase.from_leftover.squares
+    if count == 0 { cuts } else { "{cuts}, {count} trimmed" }
   })
 }
 
@@ -68,10 +69,10 @@ test "the largest squares" {
 
 fn trimmed(inches: Str, plain: Size, for_units: Size) -> Size {
   square = SquareSize.read(inches) else panic("it's a size")
-  squares_from_leftover(
+  cut_from_leftover(
     Cut.new(plain_cut_size(square), plain),
     Cut.new(unit_cut_size(square), for_units),
-  )
+  ).squares
 }
 
 test "a last strip is left out if it's for three squares or fewer" {

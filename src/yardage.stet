@@ -23,7 +23,7 @@ pub fn yards_for(length: Eighths) -> Eighths {
   (11 * length).ceil_div(10 * 36)
 }
 
-// Squares of one size and fabric, and the strips that they come from.
+// Squares of one size and fabric, and how many strips are cut for them.
 pub data Cut { side: Eighths, squares: Size, strips: Size }
 
 // Whether a cut's strips give all its squares, and wouldn't if one were left out.
