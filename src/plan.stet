@@ -4,7 +4,7 @@ import ./measures { FinishedSize, Eighths, SquareSize, inch }
 import ./needs { FabricCount, Pair }
 import ./patch { Fabric }
 import ./sections { Section }
-import ./yardage { Backing, Binding, Cut }
+import ./yardage { Backing, Binding, Cut, claimed_width }
 
 // How much larger than it finishes a square is cut, if it stays plain or if it goes into units.
 const plain_allowance = inch / 2
@@ -35,86 +35,6 @@ pub data Plan {
   purchases: List<Purchase>,
   backing: Backing,
   binding: Binding,
-}
-
-// Each pair that a fabric is in takes one square of it for two units, or for an odd one.
-spec fn squares_paired(pairs: [Pair], fabric: Fabric) -> Int {
-  pairs.sum(pair => if pair.first == fabric or pair.second == fabric {
-    (pair.units + 1) / 2
-  } else {
-    0
-  })
-}
-
-// How many plain squares there's room for on the last strip for units, beside its own.
-spec fn Purchase.room_in_leftover(self) -> Int {
-  (side, strips) = (@for_units.side, @for_units.strips)
-  if strips == 0 or not (0 < @plain.side <= side) { return 0 }
-  own = @for_units.squares - (strips - 1) * (40 * 8 / side)
-  (40 * 8 - own * side) / @plain.side
-}
-
-// Whether the squares of the last plain strip come from the leftover just when they're three or
-// fewer and it has room for them. No others ever do.
-spec fn Purchase.trims_the_last_few(self) -> Bool {
-  if not (0 < @plain.side <= 40 * 8) { return false }
-  squares = @plain.squares + @from_leftover.squares
-  last = if squares == 0 { 0 } else { (squares - 1) % (40 * 8 / @plain.side) + 1 }
-  @from_leftover.squares == if last <= 3 and last <= @room_in_leftover() { last } else { 0 }
-}
-
-// Whether this is just what the sections take of its fabric. A quarter is two eighths.
-spec fn Purchase.supplies(self, sections: [Section], pairs: [Pair], square: SquareSize) -> Bool {
-  @plain.side == 2 * square.quarters + 4
-    and @plain.squares + @from_leftover.squares == needs.squares_needed(sections, @fabric)
-    and @plain.has_just_enough()
-    and @for_units.side == 2 * square.quarters + 7
-    and @for_units.squares == squares_paired(pairs, @fabric)
-    and @for_units.has_just_enough()
-    and @from_leftover.side == @plain.side
-    and @from_leftover.strips == 0
-    and @trims_the_last_few()
-    and yardage.is_bought_for(
-      @yards,
-      @plain.strips * @plain.side + @for_units.strips * @for_units.side,
-    )
-}
-
-// Whether each fabric that the sections need is bought once, as they need it, and no other is.
-spec fn buys_the_fabrics(
-  purchases: [Purchase],
-  sections: [Section],
-  pairs: [Pair],
-  fabrics: FabricCount,
-  square: SquareSize,
-) -> Bool {
-  every purchase in purchases { purchase.supplies(sections, pairs, square) }
-    and every fabric: Fabric {
-      squares = needs.squares_needed(sections, fabric) + squares_paired(pairs, fabric)
-      purchases.count(purchase => purchase.fabric == fabric)
-        == Int(fabric < fabrics and squares > 0)
-    }
-}
-
-// Whether the strips for units would still give all their squares, if the plain ones that share a
-// strip with them were cut off first.
-spec fn Purchase.never_runs_short(self) -> Bool {
-  (side, strips) = (@for_units.side, @for_units.strips)
-  rest = 40 * 8 - @from_leftover.squares * @plain.side
-  (strips > 0 or @from_leftover.squares == 0)
-    and side > 0
-    and rest >= 0
-    and @for_units.squares <= (strips - 1) * (40 * 8 / side) + rest / side
-}
-
-// Whether this is no more than would be bought if every plain square came from a plain strip.
-spec fn Purchase.costs_no_more(self) -> Bool {
-  if not (0 < @plain.side <= 40 * 8) { return false }
-  strips = (@plain.squares + @from_leftover.squares).ceil_div(40 * 8 / @plain.side)
-  length = strips * @plain.side + @for_units.strips * @for_units.side
-  every yards: Int {
-    if yardage.is_bought_for(yards, length) { @yards <= yards }
-  }
 }
 
 pub fn Plan.new(frame: Grid, fabrics: FabricCount, square: SquareSize) -> Plan {
@@ -190,4 +110,87 @@ fn cut_from_leftover(plain: Cut, for_units: Cut) -> Cut {
   last = plain.squares_on_last_strip()
   is_trimmed = last <= max_from_leftover and last * plain.side <= for_units.leftover()
   Cut { side: plain.side, squares: if is_trimmed { last } else { 0 }, strips: 0 }
+}
+
+// The rest of this file is what the claims above mean. It spells out its own numbers, in eighths of
+// an inch, and uses none of the sums' constants, so that a slip in one can't change both.
+
+// Each pair that a fabric is in takes one square of it for two units, or for an odd one.
+spec fn squares_paired(pairs: [Pair], fabric: Fabric) -> Int {
+  pairs.sum(pair => if pair.first == fabric or pair.second == fabric {
+    (pair.units + 1) / 2
+  } else {
+    0
+  })
+}
+
+// How many plain squares there's room for on the last strip for units, beside its own.
+spec fn Purchase.room_in_leftover(self) -> Int {
+  (side, strips) = (@for_units.side, @for_units.strips)
+  if strips == 0 or not (0 < @plain.side <= side) { return 0 }
+  own = @for_units.squares - (strips - 1) * (claimed_width / side)
+  (claimed_width - own * side) / @plain.side
+}
+
+// Whether the squares of the last plain strip come from the leftover just when they're three or
+// fewer and it has room for them. No others ever do.
+spec fn Purchase.trims_the_last_few(self) -> Bool {
+  if not (0 < @plain.side <= claimed_width) { return false }
+  squares = @plain.squares + @from_leftover.squares
+  last = if squares == 0 { 0 } else { (squares - 1) % (claimed_width / @plain.side) + 1 }
+  @from_leftover.squares == if last <= 3 and last <= @room_in_leftover() { last } else { 0 }
+}
+
+// Whether this is just what the sections take of its fabric. A quarter is two eighths.
+spec fn Purchase.supplies(self, sections: [Section], pairs: [Pair], square: SquareSize) -> Bool {
+  @plain.side == 2 * square.quarters + 4
+    and @plain.squares + @from_leftover.squares == needs.squares_needed(sections, @fabric)
+    and @plain.has_just_enough()
+    and @for_units.side == 2 * square.quarters + 7
+    and @for_units.squares == squares_paired(pairs, @fabric)
+    and @for_units.has_just_enough()
+    and @from_leftover.side == @plain.side
+    and @from_leftover.strips == 0
+    and @trims_the_last_few()
+    and yardage.is_bought_for(
+      @yards,
+      @plain.strips * @plain.side + @for_units.strips * @for_units.side,
+    )
+}
+
+// Whether each fabric that the sections need is bought once, as they need it, and no other is.
+spec fn buys_the_fabrics(
+  purchases: [Purchase],
+  sections: [Section],
+  pairs: [Pair],
+  fabrics: FabricCount,
+  square: SquareSize,
+) -> Bool {
+  every purchase in purchases { purchase.supplies(sections, pairs, square) }
+    and every fabric: Fabric {
+      squares = needs.squares_needed(sections, fabric) + squares_paired(pairs, fabric)
+      purchases.count(purchase => purchase.fabric == fabric)
+        == Int(fabric < fabrics and squares > 0)
+    }
+}
+
+// Whether the strips for units would still give all their squares, if the plain ones that share a
+// strip with them were cut off first.
+spec fn Purchase.never_runs_short(self) -> Bool {
+  (side, strips) = (@for_units.side, @for_units.strips)
+  rest = claimed_width - @from_leftover.squares * @plain.side
+  (strips > 0 or @from_leftover.squares == 0)
+    and side > 0
+    and rest >= 0
+    and @for_units.squares <= (strips - 1) * (claimed_width / side) + rest / side
+}
+
+// Whether this is no more than would be bought if every plain square came from a plain strip.
+spec fn Purchase.costs_no_more(self) -> Bool {
+  if not (0 < @plain.side <= claimed_width) { return false }
+  strips = (@plain.squares + @from_leftover.squares).ceil_div(claimed_width / @plain.side)
+  length = strips * @plain.side + @for_units.strips * @for_units.side
+  every yards: Int {
+    if yardage.is_bought_for(yards, length) { @yards <= yards }
+  }
 }

@@ -11,6 +11,10 @@ pub const binding_width = 5 * inch / 2
 const joined_strip_length = 75 * inch / 2
 const binding_allowance = 10 * inch
 
+// The fabric's width of 40 inches, and so a strip's length. This is the claims' own copy of
+// `fabric_width`, so no code may use it.
+pub const claimed_width = 40 * 8
+
 // Whether `yards` is the least that's a tenth longer than `length`. A yard is 36 inches.
 pub spec fn is_bought_for(yards: Int, length: Int) -> Bool {
   100 * 36 * (yards - 1) < 110 * length <= 100 * 36 * yards
@@ -28,7 +32,8 @@ pub data Cut { side: Eighths, squares: Size, strips: Size }
 
 // Whether a cut's strips give all its squares, and wouldn't if one were left out.
 pub spec fn Cut.has_just_enough(self) -> Bool {
-  0 < @side <= 40 * 8 and (@strips - 1) * (40 * 8 / @side) < @squares <= @strips * (40 * 8 / @side)
+  0 < @side <= claimed_width
+    and (@strips - 1) * (claimed_width / @side) < @squares <= @strips * (claimed_width / @side)
 }
 
 pub fn Cut.new(side: Eighths, squares: Size) -> Cut {
@@ -42,7 +47,7 @@ pub fn Cut.new(side: Eighths, squares: Size) -> Cut {
 fn squares_per_strip(side: Eighths) -> Size {
   require 0 < side <= fabric_width
 
-  claim result * side <= 40 * 8 < (result + 1) * side
+  claim result * side <= claimed_width < (result + 1) * side
 
   fabric_width / side
 }
@@ -52,7 +57,9 @@ pub fn Cut.length(self) -> Eighths { @strips * @side }
 
 // Each strip before the last gives as many squares as it can.
 pub fn Cut.squares_on_last_strip(self) -> Size {
-  claim if @has_just_enough() and @squares > 0 { result == (@squares - 1) % (40 * 8 / @side) + 1 }
+  claim if @has_just_enough() and @squares > 0 {
+    result == (@squares - 1) % (claimed_width / @side) + 1
+  }
 
   if @strips == 0 { 0 } else { @squares - (@strips - 1) * squares_per_strip(@side) }
 }
@@ -68,7 +75,8 @@ pub data Backing { widths: Size, length: Eighths, yards: Eighths }
 // Whether some widths, laid one way or the other, are 8 inches wider and taller than a quilt.
 spec fn is_backed(size: FinishedSize, widths: Int, length: Int) -> Bool {
   (across, down) = (size.width + 8 * 8, size.height + 8 * 8)
-  (40 * 8 * widths >= across and length >= down) or (40 * 8 * widths >= down and length >= across)
+  (claimed_width * widths >= across and length >= down)
+    or (claimed_width * widths >= down and length >= across)
 }
 
 pub spec fn Backing.is_least_for(self, size: FinishedSize) -> Bool {
