@@ -1,16 +1,34 @@
 # The Endless Quilt
 
-A toy quilt for the terminal. It has no edge, and every patch is made of smaller patches forever. Roam it, zoom in on a star that nobody planned, find that star again nearby, and save it as a chart, or as a booklet to shop, cut and sew from.
+The Endless Quilt is a terminal program for finding a patchwork pattern to sew. It shows a quilt that has no edge, in which every patch is made of smaller patches forever. A short recipe says how each square or triangle divides, and the program comes with six recipes and can invent more.
 
-Build it with `stet build -o quilt`. It looks best in a large terminal with full color. On one with 16 colors, they're only roughly the recipe's: each of up to eight fabrics gets a basic color of its own, so one of two similar fabrics may look quite different. Check the chart before you sew.
+You roam the quilt with a frame, and zoom in on stars and pinwheels that nobody planned. When you like what's framed, you can find another copy of it nearby. You can also save it as a chart of its pieces, or as a booklet to shop, cut and sew from.
 
-    ./quilt                        # opens the first of six recipes
-    ./quilt --invent 2027          # starts with an invented one, by its number
-    ./quilt --at 3,534,30          # starts at an address: level, column and row
-    ./quilt --frame 30x36          # starts with a frame 30 squares wide and 36 tall
-    ./quilt --square 2.5           # starts with squares that finish at 2½ inches, in place of 3
-    ./quilt --print > ours.txt     # writes a recipe out, for you to change
-    ./quilt ours.txt               # opens your own
+## Your first chart and booklet
+
+In this folder, build the program and start it:
+
+    stet build -o quilt
+    ./quilt
+
+It opens the recipe Evening Star, with a frame of 8 by 8 squares in the middle of the picture. The top line gives the frame's address, which is its level of zoom, its column and its row. Under the picture are the pieces that it would take to sew, and then the main keys. On a color terminal that's 80 columns wide, those three lines say:
+
+    Evening Star                            frame 8×8 (24×24 in)  level 0 at 51, 3
+    112 pieces: ██ 16 Indigo  ██ 48 Muslin  ██ 48 Cheddar
+    arrows roam  +/- zoom  f find  s chart  m booklet  i invent  ? keys  q quit
+
+Press `f` to find a copy of what's framed. The frame goes to `level 0 at 35, 19`, and the last line says:
+
+    Copy 1 is 16 west and 16 south. Press b to go back.
+
+Press `s` to save that copy as a chart, and then `m` to make it into a booklet. The last line says these in turn:
+
+    Saved the chart as quilt-1.svg.
+    Saved the booklet as quilt-1.html.
+
+Press `q` to quit. Both files are in this folder, and you can open them in a browser to print them. The booklet has you buy ⅛ yard of Indigo, ⅜ of Muslin and ½ of Cheddar for the top.
+
+## Keys and options
 
 | Key | What it does |
 |-|-|
@@ -27,13 +45,26 @@ Build it with `stet build -o quilt`. It looks best in a large terminal with full
 | `n` `p`, `i`, `r` | Turn to the next or previous recipe, invent one, and read this one |
 | `?`, `q` | List the keys, and quit |
 
-Finding a copy of a large frame can take many seconds, and the last line then says `Searching for a copy…`. Keys that you type meanwhile take effect afterward, in order. Ctrl-C ends the program without waiting.
+Options choose where the program starts:
 
-A chart is saved in the working folder as quilt-1.svg, quilt-2.svg and so on. Open it in a browser to print it. It shows every piece with its fabric's letter, how many squares and triangles to cut of each fabric, and the recipe and options that bring back that very chart, such as `--frame=30x36 --at=0,51,3`. An older chart has only `--at`, which opens a frame of 8 by 8.
-
-A chart is one page, so a large one prints small: at 38 squares across, its letters are about 3 points. For a large frame, make a booklet.
+    ./quilt --invent 2027          # starts with an invented recipe, by its number
+    ./quilt --at 3,534,30          # starts at an address: level, column and row
+    ./quilt --frame 30x36          # starts with a frame 30 squares wide and 36 tall
+    ./quilt --square 2.5           # starts with squares that finish at 2½ inches, in place of 3
+    ./quilt --print > ours.txt     # writes a recipe out, for you to change
+    ./quilt ours.txt               # opens your own
 
 `--at` takes levels up to 10^18 either way. You can zoom past that, but a chart or a booklet from beyond it can't be reopened.
+
+Finding a copy of a large frame can take seconds, and the last line then says `Searching for a copy…`. Keys that you type meanwhile take effect afterward, in order. Ctrl-C ends the program without waiting.
+
+The quilt looks best in a large terminal with full color. On one with 16 colors, they're only roughly the recipe's. Each of up to eight fabrics gets a basic color of its own, so one of two similar fabrics may look quite different. Check the chart before you sew.
+
+## Saving a chart
+
+Charts are saved in the working folder as quilt-1.svg, quilt-2.svg and so on. A chart shows every piece with its fabric's letter, and how many squares and triangles to cut of each fabric. It also gives the recipe and the options that bring back that very chart, such as `--frame=30x36 --at=0,51,3`.
+
+A chart is one page, so a large one prints small: at 38 squares across, its letters are about 3 points. For a large frame, make a booklet.
 
 ## Making a booklet
 
@@ -55,8 +86,6 @@ Its sums are for ¼ inch seams, and fabric that's 40 inches wide:
 - Backing is 8 inches wider and 8 taller than the quilt, from whole widths, laid whichever way takes less.
 - Binding strips are 2½ inches wide, and each gives 37½ inches once joined. There's enough for the perimeter plus 10 inches.
 - Each purchase has 10% added, and is then rounded up to ⅛ yard.
-
-An older booklet's recipe and options now give it with these sums. You never buy more than it said, and if nothing comes from a leftover, it's the same byte for byte.
 
 ## Writing a recipe
 
@@ -97,21 +126,28 @@ Any one of these changes avoids it:
 
 ## How sure it is
 
-The proofs are about the patches, pieces and numbers that the program works out. Reading a recipe's text, and putting the answers on the screen, a chart or a booklet, are only tested.
+Some rules are proved for every input, a few are checked, and the rest are only tested. The proofs are about the patches, pieces and numbers that the program works out, and not about how they're shown or printed. To run the proofs and the tests, use `stet prove --thorough` and `stet test --thorough --scripts`.
 
-Proved of the quilt, for every recipe, place and frame:
+### Proved
+
+These hold for every recipe, place and frame:
 
 - A place's patches depend only on the recipe and its address, whichever view it's part of.
-- Zooming out by one level and back in, or in and back out, returns to the same address. Longer routes are only tested.
-- There's no edge and no smallest piece: working out an area always ends, and never crashes unless memory runs out or the level goes below -2^63. Setting up a recipe's quilt always ends too, but it's only tested that it doesn't crash.
+- Zooming out by one level and back in, or in and back out, returns to the same address.
+- There's no edge and no smallest piece: working out an area always ends, and never crashes unless memory runs out or the level goes below -2^63. Setting up a recipe's quilt always ends too.
 - On every level, each patch divides as the recipe says. If it's turned or mirrored, its smaller patches are turned or mirrored with it. Turns go clockwise, and the mirror runs from the top left to the bottom right.
 - Opening or turning to a recipe with several fabrics gives a notice if its quilt is blank, and no other recipe gives one.
-- `f` never misses a copy within 256 squares each way, from address to address, however it's turned, unless that copy overlaps the frame or an earlier copy. It goes to the nearest of those, center to center, or to a nearer one.
-- Pressing `f` again never goes to a copy that overlaps an earlier one that it remembers. That it remembers the right ones is only tested.
 - A frame's pieces cover it with no gap, no overlap and nothing outside, each in the quilt's fabric. A square that's all one fabric is one piece.
 - A fabric's count has one square for each of the frame's squares that it fills, and one triangle for each that it half fills.
 
-Proved of a booklet's sections and sums:
+These hold when you find a copy:
+
+- `f` never misses a copy within 256 squares each way, from address to address, however it's turned, unless that copy overlaps the frame or an earlier copy. It goes to the nearest of those, center to center, or to a nearer one.
+- Pressing `f` again never goes to a copy that overlaps an earlier one that it remembers.
+- The distances that `f` works out lead from your address to the copy's.
+- The comparison in the check below accepts every true copy and nothing else, and `f` moves the frame nowhere but onto a copy that has passed that check.
+
+These hold for a booklet's sections and sums:
 
 - Each square of the frame is in exactly one section, just as it is in the frame, and the sections have nothing else.
 - Each pair of fabrics gets the units that the sections need, with at most one spare.
@@ -121,23 +157,21 @@ Proved of a booklet's sections and sums:
 - You buy the length of a fabric's strips plus 10%, rounded up to ⅛ yard. That's never more than if the leftover weren't used.
 - The backing and the binding are the least that meet the rules above. The backing is measured before its widths are joined, so those seams come out of its extra 8 inches.
 
-It's only tested that those sums start from your frame, your size of square and all of your recipe's fabrics. So are the size of the sections, and the order of everything in a booklet.
+### Checked
 
-Checked on every call:
+- **A copy is checked on every call.** Before `f` goes to a copy, it checks that the copy matches the frame patch for patch, perhaps turned, and doesn't overlap it. If that check failed, the frame would stay put, and the last line would say that a bug stopped the change. The program would carry on, and `q` would print the details and exit with 0.
+- **Saving is checked by the compiler.** The program's only way to write a file is to create a new one, so it never replaces one. That relies on the disk. On one with no hard links and no exclusive rename, such as some shared folders, a file that another program creates at that very moment could still be replaced.
 
-- Before `f` goes to a copy, it checks that the copy matches the frame patch for patch, perhaps turned, and doesn't overlap it. If that check failed, the frame would stay put, and the last line would say that a bug stopped the change. The program would carry on, and `q` would print the details and exit with 0. It's proved that the comparison accepts every true copy and nothing else, that `f` moves the frame nowhere but onto such a copy, and that its distances lead from your address to the copy's.
-- Which of two equally near copies it takes is only tested, and so is the search beyond 256 squares, which can miss one.
+### Only tested
 
-The compiler checks that the program's only way to write a file is to create a new one, so it never replaces one. That relies on the disk. On one with no hard links and no exclusive rename, such as some shared folders, a file that another program creates at that very moment could still be replaced.
-
-Only tested:
-
-- **The chart.** Tests read it back with its positions on the page, and check each piece's color and letter, the numbers under each heading, the swatches, that it fits the page, and that its recipe and options lead back to the same chart. They estimate the width of text, and use no real font.
-- **The booklet.** Tests read it back, and buy, cut and pair as it says, at every size of square. Its instructions for the leftover have to be there whenever a square comes from one. Tests also compare its sections with the chart, measure their letters, and check that its recipe and options lead back to the same bytes. That the cover's picture and a section's sheet fit the paper is worked out from their sizes, with an estimate for text. No test opens it in a browser.
-- **Saving,** by several members at once, and when the disk or the power fails.
 - **The screen.** Its colors, counts and swatches are compared with the chart's, and a copy's picture with the distance and turn in its notice. After a random route, it has to show what a fresh start at that address does.
+- **Longer routes.** Tests retrace random moves and zooms, which have to lead back to their start.
+- **The rest of the search.** Tests check which of two equally near copies `f` takes, and that it remembers the right earlier ones. They also try the search beyond 256 squares, which can miss a copy.
 - **Typing during a search.** Random keys have to give the same screen and files at any pace, with quick searches and slow ones. A script checks that the built program says that it's searching, and ends at Ctrl-C, within a second.
+- **The chart.** Tests read it back with its positions on the page, and check each piece's color and letter, the numbers under each heading, the swatches, that it fits the page, and that its recipe and options lead back to the same chart. They estimate the width of text, and use no real font.
+- **The booklet.** Tests read it back, and buy, cut and pair as it says, at every size of square. They check that its sums start from your frame, your size of square and all of your recipe's fabrics, and they check the size of its sections and the order of everything in it. Its instructions for the leftover have to be there whenever a square comes from one. Tests also compare its sections with the chart, measure their letters, and check that its recipe and options lead back to the same bytes. That the cover's picture and a section's sheet fit the paper is worked out from their sizes, with an estimate for text. No test opens it in a browser.
+- **Saving.** Tests have several members save at once, and make the disk or the power fail.
 - **What stays the same from one version to the next.** Tests pin the recipes that 11 numbers give, the scores that choose them, what addresses show in about 200 recipes, and the bytes of four booklets that take nothing from a leftover.
-- **The colors on a terminal with 16.** Tests draw recipes, and check that each fabric has a color of its own, and misses a nearer one only if a fabric that's at least as close has it.
-- That fabrics of different colors stay different on a terminal with 256, and that a plain background doesn't make a quilt blank where that can be helped ("If your quilt is blank" says where it can't).
-- What the keys and options do, reading and writing recipes, inventing them, and that nothing else crashes.
+- **Terminals with fewer colors.** With 16, tests draw recipes, and check that each fabric has a color of its own, and misses a nearer one only if a fabric that's at least as close has it. With 256, they check that fabrics of different colors stay different.
+- **Recipes.** Tests read, write and invent them, and set up their quilts, which mustn't crash. They check that a plain background doesn't make a quilt blank where that can be helped ("If your quilt is blank" says where it can't).
+- **Everything else.** It's only tested that the keys and options do what this page says, and that nothing else crashes.

@@ -1,7 +1,7 @@
 // These tests run the real main on a fake terminal. Time is simulated, so waiting takes no time.
 // The tests of keyboard.stet and searching.stet use the helpers at the top too.
 import extra/tui
-import ./booklet_reader { way_back_to }
+import ./booklet_reader { sheets_of, way_back_to }
 import ./chart_reader { Printout }
 import ./samples { all_red_text, lost_motif_text }
 
@@ -32,6 +32,25 @@ pub fn screens_after(waits: [Duration]) -> List<tui.Frame> {
 pub fn last_line(screen: tui.Frame) -> Text { screen.text().lines()[screen.rows - 1].trim() }
 
 // Starting and ending
+
+test "the example in README.md runs as shown" {
+  run_as_written()
+  (Env.vars["TERM"], Env.vars["COLORTERM"]) = ("xterm-256color", "truecolor")
+  for i, key in ["f", "s", "m", "q"] { Stdin.after(2s * (i + 1), key) }
+  screens = screens_after([1s, 2s, 2s, 2s])
+  opening = screens[0].text().lines().map(line => Text(line.trim()))
+  expect opening[0]
+    == "Evening Star                            frame 8×8 (24×24 in)  level 0 at 51, 3"
+  expect opening[22] == "112 pieces: ██ 16 Indigo  ██ 48 Muslin  ██ 48 Cheddar"
+  expect screens[1].text().lines()[0].contains("level 0 at 35, 19")
+  expect screens[1..].map(screen => last_line(screen)) == [
+    "Copy 1 is 16 west and 16 south. Press b to go back.",
+    "Saved the chart as quilt-1.svg.",
+    "Saved the booklet as quilt-1.html.",
+  ]
+  expect sheets_of(io.read_text("quilt-1.html"))[1].rows()[..3]
+    == [["", "Indigo", "⅛ yard"], ["", "Muslin", "⅜ yard"], ["", "Cheddar", "½ yard"]]
+}
 
 test "q quits, and the terminal is put back" {
   // If the q were lost, the program would rightly keep running.
