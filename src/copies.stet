@@ -139,7 +139,6 @@ fn matches(quilt: Quilt, frame: Area, other: Area, turns: Turns) -> Bool {
     }
   } by {
     (to_x, to_y) = turned_position(x, y, frame.width, frame.height, turns)
-    prove found.rows[to_y][to_x] == cell_in(quilt, other, to_x, to_y)
     prove every side: Side {
       turned.rows[to_y][to_x].fabric_on(side.turned(turns)) == motif.rows[y][x].fabric_on(side)
     } by {
@@ -298,7 +297,6 @@ fn nearest(quilt: Quilt, cover: Cover, taken: [Rect]) -> Candidate? {
   (field, cells) = (Field.new(quilt, cover), quilt.cells(cover.area))
   var best: Candidate? = none
   for turns in 0..4 {
-    invariant is_allowed(best, cover, taken)
     invariant beats_copies_before(best, quilt, cover, taken, turns)
 
     var motif = Motif.new(cover, cells, turns)
@@ -330,12 +328,7 @@ fn Field.sweep(self, edit motif: Motif, taken: [Rect], edit best: Candidate?) {
   claim is_allowed(best, @cover, taken) and is_no_further(best, old best)
   claim @is_swept_before(best, motif.cells, taken, @margin + 1, -@margin)
 
-  for south in -@margin..@margin + 1 {
-    invariant is_allowed(best, @cover, taken) and is_no_further(best, old best)
-    invariant @is_swept_before(best, motif.cells, taken, south, -@margin)
-
-    @sweep_row(edit motif, south, taken, edit best)
-  }
+  for south in -@margin..@margin + 1 { @sweep_row(edit motif, south, taken, edit best) }
 }
 
 fn Field.sweep_row(self, edit motif: Motif, south: Int, taken: [Rect], edit best: Candidate?) {

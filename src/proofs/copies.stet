@@ -32,8 +32,6 @@ proof fn a_copy_looks_alike(
   } by {
     (from_x, from_y) = turned_position(x, y, turned.width, turned.height, (4 - turns) % 4)
     prove turned_position(from_x, from_y, frame.width, frame.height, turns) == (x, y)
-    prove 0 <= from_x < frame.width and 0 <= from_y < frame.height
-    prove field.rows[row + y][column + x] == cell_in(quilt, other, x, y)
 
     turned_cells_look_alike(motif.rows[from_y][from_x], field.rows[row + y][column + x], turns)
   }
